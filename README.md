@@ -1,0 +1,3 @@
+# Sea Time Toward Promotion
+
+An HTTP service on Postgres that counts ship engineers' qualifying sea time.
