@@ -5,7 +5,7 @@ import json { Json }
 import keys
 import sql { Row }
 import server/auth
-import server/http { Staff }
+import server/http { SignedIn, Staff }
 import server/row_ids { Id }
 import server/tables
 
@@ -56,3 +56,5 @@ pub data Person is Json, Row { id: Id<People>, staff_number: Text, name: Text, r
 pub fn people_for_office(office: Staff<Text>) -> sql.Writable<People, sql.Everyone> {
   People.whole().for_staff(office)
 }
+
+pub fn own_person(caller: SignedIn<Text>) -> sql.Rows<People> { People.readable(caller.owner()) }

@@ -1,13 +1,22 @@
 // The office adds people, and hands out their tokens.
 import error
 import json { Json }
-import server/db { Tx }
-import server/http { Created, Staff }
+import server/auth
+import server/db { Page, Tx }
+import server/http { Created, SignedIn, Staff }
 import server/verbs { Verbs }
 import ./access { Person, Role }
-import ./fields { Name }
+import ./fields { Name, Paging }
 
-pub fn add_routes(edit router: http.Router<Text>) { router.change("POST /people", add_person) }
+pub fn add_routes(edit router: http.Router<Text>) {
+  router.change("POST /people", add_person)
+  router.read("GET /people", list_people)
+  router.read("GET /me", show_me)
+
+  // A token is never stored, so a retry can't be sent the same one. It gets a new one.
+  router.change("POST /people/:person_id/token", replace_token, key: :ignored)
+  router.change("DELETE /people/:person_id/token", revoke_token)
+}
 
 data NewPerson is Json { staff_number: Name, name: Name, role: Role }
 
@@ -21,4 +30,26 @@ fn add_person(office: Staff<Text>, edit tx: Tx, new: NewPerson) -> Created<Perso
     else fail error.conflict("That staff number is taken.", code: "staff_number_taken")
 
   Created(added)
+}
+
+fn list_people(office: Staff<Text>, paging: Paging) -> Page<Person> {
+  db.page<Person>(access.people_for_office(office), "id", paging.page())
+}
+
+fn show_me(caller: SignedIn<Text>) -> Person {
+  error.found(db.one<Person>("select * from {access.own_person(caller)}"))
+}
+
+// The person's last token stops working.
+fn replace_token(office: Staff<Text>, edit tx: Tx, person_id: Int) -> http.Response {
+  token = auth.new_token()
+  people = access.people_for_office(office)
+  tx.must_change("update {people} set token_hash = {token.hash} where id = {person_id}")
+  http.json_with_token(201, "token", token)
+}
+
+// Someone who leaves loses their token. Their service and their attestations stay.
+fn revoke_token(office: Staff<Text>, edit tx: Tx, person_id: Int) {
+  people = access.people_for_office(office)
+  tx.must_change("update {people} set token_hash = null where id = {person_id}")
 }
