@@ -1,0 +1,242 @@
+// Adds up an engineer's days toward one requirement. A ledger has one slot for each calendar day,
+// so however the records overlap, no day can count twice.
+import time { DayNumber }
+import ./credit { Credit, DayAboard, Requirement, points_per_day }
+
+// No date is earlier than this.
+const dawn = -719_528
+
+// ## What the answer should be
+
+// The credit of the one record that counts for `day`.
+pub spec fn best_credit(requirement: Requirement, record: [DayAboard], day: Int) -> Credit {
+  // It's the credit of a single record of that day, and no other record of the day beats it.
+  claim result == Credit {} or any aboard in record {
+    aboard.day == day and requirement.credit_for(aboard) == result
+  }
+
+  claim every aboard in record {
+    if aboard.day == day { not requirement.credit_for(aboard).beats(result) }
+  }
+
+  last = record.last() else return Credit {}
+  best = best_credit(requirement, record[..record.size - 1], day)
+  credit = requirement.credit_for(last)
+  if last.day == day and credit.beats(best) { credit } else { best }
+}
+
+pub spec data Points { sea: Int, dock: Int }
+
+// The points of the calendar days in `from..to`, before the cap.
+pub spec fn earned(requirement: Requirement, record: [DayAboard], from: Int, to: Int) -> Points {
+  decreases to - from
+  claim result.sea >= 0 and result.dock >= 0
+  claim result.sea + result.dock <= points_per_day * max(to - from, 0)
+
+  if to <= from { return Points { sea: 0, dock: 0 } }
+  before = earned(requirement, record, from, to - 1)
+  credit = best_credit(requirement, record, to - 1)
+  Points { sea: before.sea + credit.sea, dock: before.dock + credit.dock }
+}
+
+pub spec fn in_window(requirement: Requirement, record: [DayAboard], day: Int) -> Points {
+  from = if requirement.window_days is some(size) { day + 1 - size } else { dawn }
+  earned(requirement, record, from, day + 1)
+}
+
+// The points that count toward the requirement at the end of `day`.
+pub spec fn counted(requirement: Requirement, record: [DayAboard], day: Int) -> Int {
+  points = in_window(requirement, record, day)
+  points.sea + min(points.dock, requirement.dock_cap_days * points_per_day)
+}
+
+// ## The ledger
+
+// How a requirement stands on one day, in points.
+pub data Tally { sea: Int, dock: Int, dock_over_cap: Int, lacking: Int }
+
+data Sums { sea: Int, dock: Int }
+
+// `before[i]` is the sum for the days before `first + i`, so a window takes one subtraction.
+pub type Ledger { requirement: Requirement, first: Int, before: List<Sums> } where before.size > 0
+
+pub spec fn Ledger.is_of(self, requirement: Requirement, record: [DayAboard]) -> Bool {
+  @requirement == requirement
+    and @first >= dawn
+    and (every aboard in record { @first <= aboard.day < @first + @before.size - 1 })
+    and every i in 0..@before.size {
+      @before[i].sea == earned(requirement, record, @first, @first + i).sea
+        and @before[i].dock == earned(requirement, record, @first, @first + i).dock
+    }
+}
+
+pub fn Ledger.new(requirement: Requirement, record: [DayAboard]) -> Ledger {
+  claim result.is_of(requirement, record)
+
+  first = record.min_by(aboard => aboard.day)?.day else 0
+  last = record.max_by(aboard => aboard.day)?.day else 0
+  var before: List<Sums> = [Sums { sea: 0, dock: 0 }]
+  for at, credit in best_credits(requirement, record, first, last) {
+    invariant before.size == at + 1
+    invariant every i in 0..before.size {
+      before[i].sea == earned(requirement, record, first, first + i).sea
+        and before[i].dock == earned(requirement, record, first, first + i).dock
+    }
+
+    before.push(Sums { sea: before[at].sea + credit.sea, dock: before[at].dock + credit.dock })
+  }
+
+  Ledger { requirement, first, before }
+}
+
+// Returns the credit of each day in `first..=last`.
+fn best_credits(
+  requirement: Requirement,
+  record: [DayAboard],
+  first: DayNumber,
+  last: DayNumber,
+) -> List<Credit> {
+  proved require first <= last and every aboard in record { first <= aboard.day <= last }
+  claim result.size == last - first + 1
+  claim every i in 0..result.size { result[i] == best_credit(requirement, record, first + i) }
+
+  var credits = List.filled(last - first + 1, Credit {})
+  for at, aboard in record {
+    invariant credits.size == last - first + 1
+    invariant every i in 0..credits.size {
+      credits[i] == best_credit(requirement, record[..at], first + i)
+    }
+
+    credit = requirement.credit_for(aboard)
+    if credit.beats(credits[aboard.day - first]) { credits[aboard.day - first] = credit }
+  }
+
+  credits
+}
+
+fn Ledger.sums_before(self, day: Int) -> Sums { @before[(day - @first).clamp(0, @before.size - 1)] }
+
+pub fn Ledger.tally(self, day: DayNumber) -> Tally {
+  from = if @requirement.window_days is some(size) { day + 1 - size } else { dawn }
+  (start, end) = (@sums_before(from), @sums_before(day + 1))
+  (sea, all_dock) = (end.sea - start.sea, end.dock - start.dock)
+  dock = min(all_dock, @requirement.dock_cap_days * points_per_day)
+  lacking = max(@requirement.days * points_per_day - sea - dock, 0)
+  Tally { sea, dock, dock_over_cap: all_dock - dock, lacking }
+}
+
+pub fn tally(requirement: Requirement, record: [DayAboard], day: DayNumber) -> Tally {
+  claim result.sea == in_window(requirement, record, day).sea
+  claim result.sea + result.dock == counted(requirement, record, day)
+  claim result.dock + result.dock_over_cap == in_window(requirement, record, day).dock
+  claim result.lacking == max(requirement.days * points_per_day - result.sea - result.dock, 0)
+
+  // Dock time never contributes more than its cap.
+  claim result.dock <= requirement.dock_cap_days * points_per_day
+
+  // No calendar day counts twice: there's at most a day's credit for each date that was served.
+  claim result.sea + result.dock <= points_per_day * dates_served(record, dawn, day + 1)
+
+  ledger = Ledger(requirement, record)
+  proof tally_is_right(ledger, requirement, record, day)
+  proof one_day_for_each_date(requirement, record, dawn, day + 1)
+  ledger.tally(day)
+}
+
+// ## Proofs
+
+// How many of the dates in `from..to` have a record, however many each has.
+pub spec fn dates_served(record: [DayAboard], from: Int, to: Int) -> Int {
+  decreases to - from
+
+  if to <= from { return 0 }
+  dates_served(record, from, to - 1)
+    + if record.any(aboard => aboard.day == to - 1) { 1 } else { 0 }
+}
+
+proof fn one_day_for_each_date(requirement: Requirement, record: [DayAboard], from: Int, to: Int) {
+  decreases to - from
+  claim earned(requirement, record, from, to).sea + earned(requirement, record, from, to).dock
+    <= points_per_day * dates_served(record, from, to)
+
+  if from < to { one_day_for_each_date(requirement, record, from, to - 1) }
+}
+
+pub proof fn earned_splits(
+  requirement: Requirement,
+  record: [DayAboard],
+  from: Int,
+  cut: Int,
+  to: Int,
+) {
+  require from <= cut <= to
+  decreases to - cut
+  claim earned(requirement, record, from, to).sea
+    == earned(requirement, record, from, cut).sea + earned(requirement, record, cut, to).sea
+  claim earned(requirement, record, from, to).dock
+    == earned(requirement, record, from, cut).dock + earned(requirement, record, cut, to).dock
+
+  if cut < to { earned_splits(requirement, record, from, cut, to - 1) }
+}
+
+pub proof fn nothing_ashore(requirement: Requirement, record: [DayAboard], from: Int, to: Int) {
+  require every aboard in record { not (from <= aboard.day < to) }
+  decreases to - from
+  claim earned(requirement, record, from, to) == Points { sea: 0, dock: 0 }
+
+  if from < to { nothing_ashore(requirement, record, from, to - 1) }
+}
+
+proof fn sums_are_right(ledger: Ledger, requirement: Requirement, record: [DayAboard], day: Int) {
+  require ledger.is_of(requirement, record)
+  claim ledger.sums_before(day).sea == earned(requirement, record, ledger.first, day).sea
+  claim ledger.sums_before(day).dock == earned(requirement, record, ledger.first, day).dock
+
+  end = ledger.first + ledger.before.size - 1
+  if day > end {
+    earned_splits(requirement, record, ledger.first, end, day)
+    nothing_ashore(requirement, record, end, day)
+  }
+}
+
+// A span's points are the difference of two running totals that begin by the first record.
+proof fn earned_by_difference(
+  requirement: Requirement,
+  record: [DayAboard],
+  first: Int,
+  from: Int,
+  to: Int,
+) {
+  require from <= to, every aboard in record { first <= aboard.day }
+  claim earned(requirement, record, from, to).sea
+    == earned(requirement, record, first, to).sea - earned(requirement, record, first, from).sea
+  claim earned(requirement, record, from, to).dock
+    == earned(requirement, record, first, to).dock - earned(requirement, record, first, from).dock
+
+  if first <= from {
+    earned_splits(requirement, record, first, from, to)
+  } else {
+    earned_splits(requirement, record, from, min(first, to), to)
+    nothing_ashore(requirement, record, from, min(first, to))
+  }
+}
+
+pub proof fn tally_is_right(
+  ledger: Ledger,
+  requirement: Requirement,
+  record: [DayAboard],
+  day: DayNumber,
+) {
+  require ledger.is_of(requirement, record)
+  claim ledger.tally(day).sea == in_window(requirement, record, day).sea
+  claim ledger.tally(day).sea + ledger.tally(day).dock == counted(requirement, record, day)
+  claim ledger.tally(day).dock + ledger.tally(day).dock_over_cap
+    == in_window(requirement, record, day).dock
+  claim ledger.tally(day).lacking
+    == max(requirement.days * points_per_day - counted(requirement, record, day), 0)
+
+  from = if requirement.window_days is some(size) { day + 1 - size } else { dawn }
+  sums_are_right(ledger, requirement, record, from)
+  sums_are_right(ledger, requirement, record, day + 1)
+  earned_by_difference(requirement, record, ledger.first, from, day + 1)
+}
