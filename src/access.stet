@@ -4,10 +4,13 @@
 import json { Json }
 import keys
 import sql { Row }
+import time { Date }
 import server/auth
 import server/http { SignedIn, Staff }
 import server/row_ids { Id }
 import server/tables
+import ./credit { Kilowatts }
+import ./history { Stopped }
 
 // ## Callers
 
@@ -58,3 +61,60 @@ pub fn people_for_office(office: Staff<Text>) -> sql.Writable<People, sql.Everyo
 }
 
 pub fn own_person(caller: SignedIn<Text>) -> sql.Rows<People> { People.readable(caller.owner()) }
+
+// ## Vessels
+// Everyone who is signed in may read these, and only the office may change them.
+
+pub type Vessels {}
+pub data Vessel is Json, Row { id: Id<Vessels>, name: Text }
+
+Vessels is tables.Unowned {
+  name = "vessel"
+  Public = Vessel
+}
+
+pub Vessels is row_ids.Table {
+  Key = Int
+  fn column() -> row_ids.Column { Vessels.whole().ids_in("id") }
+}
+
+pub fn vessels() -> sql.Rows<Vessel> { Vessels.readable() }
+
+pub fn vessels_for_office(office: Staff<Text>) -> sql.Writable<Vessels, sql.Everyone> {
+  Vessels.whole().for_staff(office)
+}
+
+pub type Ratings {}
+pub data RatingRow is Json, Row { vessel_id: Int, from_day: Date, kw: Kilowatts }
+
+Ratings is tables.Unowned {
+  name = "rating"
+  Public = RatingRow
+}
+
+pub fn ratings() -> sql.Rows<RatingRow> { Ratings.readable() }
+
+pub fn ratings_for_office(office: Staff<Text>) -> sql.Writable<Ratings, sql.Everyone> {
+  Ratings.whole().for_staff(office)
+}
+
+pub type Stoppages {}
+
+pub data StoppageRow is Json, Row {
+  id: Int,
+  vessel_id: Int,
+  status: Stopped,
+  first_day: Date,
+  last_day: Date,
+}
+
+Stoppages is tables.Unowned {
+  name = "stoppage"
+  Public = StoppageRow
+}
+
+pub fn stoppages() -> sql.Rows<StoppageRow> { Stoppages.readable() }
+
+pub fn stoppages_for_office(office: Staff<Text>) -> sql.Writable<Stoppages, sql.Everyone> {
+  Stoppages.whole().for_staff(office)
+}

@@ -23,5 +23,26 @@ pub Migrations is db.Schema {
         insert into person (staff_number, name, role) values ('admin', 'admin', 'office')
         """,
     ),
+    db.step(
+      "create_vessel",
+      """
+        create table vessel (id bigserial primary key, name text not null);
+        create table rating (
+          vessel_id bigint not null references vessel,
+          from_day date not null,
+          kw integer not null check (kw >= 0),
+          primary key (vessel_id, from_day));
+        create table stoppage (
+          id bigserial primary key,
+          vessel_id bigint not null references vessel,
+          status text not null check (status in ('in_dock', 'laid_up')),
+          first_day date not null,
+          last_day date not null check (last_day >= first_day),
+          constraint one_status_a_day exclude using gist (
+            int8range(vessel_id, vessel_id, '[]') with &&,
+            daterange(first_day, last_day, '[]') with &&));
+        create index stoppage_by_vessel on stoppage (vessel_id, first_day)
+        """,
+    ),
   ]
 }

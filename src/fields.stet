@@ -1,7 +1,16 @@
 // Types that the requests and replies of several modules share.
+import error
+import time { Date }
 import server/owned
 
 pub type Name = Text where 1 <= it.char_count() <= 100
 
 // A list's `after` and `limit`, from the query string.
 pub type Paging = owned.Wanted<100>
+
+// A forecast looks at every day up to a posting's end, so dates have a range.
+pub type CalendarDate = Date where 1950 <= it.year <= 2099, "must be in the years 1950 to 2099"
+
+pub fn over_quota(take limit: error.Sentence) -> error.Error {
+  error.conflict(limit, code: "over_quota")
+}

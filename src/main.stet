@@ -12,9 +12,11 @@ import server/http
 import ./access { Role }
 import ./database
 import ./people
+import ./vessels
 
 fn add_routes(edit router: http.Router<Text>) {
   people.add_routes(edit router)
+  vessels.add_routes(edit router)
   router.health("/healthz", () => true)
 }
 

@@ -60,3 +60,60 @@ test "only the office hands out tokens, and each works until it's replaced or re
     expect renewed.get("/me").status() == 401
   })
 }
+
+// ## Vessels
+
+fn set_power(vessel: Int, from_day: Str, kw: Int) -> Reply {
+  office().put("/vessels/{vessel}/power/{from_day}", json.object().put("kw", kw).finish())
+}
+
+fn add_vessel(name: Str, kw: Int = 3000) -> Int {
+  id = office().post("/vessels", json.object().put("name", name).finish()).int_at("id")
+  expect set_power(id, "2000-01-01", kw).status() == 204
+  id
+}
+
+fn stoppage_json(first_day: Str, last_day: Str, status: Str = "in_dock") -> Text {
+  json.object().put("status", status).put("first_day", first_day).put("last_day", last_day).finish()
+}
+
+fn stop(vessel: Int, first_day: Str, last_day: Str, status: Str = "in_dock") -> Reply {
+  office().post("/vessels/{vessel}/stoppages", stoppage_json(first_day, last_day, status))
+}
+
+test "the office records and corrects a vessel's power" {
+  with_server(() => {
+    (ann, tern) = (add_engineer("ann"), add_vessel("Tern"))
+    for kw in [900, 750] { expect set_power(tern, "1990-01-01", kw).status() == 204 }
+    expect set_power(tern, "1990-01-01", -1).status() == 400
+    expect set_power(tern + 1, "1990-01-01", 750).status() == 404
+    expect ann.client.put("/vessels/{tern}/power/1990-01-01", `{"kw":9000}`).status() == 403
+
+    shown = ann.client.get("/vessels/{tern}")
+    expect shown.int_at("power.size") == 2 and shown.int_at("power.0.kw") == 750
+    expect office().delete("/vessels/{tern}/power/1990-01-01").status() == 204
+    expect ann.client.get("/vessels/{tern}").int_at("power.0.kw") == 3000
+  })
+}
+
+test "a vessel has one status on each day" {
+  with_server(() => {
+    (tern, skua) = (add_vessel("Tern"), add_vessel("Skua"))
+    id = stop(tern, "2026-01-01", "2026-01-10").int_at("id")
+    expect stop(tern, "2026-01-10", "2026-01-20", "laid_up").text_at("code") == "overlap"
+    expect stop(tern, "2026-01-11", "2026-01-20", "laid_up").status() == 201
+    expect stop(skua, "2026-01-01", "2026-01-10").status() == 201
+    expect office()
+        .put("/stoppages/{id}", stoppage_json("2026-01-01", "2026-01-11"))
+        .text_at("code")
+      == "overlap"
+    expect office().put("/stoppages/{id}", stoppage_json("2026-01-02", "2026-01-10")).status()
+      == 200
+
+    expect stop(tern, "2026-03-02", "2026-03-01").status() == 400
+    expect stop(tern, "2026-03-01", "2026-03-02", "at_sea").status() == 400
+    expect stop(tern, "2026-03-01", "2100-01-01").status() == 400
+    expect office().delete("/stoppages/{id}").status() == 204
+    expect office().get("/vessels/{tern}").int_at("stoppages.size") == 1
+  })
+}
