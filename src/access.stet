@@ -1,14 +1,16 @@
 // Who is calling, and which rows they may reach. A statement takes each table from one of these
 // functions, so a handler can't forget whose rows they are.
 
+import error
 import json { Json }
 import keys
 import sql { Row }
 import time { Date }
 import server/auth
-import server/http { SignedIn, Staff }
+import server/http { MaybeStaff, SignedIn, Staff }
 import server/row_ids { Id }
 import server/tables
+import server/verbs
 import ./credit { Kilowatts }
 import ./history { Stopped }
 
@@ -38,6 +40,21 @@ pub fn sign_in(request: http.SignInRequest, admin_token: keys.Key) -> auth.SignI
     owner = People.whole().find_by_token<TokenOwner>("token_hash", hash) else return :unknown
     :found("{owner.id}", Int(owner.role))
   })
+}
+
+fn id_of(caller: SignedIn<Text>) -> Int {
+  caller.id.to_int() else panic("sign_in gives a row's id")
+}
+
+// A caller who serves aboard. The office can neither submit service nor attest to it.
+pub check Engineer { pub readonly id: Int }
+
+pub Engineer is verbs.Caller<Text> {
+  checks = ["engineer"]
+  fn admit(take by: SignedIn<Text>, _given: (), edit _tx: verbs.NoDatabase) -> Engineer {
+    if by.role != Int(Role.engineer) { fail error.forbidden("Only an engineer can do that.") }
+    Engineer { id: id_of(by) }
+  }
 }
 
 // ## People
@@ -117,4 +134,28 @@ pub fn stoppages() -> sql.Rows<StoppageRow> { Stoppages.readable() }
 
 pub fn stoppages_for_office(office: Staff<Text>) -> sql.Writable<Stoppages, sql.Everyone> {
   Stoppages.whole().for_staff(office)
+}
+
+// ## Periods aboard
+
+pub type Periods {}
+
+Periods is tables.Shared {
+  name = "period"
+  fixed = ["engineer_id", "vessel_id", "rank", "first_day", "last_day"]
+}
+
+pub Periods is row_ids.Table {
+  Key = Int
+  fn column() -> row_ids.Column { Periods.whole().ids_in("id") }
+}
+
+pub fn own_periods(engineer: Engineer) -> sql.Writable<Periods, sql.Everyone> {
+  Periods.rows().restrict_to("engineer_id = {engineer.id}")
+}
+
+// The office sees everyone's, and an engineer their own.
+pub fn visible_periods(user: MaybeStaff<Text>) -> sql.Rows<Periods> {
+  if user.staff is not none { return Periods.rows().read_only() }
+  Periods.rows().where("engineer_id = {id_of(user.caller)}").read_only()
 }

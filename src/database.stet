@@ -44,5 +44,21 @@ pub Migrations is db.Schema {
         create index stoppage_by_vessel on stoppage (vessel_id, first_day)
         """,
     ),
+    db.step(
+      "create_period",
+      """
+        create table period (
+          id bigserial primary key,
+          engineer_id bigint not null references person,
+          vessel_id bigint not null references vessel,
+          rank text not null,
+          first_day date not null,
+          last_day date not null check (last_day >= first_day),
+          state text not null default 'pending'
+            check (state in ('pending', 'attested', 'rejected', 'voided')));
+        create index period_by_engineer on period (engineer_id, id);
+        create index period_by_vessel on period (vessel_id, id)
+        """,
+    ),
   ]
 }

@@ -14,3 +14,6 @@ pub type CalendarDate = Date where 1950 <= it.year <= 2099, "must be in the year
 pub fn over_quota(take limit: error.Sentence) -> error.Error {
   error.conflict(limit, code: "over_quota")
 }
+
+// Days begin at midnight UTC, wherever a vessel is.
+pub fn today() -> Date { time.date(Clock.now()) }

@@ -12,11 +12,13 @@ import server/http
 import ./access { Role }
 import ./database
 import ./people
+import ./periods
 import ./vessels
 
 fn add_routes(edit router: http.Router<Text>) {
   people.add_routes(edit router)
   vessels.add_routes(edit router)
+  periods.add_routes(edit router)
   router.health("/healthz", () => true)
 }
 

@@ -117,3 +117,54 @@ test "a vessel has one status on each day" {
     expect office().get("/vessels/{tern}").int_at("stoppages.size") == 1
   })
 }
+
+// ## Periods aboard
+
+fn aboard(vessel: Int, first_day: Str, last_day: Str, rank: Str = "third") -> json.Writer {
+  json.object()
+    .put("vessel_id", vessel)
+    .put("rank", rank)
+    .put("first_day", first_day)
+    .put("last_day", last_day)
+}
+
+fn Engineer.submit(self, vessel: Int, first_day: Str, last_day: Str, rank: Str = "third") -> Reply {
+  @client.post("/periods", aboard(vessel, first_day, last_day, rank).finish())
+}
+
+test "an engineer submits a period, which only they can withdraw" {
+  with_server(() => {
+    (ann, bo, tern) = (add_engineer("ann"), add_engineer("bo"), add_vessel("Tern"))
+    id = ann.submit(tern, "2027-01-01", "2027-03-01").int_at("id")
+    path = "/periods/{id}"
+    expect ann.client.get(path).text_at("state") == "pending"
+    expect office().get("/periods?engineer_id={ann.id}&state=pending").int_at("items.size") == 1
+    expect office().get("/periods?engineer_id={bo.id}").int_at("items.size") == 0
+    expect bo.client.get("/periods").int_at("items.size") == 0
+    expect bo.client.get(path).status() == 404 and bo.client.delete(path).status() == 404
+    expect office().delete(path).status() == 403
+    expect ann.client.delete(path).status() == 204 and ann.client.get(path).status() == 404
+  })
+}
+
+test "a period has to be in order, in the past, on a known vessel and within the quota" {
+  with_server(() => {
+    (ann, tern) = (add_engineer("ann"), add_vessel("Tern"))
+    expect ann.submit(tern, "2027-01-02", "2027-01-01").status() == 400
+    expect ann.submit(tern, "2027-01-01", "2027-03-02").text_at("code") == "in_future"
+    expect ann.submit(tern, "2027-01-01", "2027-01-02", "admiral").status() == 400
+    expect ann.submit(tern + 1, "2027-01-01", "2027-01-02").status() == 404
+    expect ann.submit(tern, "1950-01-01", "2026-12-31").status() == 201
+    expect ann.submit(tern, "1950-01-01", "2026-12-31").text_at("code") == "over_quota"
+  })
+}
+
+test "a retry doesn't submit twice, even if a reply is lost" {
+  with_server(() => {
+    (ann, tern) = (add_engineer("ann"), add_vessel("Tern"))
+    retrying = Engineer { id: ann.id, client: ann.client.with_header("idempotency-key", "k") }
+    _ = simulate(only: [:lost_reply], () => retrying.submit(tern, "2027-01-01", "2027-01-31"))
+    expect retrying.submit(tern, "2027-01-01", "2027-01-31").status() == 201
+    expect ann.client.get("/periods").int_at("items.size") == 1
+  })
+}

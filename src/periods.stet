@@ -1,0 +1,103 @@
+// Engineers submit their periods aboard. A period is never edited, so that what a chief has read is
+// what they attest to.
+import error
+import json { Json }
+import sql { Row }
+import time { Date }
+import server/db { Page, Tx }
+import server/http { Created, MaybeStaff }
+import server/row
+import server/row_ids { Id }
+import server/verbs { Verbs }
+import ./access { Engineer, Periods }
+import ./credit { Rank }
+import ./fields { CalendarDate, Paging }
+import ./history { Span }
+import ./vessels
+
+const max_periods = 2000
+const max_days = 36_600
+
+pub fn add_routes(edit router: http.Router<Text>) {
+  router.change("POST /periods", submit)
+  router.read("GET /periods", list_periods)
+  router.read("GET /periods/:period_id", show_period)
+  router.change("DELETE /periods/:period_id", withdraw)
+}
+
+pub type State = pending | attested | rejected | voided
+pub State is Json
+pub State is Row
+
+pub data Period is Json, Row {
+  id: Id<Periods>,
+  engineer_id: Int,
+  vessel_id: Int,
+  rank: Rank,
+  first_day: Date,
+  last_day: Date,
+  state: State,
+}
+
+data NewPeriod is Json {
+  vessel_id: Int,
+  rank: Rank,
+  first_day: CalendarDate,
+  last_day: CalendarDate,
+} where first_day <= last_day, "ends before it begins"
+
+// Periods may overlap, as on a day when someone leaves one vessel and joins another.
+fn submit(engineer: Engineer, edit tx: Tx, new: NewPeriod) -> Created<Period> {
+  if new.last_day > fields.today() {
+    fail error.bad_request("A period can't include days that are still to come.", code: "in_future")
+  }
+
+  _ = vessels.find(edit tx, new.vessel_id)
+  check_quota(edit tx, engineer, Span(new.first_day, new.last_day))
+  Created(row.required(tx.execute_one<Period>("""
+    insert into {access.own_periods(engineer)} (engineer_id, vessel_id, rank, first_day, last_day)
+    values ({engineer.id}, {new.vessel_id}, {new.rank}, {new.first_day}, {new.last_day})
+    returning *
+    """)))
+}
+
+data Usage is Row { periods: Int, days: Int }
+
+// This bounds the work of counting one person's service.
+fn check_quota(edit tx: Tx, engineer: Engineer, new: Span) {
+  used = row.required(tx.one<Usage>("""
+    select count(*) as periods,
+      coalesce(sum(last_day - first_day + 1) filter (where state in ('pending', 'attested')), 0) as days
+    from {access.own_periods(engineer)}
+    """))
+  if used.periods >= max_periods or used.days > max_days - new.size() {
+    fail fields.over_quota("An engineer can have 2,000 periods, of 36,600 days in all.")
+  }
+}
+
+data Filter is http.Query { engineer_id: Int? = none, vessel_id: Int? = none, state: State? = none }
+
+fn list_periods(user: MaybeStaff<Text>, filter: Filter, paging: Paging) -> Page<Period> {
+  var rows = access.visible_periods(user)
+  if filter.engineer_id is some(id) { rows = rows.where("engineer_id = {id}") }
+  if filter.vessel_id is some(id) { rows = rows.where("vessel_id = {id}") }
+  if filter.state is some(state) { rows = rows.where("state = {state}") }
+  db.page<Period>(rows, "id", paging.page())
+}
+
+fn show_period(user: MaybeStaff<Text>, period_id: Int) -> Period {
+  error.found(db.find<Period>(access.visible_periods(user), period_id))
+}
+
+pub fn Period.must_be_pending(self) {
+  if @state != :pending {
+    fail error.conflict("That period has been decided.", code: "decided")
+  }
+}
+
+fn withdraw(engineer: Engineer, edit tx: Tx, period_id: Int) {
+  periods = access.own_periods(engineer)
+  period = error.found(tx.find<Period>(periods, period_id))
+  period.must_be_pending()
+  tx.delete(periods, period)
+}
