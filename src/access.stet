@@ -42,9 +42,9 @@ pub fn sign_in(request: http.SignInRequest, admin_token: keys.Key) -> auth.SignI
   })
 }
 
-fn id_of(caller: SignedIn<Text>) -> Int {
-  caller.id.to_int() else panic("sign_in gives a row's id")
-}
+fn person_id(caller_id: Str) -> Int { caller_id.to_int() else panic("sign_in gives a row's id") }
+
+pub fn id_in_office(office: Staff<Text>) -> Int { person_id(office.id) }
 
 // A caller who serves aboard. The office can neither submit service nor attest to it.
 pub check Engineer { pub readonly id: Int }
@@ -53,7 +53,7 @@ pub Engineer is verbs.Caller<Text> {
   checks = ["engineer"]
   fn admit(take by: SignedIn<Text>, _given: (), edit _tx: verbs.NoDatabase) -> Engineer {
     if by.role != Int(Role.engineer) { fail error.forbidden("Only an engineer can do that.") }
-    Engineer { id: id_of(by) }
+    Engineer { id: person_id(by.id) }
   }
 }
 
@@ -136,6 +136,12 @@ pub fn stoppages_for_office(office: Staff<Text>) -> sql.Writable<Stoppages, sql.
   Stoppages.whole().for_staff(office)
 }
 
+pub type Chiefs {}
+Chiefs is tables.Shared { name = "chief" }
+
+pub fn chiefs() -> sql.Rows<Chiefs> { Chiefs.rows().read_only() }
+pub fn chiefs_for_office(_: Staff<Text>) -> sql.Writable<Chiefs, sql.Everyone> { Chiefs.rows() }
+
 // ## Periods aboard
 
 pub type Periods {}
@@ -154,8 +160,22 @@ pub fn own_periods(engineer: Engineer) -> sql.Writable<Periods, sql.Everyone> {
   Periods.rows().restrict_to("engineer_id = {engineer.id}")
 }
 
-// The office sees everyone's, and an engineer their own.
+// Other people's service on the vessels where the caller is a chief.
+pub fn periods_to_decide(chief: Engineer) -> sql.Writable<Periods, sql.Everyone> {
+  Periods.rows().where(on_vessels_of(chief)).where("engineer_id <> {chief.id}")
+}
+
+fn on_vessels_of(chief: Engineer) -> sql.Where<Periods> {
+  "vessel_id in (select chief.vessel_id from {chiefs()} where chief.chief_id = {chief.id})"
+}
+
+pub fn periods_seen_by(engineer: Engineer) -> sql.Rows<Periods> {
+  Periods.rows().where_any(["engineer_id = {engineer.id}", on_vessels_of(engineer)]).read_only()
+}
+
+pub fn periods_for_office(_: Staff<Text>) -> sql.Writable<Periods, sql.Everyone> { Periods.rows() }
+
 pub fn visible_periods(user: MaybeStaff<Text>) -> sql.Rows<Periods> {
-  if user.staff is not none { return Periods.rows().read_only() }
-  Periods.rows().where("engineer_id = {id_of(user.caller)}").read_only()
+  if user.staff is some(office) { return periods_for_office(office).read_only() }
+  periods_seen_by(Engineer { id: person_id(user.caller.id) })
 }

@@ -1,5 +1,6 @@
 // The tables. The rules that they keep hold for every route, and for every copy of the server.
 import server/db
+import server/db_rules
 import server/idempotency_sql
 
 pub type Migrations {}
@@ -60,5 +61,35 @@ pub Migrations is db.Schema {
         create index period_by_vessel on period (vessel_id, id)
         """,
     ),
+    db.step(
+      "add_attestation",
+      """
+        create table chief (
+          vessel_id bigint not null references vessel,
+          chief_id bigint not null references person,
+          primary key (vessel_id, chief_id));
+        create index chief_by_person on chief (chief_id);
+        alter table period
+          add decided_by bigint references person,
+          add decided_at timestamptz,
+          add voided_by bigint references person,
+          add voided_at timestamptz,
+          add constraint not_own_service check (decided_by <> engineer_id),
+          add constraint decided_by_someone check ((state = 'pending') = (decided_by is null))
+        """,
+    ),
+    db_rules.on_insert("period_begins_pending", "period", "new.state = 'pending'"),
+    db_rules.on_update(
+      "period_is_decided_once_by_a_chief",
+      "period",
+      """
+        (new.engineer_id, new.vessel_id, new.rank, new.first_day, new.last_day)
+          = (old.engineer_id, old.vessel_id, old.rank, old.first_day, old.last_day)
+        and (old.state = 'pending' and new.state in ('attested', 'rejected') and exists (
+            select 1 from chief where vessel_id = new.vessel_id and chief_id = new.decided_by)
+          or old.state = 'attested' and new.state = 'voided' and new.decided_by = old.decided_by)
+        """,
+    ),
+    db_rules.on_delete("decided_period_is_kept", "period", "old.state = 'pending'"),
   ]
 }

@@ -12,6 +12,7 @@ import server/http
 import ./access { Role }
 import ./database
 import ./people
+import ./attestation
 import ./periods
 import ./vessels
 
@@ -19,6 +20,7 @@ fn add_routes(edit router: http.Router<Text>) {
   people.add_routes(edit router)
   vessels.add_routes(edit router)
   periods.add_routes(edit router)
+  attestation.add_routes(edit router)
   router.health("/healthz", () => true)
 }
 

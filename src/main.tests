@@ -2,6 +2,8 @@
 // begins on 2027-03-01.
 import json
 import keys { FakeKeys }
+import sql
+import tasks
 import server/db { Schema }
 import server/scenarios { Reply, TestClient, anonymous, as_user }
 import server/test_db
@@ -166,5 +168,107 @@ test "a retry doesn't submit twice, even if a reply is lost" {
     _ = simulate(only: [:lost_reply], () => retrying.submit(tern, "2027-01-01", "2027-01-31"))
     expect retrying.submit(tern, "2027-01-01", "2027-01-31").status() == 201
     expect ann.client.get("/periods").int_at("items.size") == 1
+  })
+}
+
+// ## Attestation
+
+fn add_chief(name: Str, vessels: [Int]) -> Engineer {
+  chief = add_engineer(name)
+  for id in vessels {
+    expect office().put("/vessels/{id}/chiefs/{chief.id}", "").status() == 204
+  }
+
+  chief
+}
+
+fn Engineer.attest(self, period: Int) -> Reply { @client.post("/periods/{period}/attest", "") }
+
+test "nobody attests to their own service, not even the vessel's chief" {
+  with_server(() => {
+    tern = add_vessel("Tern")
+    (cy, relief) = (add_chief("cy", [tern]), add_chief("relief", [tern]))
+    id = cy.submit(tern, "2027-01-01", "2027-01-31", "chief").int_at("id")
+    expect cy.attest(id).text_at("code") == "own_service"
+    expect cy.client.get("/periods/{id}").text_at("state") == "pending"
+    expect relief.attest(id).int_at("decided_by") == relief.id
+  })
+}
+
+test "only a current chief of the vessel sees a period and decides it" {
+  with_server(() => {
+    (ann, tern, skua) = (add_engineer("ann"), add_vessel("Tern"), add_vessel("Skua"))
+    (cy, di) = (add_chief("cy", [tern]), add_chief("di", [skua]))
+    id = ann.submit(tern, "2027-01-01", "2027-01-31").int_at("id")
+    expect office().get("/vessels/{tern}").json_at("chief_ids") == "[{cy.id}]"
+    expect office().put("/vessels/{tern}/chiefs/1", "").status() == 404
+    expect di.client.put("/vessels/{tern}/chiefs/{di.id}", "").status() == 403
+    expect di.attest(id).status() == 404 and di.client.get("/periods").int_at("items.size") == 0
+    expect office().post("/periods/{id}/attest", "").status() == 403
+    expect cy.client.get("/periods?state=pending").int_at("items.0.id") == id
+    expect cy.client.delete("/periods/{id}").status() == 404
+
+    expect office().delete("/vessels/{tern}/chiefs/{cy.id}").status() == 204
+    expect cy.attest(id).status() == 404 and cy.client.get("/periods/{id}").status() == 404
+  })
+}
+
+test "a decision is final, except that the office can void an attestation" {
+  with_server(() => {
+    (ann, tern) = (add_engineer("ann"), add_vessel("Tern"))
+    cy = add_chief("cy", [tern])
+    good = ann.submit(tern, "2027-01-01", "2027-01-31").int_at("id")
+    bad = ann.submit(tern, "2027-02-01", "2027-02-28").int_at("id")
+    expect cy.attest(good).text_at("state") == "attested"
+    expect cy.client.post("/periods/{bad}/reject", "").text_at("state") == "rejected"
+    expect cy.attest(bad).text_at("code") == "decided"
+    expect ann.client.delete("/periods/{good}").text_at("code") == "decided"
+
+    expect cy.client.post("/periods/{good}/void", "").status() == 403
+    expect office().post("/periods/{bad}/void", "").text_at("code") == "not_attested"
+    expect office().post("/periods/{good}/void", "").int_at("voided_by") == 1
+    expect cy.attest(good).text_at("code") == "decided"
+  })
+}
+
+test "of an attestation, a rejection and a withdrawal at once, only one happens" {
+  with_server(() => {
+    (ann, tern) = (add_engineer("ann"), add_vessel("Tern"))
+    (cy, di) = (add_chief("cy", [tern]), add_chief("di", [tern]))
+    id = ann.submit(tern, "2027-01-01", "2027-01-31").int_at("id")
+    statuses = tasks.map_index(3, i => match i {
+      0 => cy.attest(id).status()
+      1 => di.client.post("/periods/{id}/reject", "").status()
+      else => ann.client.delete("/periods/{id}").status()
+    })
+
+    expect statuses.count(status => status is 200 | 204) == 1
+    expect statuses.count(status => status is 404 | 409) == 2
+  })
+}
+
+fn database_accepts(statement: sql.Statement) -> Bool {
+  with db.Pool = db.new_pool(), db.Db = test_db.of_scene() {
+    db.transaction(tx => tx.execute(statement)) catch _ { return false }
+  }
+
+  true
+}
+
+test "the database itself refuses a false attestation, or a change to a true one" {
+  with_server(() => {
+    tern = add_vessel("Tern")
+    (ann, cy, di) = (add_engineer("ann"), add_chief("cy", [tern]), add_chief("di", [tern]))
+    expect cy.submit(tern, "2027-01-01", "2027-01-31").status() == 201
+    expect not database_accepts("update period set state = 'attested'")
+    expect not database_accepts("update period set state = 'attested', decided_by = {cy.id}")
+    expect not database_accepts("update period set state = 'attested', decided_by = {ann.id}")
+    expect database_accepts("update period set state = 'attested', decided_by = {di.id}")
+    expect not database_accepts("update period set last_day = last_day + 1")
+    expect not database_accepts("delete from period")
+    expect not database_accepts("""
+      insert into period (engineer_id, vessel_id, rank, first_day, last_day, state, decided_by)
+      select engineer_id, vessel_id, rank, first_day, last_day, state, decided_by from period
+      """)
   })
 }

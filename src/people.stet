@@ -1,11 +1,12 @@
 // The office adds people, and hands out their tokens.
 import error
 import json { Json }
+import sql
 import server/auth
 import server/db { Page, Tx }
 import server/http { Created, SignedIn, Staff }
 import server/verbs { Verbs }
-import ./access { Person, Role }
+import ./access { People, Person, Role }
 import ./fields { Name, Paging }
 
 pub fn add_routes(edit router: http.Router<Text>) {
@@ -16,6 +17,12 @@ pub fn add_routes(edit router: http.Router<Text>) {
   // A token is never stored, so a retry can't be sent the same one. It gets a new one.
   router.change("POST /people/:person_id/token", replace_token, key: :ignored)
   router.change("DELETE /people/:person_id/token", revoke_token)
+}
+
+// Fails with 404 unless `among` has that person, and they're an engineer.
+pub fn find_engineer(edit tx: Tx, among: sql.Rows<People>, person_id: Int) -> Person {
+  tx.one<Person>("select * from {among} where id = {person_id} and role = 'engineer'")
+    else fail error.not_found("There's no such engineer.")
 }
 
 data NewPerson is Json { staff_number: Name, name: Name, role: Role }

@@ -37,6 +37,10 @@ pub data Period is Json, Row {
   first_day: Date,
   last_day: Date,
   state: State,
+  decided_by: Int?,
+  decided_at: Moment?,
+  voided_by: Int?,
+  voided_at: Moment?,
 }
 
 data NewPeriod is Json {

@@ -47,6 +47,7 @@ fn list_vessels(_: SignedIn<Text>, paging: Paging) -> Page<Vessel> {
 data VesselDetail is Json {
   id: Int,
   name: Text,
+  chief_ids: List<Int>,
   power: List<RatingRow>,
   stoppages: List<StoppageRow>,
 }
@@ -55,6 +56,9 @@ fn show_vessel(_: SignedIn<Text>, edit tx: Tx, vessel_id: Int) -> VesselDetail {
   VesselDetail {
     id: vessel_id,
     name: find(edit tx, vessel_id).name,
+    chief_ids: tx.all<Int>(
+      "select chief_id from {access.chiefs()} where vessel_id = {vessel_id} order by chief_id"
+    ),
     power: tx.all<RatingRow>(
       "select * from {access.ratings()} where vessel_id = {vessel_id} order by from_day"
     ),
