@@ -11,7 +11,7 @@ import server/http { MaybeStaff, SignedIn, Staff }
 import server/row_ids { Id }
 import server/tables
 import server/verbs
-import ./credit { Kilowatts }
+import ./credit { Kilowatts, Requirement }
 import ./history { Stopped }
 
 // ## Callers
@@ -178,4 +178,40 @@ pub fn periods_for_office(_: Staff<Text>) -> sql.Writable<Periods, sql.Everyone>
 pub fn visible_periods(user: MaybeStaff<Text>) -> sql.Rows<Periods> {
   if user.staff is some(office) { return periods_for_office(office).read_only() }
   periods_seen_by(Engineer { id: person_id(user.caller.id) })
+}
+
+// ## Certificates
+// Everyone who is signed in may read these, and only the office may change them.
+
+pub type Certificates {}
+pub data CertificateRow is Json, Row { id: Id<Certificates>, name: Text }
+
+Certificates is tables.Unowned {
+  name = "certificate"
+  Public = CertificateRow
+}
+
+pub Certificates is row_ids.Table {
+  Key = Int
+  fn column() -> row_ids.Column { Certificates.whole().ids_in("id") }
+}
+
+pub fn certificates() -> sql.Rows<CertificateRow> { Certificates.readable() }
+
+pub fn certificates_for_office(office: Staff<Text>) -> sql.Writable<Certificates, sql.Everyone> {
+  Certificates.whole().for_staff(office)
+}
+
+pub type Requirements {}
+pub data RequirementRow is Row { certificate_id: Int, number: Int, requirement: Requirement }
+
+Requirements is tables.Unowned {
+  name = "requirement"
+  Public = RequirementRow
+}
+
+pub fn requirements() -> sql.Rows<RequirementRow> { Requirements.readable() }
+
+pub fn requirements_for_office(office: Staff<Text>) -> sql.Writable<Requirements, sql.Everyone> {
+  Requirements.whole().for_staff(office)
 }

@@ -28,7 +28,7 @@ pub type DayCount = Int where 0 <= it <= 36_600
 pub const points_per_day = 100
 
 // One condition of a certificate, as the company entered it.
-pub data Requirement {
+pub data Requirement is Json, Row {
   days: DayCount,
   min_rank: Rank,
   full_power_kw: Kilowatts,      // From this power up, a day counts fully.

@@ -91,5 +91,23 @@ pub Migrations is db.Schema {
         """,
     ),
     db_rules.on_delete("decided_period_is_kept", "period", "old.state = 'pending'"),
+    db.step(
+      "create_certificate",
+      """
+        create table certificate (id bigserial primary key, name text not null);
+        create table requirement (
+          certificate_id bigint not null references certificate on delete cascade,
+          number integer not null,
+          days integer not null,
+          min_rank text not null,
+          full_power_kw integer not null,
+          part_power_kw integer not null,
+          part_power_percent integer not null,
+          dock_percent integer not null,
+          dock_cap_days integer not null,
+          window_days integer,
+          primary key (certificate_id, number))
+        """,
+    ),
   ]
 }

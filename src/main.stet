@@ -12,6 +12,7 @@ import server/http
 import ./access { Role }
 import ./database
 import ./people
+import ./certificates
 import ./attestation
 import ./periods
 import ./vessels
@@ -21,6 +22,7 @@ fn add_routes(edit router: http.Router<Text>) {
   vessels.add_routes(edit router)
   periods.add_routes(edit router)
   attestation.add_routes(edit router)
+  certificates.add_routes(edit router)
   router.health("/healthz", () => true)
 }
 

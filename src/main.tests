@@ -7,6 +7,7 @@ import tasks
 import server/db { Schema }
 import server/scenarios { Reply, TestClient, anonymous, as_user }
 import server/test_db
+import ./credit { Requirement }
 
 with scenarios
 
@@ -270,5 +271,55 @@ test "the database itself refuses a false attestation, or a change to a true one
       insert into period (engineer_id, vessel_id, rank, first_day, last_day, state, decided_by)
       select engineer_id, vessel_id, rank, first_day, last_day, state, decided_by from period
       """)
+  })
+}
+
+// ## Certificates
+
+const in_all = Requirement {
+  days: 100,
+  min_rank: :third,
+  full_power_kw: 3000,
+  part_power_kw: 750,
+  part_power_percent: 50,
+  dock_percent: 100,
+  dock_cap_days: 10,
+}
+
+const recently = Requirement { ..in_all, days: 30, window_days: 90 }
+
+fn certificate_json(requirements: [Requirement]) -> Text {
+  json.object().put("name", "Second Engineer").put("requirements", requirements).finish()
+}
+
+fn add_certificate(requirements: [Requirement]) -> Int {
+  office().post("/certificates", certificate_json(requirements)).int_at("id")
+}
+
+test "the office enters, replaces and removes a certificate's requirements" {
+  with_server(() => {
+    ann = add_engineer("ann")
+    path = "/certificates/{add_certificate([in_all, recently])}"
+    expect ann.client.get(path).json_at("requirements") == json.encode([in_all, recently])
+    expect ann.client.put(path, certificate_json([recently])).status() == 403
+    expect office().put(path, certificate_json([recently])).status() == 200
+    expect ann.client.get(path).json_at("requirements") == json.encode([recently])
+    expect ann.client.get("/certificates").int_at("items.size") == 1
+
+    expect office().delete(path).status() == 204 and ann.client.get(path).status() == 404
+    expect office().put(path, certificate_json([recently])).status() == 404
+  })
+}
+
+test "requirements that make no sense are refused" {
+  with_server(() => {
+    expect office().post("/certificates", certificate_json([])).status() == 400
+    for bad in [
+      Requirement { ..in_all, days: 0 },
+      Requirement { ..in_all, window_days: 99 },
+      Requirement { ..in_all, part_power_kw: 3001 },
+    ] {
+      expect office().post("/certificates", certificate_json([bad])).status() == 400
+    }
   })
 }
