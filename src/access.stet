@@ -79,6 +79,12 @@ pub fn people_for_office(office: Staff<Text>) -> sql.Writable<People, sql.Everyo
 
 pub fn own_person(caller: SignedIn<Text>) -> sql.Rows<People> { People.readable(caller.owner()) }
 
+// Whose progress the caller may see. A chief sees periods, but not what they add up to.
+pub fn visible_people(user: MaybeStaff<Text>) -> sql.Rows<People> {
+  if user.staff is some(office) { return people_for_office(office).read_only() }
+  own_person(user.caller)
+}
+
 // ## Vessels
 // Everyone who is signed in may read these, and only the office may change them.
 

@@ -17,3 +17,8 @@ pub fn over_quota(take limit: error.Sentence) -> error.Error {
 
 // Days begin at midnight UTC, wherever a vessel is.
 pub fn today() -> Date { time.date(Clock.now()) }
+
+pub type Days = Decimal(2)
+
+// A point is a hundredth of a day.
+pub fn days(points: Int) -> Days { Days.units(points) }

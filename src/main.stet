@@ -12,6 +12,7 @@ import server/http
 import ./access { Role }
 import ./database
 import ./people
+import ./progress
 import ./certificates
 import ./attestation
 import ./periods
@@ -23,6 +24,7 @@ fn add_routes(edit router: http.Router<Text>) {
   periods.add_routes(edit router)
   attestation.add_routes(edit router)
   certificates.add_routes(edit router)
+  progress.add_routes(edit router)
   router.health("/healthz", () => true)
 }
 

@@ -323,3 +323,72 @@ test "requirements that make no sense are refused" {
     }
   })
 }
+
+// ## Progress
+
+// An engineer on a vessel of full power, with a chief to attest for her.
+data Crew { ann: Engineer, chief: Engineer, vessel: Int, certificate: Int }
+
+fn Crew.new(requirements: [Requirement]) -> Crew {
+  vessel = add_vessel("Tern")
+  Crew {
+    ann: add_engineer("ann"),
+    chief: add_chief("cy", [vessel]),
+    vessel,
+    certificate: add_certificate(requirements),
+  }
+}
+
+fn Crew.serve(self, first_day: Str, last_day: Str, rank: Str = "third") -> Int {
+  id = @ann.submit(@vessel, first_day, last_day, rank).int_at("id")
+  expect @chief.attest(id).status() == 200
+  id
+}
+
+fn Crew.path(self) -> Text { "/certificates/{@certificate}/progress/{@ann.id}" }
+fn Crew.progress(self) -> Reply { @ann.client.get(@path()) }
+fn Crew.lacking(self) -> Text { @progress().json_at("requirements.0.lacking_days") }
+
+test "service only counts while it's attested" {
+  with_server(() => {
+    crew = Crew([in_all])
+    id = crew.ann.submit(crew.vessel, "2027-01-01", "2027-01-31").int_at("id")
+    rejected = crew.ann.submit(crew.vessel, "2027-02-01", "2027-02-28").int_at("id")
+    expect crew.chief.client.post("/periods/{rejected}/reject", "").status() == 200
+    expect crew.lacking() == "100.00"
+    expect crew.chief.attest(id).status() == 200 and crew.lacking() == "69.00"
+    expect office().post("/periods/{id}/void", "").status() == 200 and crew.lacking() == "100.00"
+  })
+}
+
+test "progress follows rank, power and dock, and counts an overlap once" {
+  with_server(() => {
+    crew = Crew([in_all, recently])
+    _ = crew.serve("2026-01-01", "2026-01-31", "fourth")
+    _ = crew.serve("2026-02-01", "2026-03-31")
+    _ = crew.serve("2026-03-20", "2026-04-11", "second")
+    expect crew.lacking() == "30.00"
+
+    // These are recorded after the service, and the first and last touch it by one day.
+    _ = stop(crew.vessel, "2026-01-20", "2026-02-01", "laid_up")
+    _ = stop(crew.vessel, "2026-03-01", "2026-03-15")
+    _ = stop(crew.vessel, "2026-04-11", "2026-05-01")
+    _ = set_power(crew.vessel, "2026-04-02", 2999)
+    shown = crew.progress()
+    expect shown.json_at("requirements.0.sea_days") == "48.50"  // 27 + 17 + 9 / 2
+    expect shown.json_at("requirements.0.dock_days") == "10.00"
+    expect shown.json_at("requirements.0.dock_days_over_cap") == "5.50"
+    expect shown.json_at("requirements.0.lacking_days") == "41.50"
+    expect shown.json_at("requirements.1.lacking_days") == "30.00"
+    expect shown.json_at("is_ready") == "false"
+  })
+}
+
+test "only the engineer and the office see her progress" {
+  with_server(() => {
+    crew = Crew([recently])
+    _ = crew.serve("2027-01-31", "2027-03-01")
+    expect office().get(crew.path()).json_at("is_ready") == "true"
+    expect crew.chief.client.get(crew.path()).status() == 404
+  })
+}

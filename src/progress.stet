@@ -1,0 +1,62 @@
+// Shows what an engineer has toward a certificate, and what they lack.
+import json { Json }
+import time { Date }
+import server/db
+import server/http { MaybeStaff }
+import server/verbs { Verbs }
+import ./access { Person }
+import ./career { Career }
+import ./certificates { Certificate }
+import ./credit { Requirement }
+import ./fields { Days }
+import ./ledger
+
+pub fn add_routes(edit router: http.Router<Text>) {
+  router.read("GET /certificates/:certificate_id/progress/:engineer_id", show_progress)
+}
+
+data Progress { engineer: Person, today: Date, is_ready: Bool, requirements: List<Standing> }
+
+Progress is Json { writes_null = true }
+
+data Standing {
+  number: Int,
+  requirement: Requirement,
+  sea_days: Days,
+  dock_days: Days,
+  dock_days_over_cap: Days,
+  lacking_days: Days,
+}
+
+fn show_progress(
+  user: MaybeStaff<Text>,
+  request: http.Request,
+  certificate_id: Int,
+  engineer_id: Int,
+) -> Progress {
+  today = fields.today()
+  (certificate, loaded) = db.snapshot(tx => {
+    (certificates.find(edit tx, certificate_id), career.load(edit tx, user, engineer_id))
+  })
+
+  request.compute(() => progress_of(loaded, certificate, today))
+}
+
+fn progress_of(career: Career, certificate: Certificate, today: Date) -> Progress {
+  attested = career.attested_days()
+  var standings = List<Standing>()
+  for at, requirement in certificate.requirements {
+    tally = ledger.tally(requirement, attested, today.day_number())
+    standings.push(Standing {
+      number: at + 1,
+      requirement,
+      sea_days: fields.days(tally.sea),
+      dock_days: fields.days(tally.dock),
+      dock_days_over_cap: fields.days(tally.dock_over_cap),
+      lacking_days: fields.days(tally.lacking),
+    })
+  }
+
+  is_ready = standings.all(standing => standing.lacking_days == 0)
+  Progress { engineer: career.engineer, today, is_ready, requirements: standings }
+}
