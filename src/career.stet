@@ -8,6 +8,7 @@ import ./credit { DayAboard, Rank }
 import ./history { History, Rating, Span, Stoppage }
 import ./people
 import ./periods { Period }
+import ./stretches { Service }
 
 // Some time on one vessel, in one rank.
 pub data Stay { vessel_id: Int, rank: Rank, span: Span }
@@ -89,4 +90,12 @@ pub fn Career.attested_days(self) -> List<DayAboard> {
   }
 
   days
+}
+
+pub fn Career.services(self) -> List<Service> {
+  @periods.map(period => Service {
+    period_id: period.id.value,
+    is_attested: period.state == :attested,
+    days: @days_of(stay_of(period)),
+  })
 }

@@ -392,3 +392,52 @@ test "only the engineer and the office see her progress" {
     expect crew.chief.client.get(crew.path()).status() == 404
   })
 }
+
+fn Crew.stretches(self) -> List<Text> {
+  shown = @ann.client.get("{@path()}/stretches/1")
+  List.filled_by(shown.int_at("stretches.size"), i => {
+    words = ["first_day", "last_day", "counts", "reason"].map(
+      name => shown.text_at("stretches.{i}.{name}")
+    )
+    "{words.join(" ")} {shown.json_at("stretches.{i}.counted_days")}"
+  })
+}
+
+test "service is cut wherever its reason for counting changes" {
+  with_server(() => {
+    crew = Crew([Requirement { ..in_all, window_days: 425 }])  // It begins on 2026-01-01.
+    _ = crew.serve("2025-12-30", "2026-01-31")
+    _ = crew.serve("2026-01-30", "2026-03-31")
+    _ = crew.serve("2026-05-01", "2026-05-02", "fourth")
+    _ = crew.ann.submit(crew.vessel, "2026-06-01", "2026-06-02")
+    _ = stop(crew.vessel, "2026-01-10", "2026-01-21")
+    _ = stop(crew.vessel, "2026-02-01", "2026-02-02", "laid_up")
+    _ = set_power(crew.vessel, "2026-03-01", 750)
+    _ = set_power(crew.vessel, "2026-03-30", 749)
+
+    unrated = office().post("/vessels", `{"name":"Skua"}`).int_at("id")
+    _ = office().put("/vessels/{unrated}/chiefs/{crew.chief.id}", "")
+    _ = crew.chief.attest(crew.ann.submit(unrated, "2026-07-01", "2026-07-02").int_at("id"))
+    expect crew.stretches() == [
+      "2025-12-30 2025-12-31 not_at_all outside_window 0.00",
+      "2026-01-01 2026-01-09 fully at_sea 9.00",
+      "2026-01-10 2026-01-19 fully in_dock 10.00",
+      "2026-01-20 2026-01-21 not_at_all dock_cap_reached 0.00",
+      "2026-01-22 2026-01-31 fully at_sea 10.00",
+      "2026-01-30 2026-01-31 not_at_all counted_elsewhere 0.00",
+      "2026-02-01 2026-02-02 not_at_all laid_up 0.00",
+      "2026-02-03 2026-02-28 fully at_sea 26.00",
+      "2026-03-01 2026-03-29 partly part_power 14.50",
+      "2026-03-30 2026-03-31 not_at_all power_too_low 0.00",
+      "2026-05-01 2026-05-02 not_at_all rank_too_low 0.00",
+      "2026-06-01 2026-06-02 not_at_all not_attested 0.00",
+      "2026-07-01 2026-07-02 not_at_all power_unknown 0.00",
+    ]
+    expect crew.lacking() == "30.50"
+    for number in [0, 2] {
+      expect office().get("{crew.path()}/stretches/{number}").status() == 404
+    }
+
+    expect crew.chief.client.get("{crew.path()}/stretches/1").status() == 404
+  })
+}

@@ -1,4 +1,5 @@
 // Shows what an engineer has toward a certificate, and what they lack.
+import error
 import json { Json }
 import time { Date }
 import server/db
@@ -7,12 +8,17 @@ import server/verbs { Verbs }
 import ./access { Person }
 import ./career { Career }
 import ./certificates { Certificate }
-import ./credit { Requirement }
+import ./credit { Kilowatts, Rank, Requirement, Status }
 import ./fields { Days }
 import ./ledger
+import ./stretches { Counts, Reason, Stretch }
 
 pub fn add_routes(edit router: http.Router<Text>) {
   router.read("GET /certificates/:certificate_id/progress/:engineer_id", show_progress)
+  router.read(
+    "GET /certificates/:certificate_id/progress/:engineer_id/stretches/:number",
+    show_stretches,
+  )
 }
 
 data Progress { engineer: Person, today: Date, is_ready: Bool, requirements: List<Standing> }
@@ -59,4 +65,58 @@ fn progress_of(career: Career, certificate: Certificate, today: Date) -> Progres
 
   is_ready = standings.all(standing => standing.lacking_days == 0)
   Progress { engineer: career.engineer, today, is_ready, requirements: standings }
+}
+
+// ## Stretches
+
+data Stretches { today: Date, stretches: List<ShownStretch> }
+Stretches is Json { writes_null = true }
+
+data ShownStretch {
+  period_id: Int,
+  first_day: Date,
+  last_day: Date,
+  rank: Rank,
+  power_kw: Kilowatts?,
+  status: Status,
+  counts: Counts,
+  reason: Reason,
+  percent: Int,
+  counted_days: Days,
+}
+
+fn shown_stretch(stretch: Stretch) -> ShownStretch {
+  ShownStretch {
+    period_id: stretch.period_id,
+    first_day: Date.from_day_number(stretch.first.day),
+    last_day: Date.from_day_number(stretch.last_day),
+    rank: stretch.first.rank,
+    power_kw: stretch.first.power_kw,
+    status: stretch.first.status,
+    counts: stretch.counts(),
+    reason: stretch.reason,
+    percent: stretch.percent,
+    counted_days: fields.days(stretch.points()),
+  }
+}
+
+// `number` says which of the certificate's requirements, counting from 1.
+fn show_stretches(
+  user: MaybeStaff<Text>,
+  request: http.Request,
+  certificate_id: Int,
+  engineer_id: Int,
+  number: Size,
+) -> Stretches {
+  today = fields.today()
+  (certificate, loaded) = db.snapshot(tx => {
+    (certificates.find(edit tx, certificate_id), career.load(edit tx, user, engineer_id))
+  })
+
+  requirement = certificate.requirements.get(number - 1)
+    else fail error.not_found("There's no such requirement.")
+  request.compute(() => {
+    cut = stretches.cut(requirement, loaded.services(), today.day_number())
+    Stretches { today, stretches: cut.map(shown_stretch) }
+  })
 }
