@@ -39,9 +39,13 @@ pub spec fn earned(requirement: Requirement, record: [DayAboard], from: Int, to:
   Points { sea: before.sea + credit.sea, dock: before.dock + credit.dock }
 }
 
+// A window ends with `day`, and includes it.
+spec fn window_start(requirement: Requirement, day: Int) -> Int {
+  if requirement.window_days is some(size) { day + 1 - size } else { dawn }
+}
+
 pub spec fn in_window(requirement: Requirement, record: [DayAboard], day: Int) -> Points {
-  from = if requirement.window_days is some(size) { day + 1 - size } else { dawn }
-  earned(requirement, record, from, day + 1)
+  earned(requirement, record, window_start(requirement, day), day + 1)
 }
 
 // The points that count toward the requirement at the end of `day`.
@@ -55,14 +59,16 @@ pub spec fn counted(requirement: Requirement, record: [DayAboard], day: Int) -> 
 // How a requirement stands on one day, in points.
 pub data Tally { sea: Int, dock: Int, dock_over_cap: Int, lacking: Int }
 
-data Sums { sea: Int, dock: Int }
+// The whole calendar has fewer points than this.
+type Total = Int where 0 <= it <= 400_000_000
+data Sums { sea: Total, dock: Total }
 
 // `before[i]` is the sum for the days before `first + i`, so a window takes one subtraction.
-pub type Ledger { requirement: Requirement, first: Int, before: List<Sums> } where before.size > 0
+pub type Ledger { requirement: Requirement, first: DayNumber, before: List<Sums> }
+  where before.size > 0
 
 pub spec fn Ledger.is_of(self, requirement: Requirement, record: [DayAboard]) -> Bool {
   @requirement == requirement
-    and @first >= dawn
     and (every aboard in record { @first <= aboard.day < @first + @before.size - 1 })
     and every i in 0..@before.size {
       @before[i].sea == earned(requirement, record, @first, @first + i).sea
@@ -114,6 +120,7 @@ fn best_credits(
   credits
 }
 
+// Nothing is earned outside the ledger, so a day beyond either end has that end's sums.
 fn Ledger.sums_before(self, day: Int) -> Sums { @before[(day - @first).clamp(0, @before.size - 1)] }
 
 pub fn Ledger.tally(self, day: DayNumber) -> Tally {
@@ -162,7 +169,7 @@ proof fn one_day_for_each_date(requirement: Requirement, record: [DayAboard], fr
   if from < to { one_day_for_each_date(requirement, record, from, to - 1) }
 }
 
-pub proof fn earned_splits(
+proof fn earned_splits(
   requirement: Requirement,
   record: [DayAboard],
   from: Int,
@@ -179,7 +186,7 @@ pub proof fn earned_splits(
   if cut < to { earned_splits(requirement, record, from, cut, to - 1) }
 }
 
-pub proof fn nothing_ashore(requirement: Requirement, record: [DayAboard], from: Int, to: Int) {
+proof fn nothing_ashore(requirement: Requirement, record: [DayAboard], from: Int, to: Int) {
   require every aboard in record { not (from <= aboard.day < to) }
   decreases to - from
   claim earned(requirement, record, from, to) == Points { sea: 0, dock: 0 }
@@ -235,8 +242,43 @@ pub proof fn tally_is_right(
   claim ledger.tally(day).lacking
     == max(requirement.days * points_per_day - counted(requirement, record, day), 0)
 
-  from = if requirement.window_days is some(size) { day + 1 - size } else { dawn }
+  from = window_start(requirement, day)
   sums_are_right(ledger, requirement, record, from)
   sums_are_right(ledger, requirement, record, day + 1)
   earned_by_difference(requirement, record, ledger.first, from, day + 1)
+}
+
+pub proof fn never_grows_ashore(
+  requirement: Requirement,
+  record: [DayAboard],
+  last: DayNumber,
+  day: Int,
+) {
+  require last <= day, every aboard in record { aboard.day <= last }
+  claim counted(requirement, record, day) <= counted(requirement, record, last)
+
+  (was, now) = (window_start(requirement, last), window_start(requirement, day))
+  earned_splits(requirement, record, was, now, day + 1)
+  earned_splits(requirement, record, was, last + 1, day + 1)
+  nothing_ashore(requirement, record, last + 1, day + 1)
+}
+
+pub proof fn settles_ashore(
+  requirement: Requirement,
+  record: [DayAboard],
+  last: DayNumber,
+  settled: Int,
+  day: Int,
+) {
+  require last + (requirement.window_days else 0) <= settled <= day
+  require every aboard in record { aboard.day <= last }
+  claim counted(requirement, record, day) == counted(requirement, record, settled)
+
+  if requirement.window_days is none {
+    earned_splits(requirement, record, dawn, settled + 1, day + 1)
+    nothing_ashore(requirement, record, settled + 1, day + 1)
+  } else {
+    nothing_ashore(requirement, record, window_start(requirement, settled), settled + 1)
+    nothing_ashore(requirement, record, window_start(requirement, day), day + 1)
+  }
 }
