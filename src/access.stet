@@ -221,3 +221,22 @@ pub fn requirements() -> sql.Rows<RequirementRow> { Requirements.readable() }
 pub fn requirements_for_office(office: Staff<Text>) -> sql.Writable<Requirements, sql.Everyone> {
   Requirements.whole().for_staff(office)
 }
+
+// ## Postings
+
+pub type Postings {}
+
+Postings is tables.OfMember {
+  name = "posting"
+  member_column = "engineer_id"
+}
+
+pub fn postings_for_office(office: Staff<Text>) -> sql.Writable<Postings, sql.Everyone> {
+  Postings.whole().for_staff(office)
+}
+
+// The office sees everyone's, and an engineer their own.
+pub fn visible_postings(user: MaybeStaff<Text>) -> sql.Rows<Postings> {
+  if user.staff is some(office) { return postings_for_office(office).read_only() }
+  Postings.readable(user.caller.owner())
+}

@@ -109,5 +109,22 @@ pub Migrations is db.Schema {
           primary key (certificate_id, number))
         """,
     ),
+    db.step(
+      "create_posting",
+      """
+        create table posting (
+          id bigserial primary key,
+          engineer_id bigint not null references person,
+          vessel_id bigint not null references vessel,
+          rank text not null,
+          first_day date not null,
+          last_day date not null check (last_day >= first_day),
+          is_confirmed boolean not null,
+          constraint one_confirmed_a_day exclude using gist (
+            int8range(engineer_id, engineer_id, '[]') with &&,
+            daterange(first_day, last_day, '[]') with &&) where (is_confirmed));
+        create index posting_by_engineer on posting (engineer_id, id)
+        """,
+    ),
   ]
 }

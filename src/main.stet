@@ -12,6 +12,7 @@ import server/http
 import ./access { Role }
 import ./database
 import ./people
+import ./postings
 import ./progress
 import ./certificates
 import ./attestation
@@ -25,6 +26,7 @@ fn add_routes(edit router: http.Router<Text>) {
   attestation.add_routes(edit router)
   certificates.add_routes(edit router)
   progress.add_routes(edit router)
+  postings.add_routes(edit router)
   router.health("/healthz", () => true)
 }
 

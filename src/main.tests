@@ -441,3 +441,68 @@ test "service is cut wherever its reason for counting changes" {
     expect crew.chief.client.get("{crew.path()}/stretches/1").status() == 404
   })
 }
+
+// ## Postings
+
+fn Crew.plan_json(
+  self,
+  first_day: Str,
+  last_day: Str,
+  is_confirmed: Bool = false,
+  vessel: Int? = none,
+) -> Text {
+  aboard(vessel else @vessel, first_day, last_day)
+    .put("engineer_id", @ann.id)
+    .put("is_confirmed", is_confirmed)
+    .finish()
+}
+
+fn Crew.plan(
+  self,
+  first_day: Str,
+  last_day: Str,
+  is_confirmed: Bool = false,
+  vessel: Int? = none,
+) -> Reply {
+  office().post("/postings", @plan_json(first_day, last_day, is_confirmed, vessel))
+}
+
+test "options may overlap, but confirmed postings may not" {
+  with_server(() => {
+    crew = Crew([in_all])
+    first = crew.plan("2027-04-01", "2027-04-30", true).int_at("id")
+    second = crew.plan("2027-04-30", "2027-05-31").int_at("id")
+    confirmed = crew.plan_json("2027-04-30", "2027-05-31", true)
+    expect office().put("/postings/{second}", confirmed).text_at("code") == "overlap"
+    expect office()
+        .put("/postings/{first}", crew.plan_json("2027-04-01", "2027-04-29", true))
+        .status()
+      == 200
+    expect office().put("/postings/{second}", confirmed).json_at("is_confirmed") == "true"
+
+    expect crew.ann.client.get("/postings").int_at("items.size") == 2
+    expect crew.chief.client.get("/postings?engineer_id={crew.ann.id}").int_at("items.size") == 0
+    expect crew.ann.client.delete("/postings/{first}").status() == 403
+    expect office().delete("/postings/{first}").status() == 204
+    expect office().get("/postings").int_at("items.size") == 1
+  })
+}
+
+test "when two clerks confirm the same days at once, only one succeeds" {
+  with_server(() => {
+    crew = Crew([in_all])
+    statuses = tasks.map_index(2, _ => crew.plan("2027-04-01", "2027-04-30", true).status())
+    expect statuses.sorted() == [201, 409]
+  })
+}
+
+test "postings have a length and a quota, which those that have ended don't use" {
+  with_server(() => {
+    crew = Crew([in_all])
+    expect crew.plan("2027-04-02", "2027-04-01").status() == 400
+    expect crew.plan("2028-01-01", "2033-01-04").status() == 400
+    expect crew.plan("2027-02-01", "2027-02-28").status() == 201
+    for _ in 0..20 { expect crew.plan("2028-01-01", "2033-01-03").status() == 201 }
+    expect crew.plan("2027-02-01", "2027-03-01").text_at("code") == "over_quota"
+  })
+}

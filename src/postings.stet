@@ -1,0 +1,106 @@
+// The office plans postings. A confirmed one is taken as given, and each of the others is an option
+// that the forecast tries.
+import error
+import json { Json }
+import sql { Row }
+import time { Date }
+import server/db { Page, Tx }
+import server/http { Created, MaybeStaff, Staff }
+import server/row
+import server/verbs { Verbs }
+import ./access
+import ./credit { Rank }
+import ./fields { CalendarDate, Paging }
+import ./people
+import ./vessels
+
+const max_unfinished = 20
+const max_days = 1830
+
+pub fn add_routes(edit router: http.Router<Text>) {
+  router.change("POST /postings", add_posting)
+  router.read("GET /postings", list_postings)
+  router.change("PUT /postings/:posting_id", replace_posting)
+  router.change("DELETE /postings/:posting_id", remove_posting)
+}
+
+pub data Posting is Json, Row {
+  id: Int,
+  engineer_id: Int,
+  vessel_id: Int,
+  rank: Rank,
+  first_day: Date,
+  last_day: Date,
+  is_confirmed: Bool,
+}
+
+data Plan is Json {
+  engineer_id: Int,
+  vessel_id: Int,
+  rank: Rank,
+  first_day: CalendarDate,
+  last_day: CalendarDate,
+  is_confirmed: Bool = false,
+}
+  where first_day <= last_day, "ends before it begins",
+    time.days_between(first_day, last_day) < max_days, "is longer than 1,830 days"
+
+fn add_posting(office: Staff<Text>, edit tx: Tx, plan: Plan) -> Created<Posting> {
+  check_plan(office, edit tx, plan, none)
+  Created(row.required(tx.execute_one<Posting>("""
+    insert into {access.postings_for_office(office)}
+      (engineer_id, vessel_id, rank, first_day, last_day, is_confirmed)
+    values ({plan.engineer_id}, {plan.vessel_id}, {plan.rank}, {plan.first_day}, {plan.last_day},
+      {plan.is_confirmed})
+    returning *
+    """)))
+}
+
+fn replace_posting(office: Staff<Text>, edit tx: Tx, posting_id: Int, plan: Plan) -> Posting {
+  postings = access.postings_for_office(office)
+  if error.found(tx.find<Posting>(postings, posting_id)).engineer_id != plan.engineer_id {
+    fail error.bad_request("A posting can't move to another engineer.", code: "other_engineer")
+  }
+
+  check_plan(office, edit tx, plan, posting_id)
+  row.required(tx.execute_one<Posting>("""
+    update {postings}
+    set vessel_id = {plan.vessel_id}, rank = {plan.rank}, first_day = {plan.first_day},
+      last_day = {plan.last_day}, is_confirmed = {plan.is_confirmed}
+    where id = {posting_id} returning *
+    """))
+}
+
+fn check_plan(office: Staff<Text>, edit tx: Tx, plan: Plan, replaced_id: Int?) {
+  _ = people.find_engineer(edit tx, access.people_for_office(office).read_only(), plan.engineer_id)
+  _ = vessels.find(edit tx, plan.vessel_id)
+  others = access.postings_for_office(office)
+    .where("engineer_id = {plan.engineer_id} and id is distinct from {replaced_id}")
+
+  // A constraint refuses this too, but can't tell the caller what's wrong.
+  clash = tx.one<Int>("""
+    select id from {others}
+    where is_confirmed and first_day <= {plan.last_day} and last_day >= {plan.first_day} limit 1
+    """)
+  if plan.is_confirmed and clash is not none {
+    fail error.conflict("They have another confirmed posting on those days.", code: "overlap")
+  }
+
+  today = fields.today()
+  unfinished = row.required(tx.one<Int>("select count(*) from {others} where last_day >= {today}"))
+  if plan.last_day >= today and unfinished >= max_unfinished {
+    fail fields.over_quota("An engineer can have 20 postings that haven't ended.")
+  }
+}
+
+fn remove_posting(office: Staff<Text>, edit tx: Tx, posting_id: Int) {
+  tx.must_change("delete from {access.postings_for_office(office)} where id = {posting_id}")
+}
+
+data Filter is http.Query { engineer_id: Int? = none }
+
+fn list_postings(user: MaybeStaff<Text>, filter: Filter, paging: Paging) -> Page<Posting> {
+  var rows = access.visible_postings(user)
+  if filter.engineer_id is some(id) { rows = rows.where("engineer_id = {id}") }
+  db.page<Posting>(rows, "id", paging.page())
+}
