@@ -8,12 +8,13 @@ import ./credit { DayAboard, Rank }
 import ./history { History, Rating, Span, Stoppage }
 import ./people
 import ./periods { Period }
+import ./postings { Posting }
 import ./stretches { Service }
 
 // Some time on one vessel, in one rank.
-pub data Stay { vessel_id: Int, rank: Rank, span: Span }
+data Stay { vessel_id: Int, rank: Rank, span: Span }
 
-pub fn stay_of(period: Period) -> Stay {
+fn stay_of(period: Period) -> Stay {
   Stay {
     vessel_id: period.vessel_id,
     rank: period.rank,
@@ -21,22 +22,35 @@ pub fn stay_of(period: Period) -> Stay {
   }
 }
 
+fn planned_stay(posting: Posting) -> Stay {
+  Stay {
+    vessel_id: posting.vessel_id,
+    rank: posting.rank,
+    span: Span(posting.first_day, posting.last_day),
+  }
+}
+
 pub type Career {
   pub readonly engineer: Person,
   // Those that are pending or attested, as they were submitted.
   pub readonly periods: List<Period>,
+  pub readonly postings: List<Posting>,  // Those that haven't ended, as they were planned.
   histories: Map<Int, History>,
 }
 
 // Fails with 404 unless the caller is that engineer, or is in the office.
-pub fn load(edit tx: Tx, user: MaybeStaff<Text>, engineer_id: Int) -> Career {
+pub fn load(edit tx: Tx, user: MaybeStaff<Text>, engineer_id: Int, today: Date) -> Career {
   engineer = people.find_engineer(edit tx, access.visible_people(user), engineer_id)
   periods = tx.all<Period>("""
     select * from {access.visible_periods(user)}
     where engineer_id = {engineer_id} and state in ('pending', 'attested') order by id
     """)
-  histories = load_histories(edit tx, periods.map(stay_of))
-  Career { engineer, periods, histories }
+  postings = tx.all<Posting>("""
+    select * from {access.visible_postings(user)}
+    where engineer_id = {engineer_id} and last_day >= {today} order by id
+    """)
+  histories = load_histories(edit tx, periods.map(stay_of) + postings.map(planned_stay))
+  Career { engineer, periods, postings, histories }
 }
 
 // Each history has only the stoppages that fall in one of the stays.
@@ -69,7 +83,7 @@ fn load_histories(edit tx: Tx, stays: [Stay]) -> Map<Int, History> {
   histories
 }
 
-pub fn Career.days_of(self, stay: Stay) -> List<DayAboard> {
+fn Career.days_of(self, stay: Stay) -> List<DayAboard> {
   history = @histories.get(stay.vessel_id) else panic("every stay's vessel was loaded")
   history.days_aboard(stay.rank, stay.span)
 }
@@ -90,6 +104,10 @@ pub fn Career.attested_days(self) -> List<DayAboard> {
   }
 
   days
+}
+
+pub fn Career.planned_days(self, posting: Posting) -> List<DayAboard> {
+  @days_of(planned_stay(posting))
 }
 
 pub fn Career.services(self) -> List<Service> {

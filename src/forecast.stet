@@ -102,6 +102,66 @@ fn first_day_that(
   none
 }
 
+// ## Choosing a posting
+
+// `best` is the option that makes them ready soonest, if any is sooner than taking none.
+pub data Comparison { planned: Spell?, with_option: List<Spell?>, best: Size? }
+
+pub fn Comparison.soonest(self) -> Spell? {
+  if @best is some(at) { @with_option[at] } else { @planned }
+}
+
+fn is_sooner(spell: Spell?, than: Spell?) -> Bool {
+  found = spell else return false
+  if than is some(other) { found.first < other.first } else { true }
+}
+
+// Tries `record` by itself, and then with each option in turn. In a tie, the first option is best.
+pub fn compare(
+  requirements: [Requirement],
+  record: [DayAboard],
+  options: [List<DayAboard>],
+  today: DayNumber,
+) -> Comparison {
+  claim is_first_spell(requirements, record, today, result.planned)
+  claim result.with_option.size == options.size and every at in 0..options.size {
+    is_first_spell(requirements, record + options[at], today, result.with_option[at])
+  }
+
+  // Nobody is sent on a posting that they don't need: without it, they wouldn't be ready by then.
+  claim if result.best is some(at) {
+    at < options.size
+      and result.with_option[at] is some(spell)
+      and every day in today..=spell.first { not is_ready(requirements, record, day) }
+  }
+
+  // No other choice would have made them ready on an earlier day.
+  claim every day in today..(result.soonest()?.first else last_date + 1) {
+    not is_ready(requirements, record, day)
+      and every option in options { not is_ready(requirements, record + option, day) }
+  }
+
+  planned = first_spell(requirements, record, today)
+  with_option = options.map(option => first_spell(requirements, record + option, today))
+  var best: Size? = none, soonest = planned
+  for at, spell in with_option {
+    invariant if best is some(chosen) {
+      chosen < at and soonest == with_option[chosen] and is_sooner(soonest, planned)
+    } else {
+      soonest == planned
+    }
+
+    invariant every earlier in 0..at { not is_sooner(with_option[earlier], soonest) }
+
+    if is_sooner(spell, soonest) {
+      best = at
+      soonest = spell
+    }
+  }
+
+  Comparison { planned, with_option, best }
+}
+
 // ## Proofs
 
 proof fn no_gain_ashore(

@@ -195,7 +195,7 @@ proof fn nothing_ashore(requirement: Requirement, record: [DayAboard], from: Int
 }
 
 proof fn sums_are_right(ledger: Ledger, requirement: Requirement, record: [DayAboard], day: Int) {
-  require ledger.is_of(requirement, record)
+  require ledger.is_of(requirement, record), day.abs() <= 3_000_000
   claim ledger.sums_before(day).sea == earned(requirement, record, ledger.first, day).sea
   claim ledger.sums_before(day).dock == earned(requirement, record, ledger.first, day).dock
 

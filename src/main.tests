@@ -5,7 +5,7 @@ import keys { FakeKeys }
 import sql
 import tasks
 import server/db { Schema }
-import server/scenarios { Reply, TestClient, anonymous, as_user }
+import server/scenarios { Reply, TestClient, anonymous, as_user, day, kill, start, wait }
 import server/test_db
 import ./credit { Requirement }
 
@@ -504,5 +504,89 @@ test "postings have a length and a quota, which those that have ended don't use"
     expect crew.plan("2027-02-01", "2027-02-28").status() == 201
     for _ in 0..20 { expect crew.plan("2028-01-01", "2033-01-03").status() == 201 }
     expect crew.plan("2027-02-01", "2027-03-01").text_at("code") == "over_quota"
+  })
+}
+
+// ## Forecasts
+
+// Returns an outcome's posting, its first ready day and its last.
+fn Crew.outcome(self, path: Str = "forecast.soonest") -> Text {
+  shown = @progress()
+  ["posting_id", "ready_on", "ready_until"]
+    .map(name => shown.json_at("{path}.{name}").replace(`"`, ""))
+    .join(" ")
+}
+
+test "the soonest posting isn't the first to sail, if that vessel is small or goes into dock" {
+  with_server(() => {
+    crew = Crew([in_all])
+    (small, docked) = (add_vessel("Skua", 750), add_vessel("Petrel"))
+    _ = crew.serve("2026-01-01", "2026-03-11")  // She lacks 30 days.
+    _ = stop(docked, "2027-04-06", "2027-05-31")
+    expect crew.outcome() == "null null null"
+
+    _ = crew.plan("2027-04-01", "2027-07-31", vessel: small)
+    _ = crew.plan("2027-04-01", "2027-07-31", vessel: docked)
+    _ = crew.plan("2027-04-01", "2027-04-29")
+    for _ in 0..2 { _ = crew.plan("2027-04-20", "2027-07-31") }
+    expect crew.outcome("forecast.options.0") == "1 2027-05-30 null"
+    expect crew.outcome("forecast.options.1") == "2 2027-06-15 null"
+    expect crew.outcome("forecast.options.2") == "3 null null"
+    expect crew.outcome() == "4 2027-05-19 null"
+  })
+}
+
+test "a forecast allows for old service dropping out before the posting begins" {
+  with_server(() => {
+    crew = Crew([in_all, recently])
+    _ = crew.serve("2026-10-01", "2026-12-30")  // 91 days, of which 29 are recent.
+    _ = crew.plan("2027-04-01", "2027-04-30")
+    expect crew.progress().json_at("requirements.1.lacking_days") == "1.00"
+    expect crew.outcome("requirements.0.soonest") == "1 2027-04-09 null"
+    expect crew.outcome() == "1 2027-04-30 2027-06-29"
+  })
+}
+
+test "an option adds to the confirmed postings, unless it clashes with one" {
+  with_server(() => {
+    crew = Crew([Requirement { ..in_all, days: 40 }])
+    _ = crew.plan("2027-04-01", "2027-04-30", true)
+    _ = crew.plan("2027-08-01", "2027-08-31", true)
+    _ = crew.plan("2027-04-30", "2027-06-30")
+    _ = crew.plan("2027-09-01", "2027-12-31")
+    expect crew.progress().json_at("forecast.clashing_posting_ids") == "[3]"
+    expect crew.outcome() == "2 2027-08-10 null"
+
+    _ = crew.plan("2027-06-01", "2027-06-30")
+    expect crew.outcome() == "5 2027-06-10 null"
+    expect crew.outcome("forecast.as_confirmed") == "2 2027-08-10 null"
+  })
+}
+
+test "a posting's past days only count once they're attested, and today counts once" {
+  with_server(() => {
+    crew = Crew([recently])
+    _ = crew.plan("2027-02-20", "2027-03-30", true)
+    expect crew.outcome() == "1 2027-03-30 2027-05-29"
+    _ = crew.serve("2027-02-20", "2027-03-01")
+    expect crew.outcome() == "1 2027-03-21 2027-05-29"
+    _ = crew.serve("2027-01-01", "2027-01-31")
+    expect crew.outcome() == "null 2027-03-01 2027-05-29"
+  })
+}
+
+test "readiness lapses on the day after the one that was forecast" {
+  with_server(() => {
+    crew = Crew([recently])
+    _ = crew.serve("2026-12-04", "2027-01-02")
+    expect crew.outcome() == "null 2027-03-01 2027-03-03"
+    for (days, is_ready) in [(2, "true"), (1, "false")] {
+      kill()
+      wait(day * days)
+      start([])
+      expect crew.progress().json_at("is_ready") == is_ready
+    }
+
+    expect crew.lacking() == "1.00" and crew.outcome() == "null null null"
   })
 }

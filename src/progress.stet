@@ -1,4 +1,4 @@
-// Shows what an engineer has toward a certificate, and what they lack.
+// Shows what an engineer has toward a certificate, what they lack, and when they could advance.
 import error
 import json { Json }
 import time { Date }
@@ -11,6 +11,7 @@ import ./certificates { Certificate }
 import ./credit { Kilowatts, Rank, Requirement, Status }
 import ./fields { Days }
 import ./ledger
+import ./plans { Forecast, Outcome, Plans }
 import ./stretches { Counts, Reason, Stretch }
 
 pub fn add_routes(edit router: http.Router<Text>) {
@@ -21,9 +22,13 @@ pub fn add_routes(edit router: http.Router<Text>) {
   )
 }
 
-data Progress { engineer: Person, today: Date, is_ready: Bool, requirements: List<Standing> }
-
-Progress is Json { writes_null = true }
+data Progress is Json {
+  engineer: Person,
+  today: Date,
+  is_ready: Bool,
+  requirements: List<Standing>,
+  forecast: Forecast,
+}
 
 data Standing {
   number: Int,
@@ -32,6 +37,7 @@ data Standing {
   dock_days: Days,
   dock_days_over_cap: Days,
   lacking_days: Days,
+  soonest: Outcome,  // For this requirement by itself.
 }
 
 fn show_progress(
@@ -42,7 +48,7 @@ fn show_progress(
 ) -> Progress {
   today = fields.today()
   (certificate, loaded) = db.snapshot(tx => {
-    (certificates.find(edit tx, certificate_id), career.load(edit tx, user, engineer_id))
+    (certificates.find(edit tx, certificate_id), career.load(edit tx, user, engineer_id, today))
   })
 
   request.compute(() => progress_of(loaded, certificate, today))
@@ -50,6 +56,7 @@ fn show_progress(
 
 fn progress_of(career: Career, certificate: Certificate, today: Date) -> Progress {
   attested = career.attested_days()
+  plans = Plans(career, attested, today.day_number())
   var standings = List<Standing>()
   for at, requirement in certificate.requirements {
     tally = ledger.tally(requirement, attested, today.day_number())
@@ -60,17 +67,18 @@ fn progress_of(career: Career, certificate: Certificate, today: Date) -> Progres
       dock_days: fields.days(tally.dock),
       dock_days_over_cap: fields.days(tally.dock_over_cap),
       lacking_days: fields.days(tally.lacking),
+      soonest: plans.forecast([requirement], tally.lacking == 0).soonest,
     })
   }
 
   is_ready = standings.all(standing => standing.lacking_days == 0)
-  Progress { engineer: career.engineer, today, is_ready, requirements: standings }
+  forecast = plans.forecast(certificate.requirements, is_ready)
+  Progress { engineer: career.engineer, today, is_ready, requirements: standings, forecast }
 }
 
 // ## Stretches
 
-data Stretches { today: Date, stretches: List<ShownStretch> }
-Stretches is Json { writes_null = true }
+data Stretches is Json { today: Date, stretches: List<ShownStretch> }
 
 data ShownStretch {
   period_id: Int,
@@ -84,6 +92,8 @@ data ShownStretch {
   percent: Int,
   counted_days: Days,
 }
+
+ShownStretch is Json { writes_null = true }
 
 fn shown_stretch(stretch: Stretch) -> ShownStretch {
   ShownStretch {
@@ -110,7 +120,7 @@ fn show_stretches(
 ) -> Stretches {
   today = fields.today()
   (certificate, loaded) = db.snapshot(tx => {
-    (certificates.find(edit tx, certificate_id), career.load(edit tx, user, engineer_id))
+    (certificates.find(edit tx, certificate_id), career.load(edit tx, user, engineer_id, today))
   })
 
   requirement = certificate.requirements.get(number - 1)
