@@ -4,7 +4,9 @@ import json
 import keys { FakeKeys }
 import sql
 import tasks
+import server/access_test { Customer }
 import server/db { Schema }
+import server/request_search
 import server/scenarios { Reply, TestClient, anonymous, as_user, day, kill, start, wait }
 import server/test_db
 import ./credit { Requirement }
@@ -589,4 +591,74 @@ test "readiness lapses on the day after the one that was forecast" {
 
     expect crew.lacking() == "1.00" and crew.outcome() == "null null null"
   })
+}
+
+test "the office pages through every engineer's progress" {
+  with_server(() => {
+    crew = Crew([in_all])
+    _ = crew.serve("2027-01-01", "2027-01-31")
+    path = "/certificates/{crew.certificate}/progress"
+    first = office().get("{path}?limit=1")
+    expect first.json_at("items.0") == crew.progress().body
+    second = office().get("{path}?after={first.text_at("next")}")
+    expect second.int_at("items.size") == 1 and second.text_at("items.0.engineer.name") == "cy"
+    expect second.json_at("items.0.requirements.0.lacking_days") == "100.00"
+    expect crew.chief.client.get(path).json_at("items") == second.json_at("items")
+  })
+}
+
+// ## Every route
+
+// An engineer and her chief, on a vessel of their own, with a row of each kind.
+fn set_up_crew(name: Str) -> Customer {
+  vessel = add_vessel("Tern")
+  (ann, chief) = (add_engineer(name), add_chief("{name} chief", [vessel]))
+  crew = Crew { ann, chief, vessel, certificate: add_certificate([in_all, recently]) }
+  _ = stop(vessel, "2027-01-10", "2027-01-20")
+  _ = crew.serve("2027-01-01", "2027-01-31")
+  _ = chief.client.post(
+    "/periods/{ann.submit(vessel, "2027-02-01", "2027-02-02").int_at("id")}/reject",
+    "",
+  )
+  _ = ann.client.delete("/periods/{ann.submit(vessel, "2027-02-03", "2027-02-04").int_at("id")}")
+  _ = ann.submit(vessel, "2027-02-05", "2027-02-28")
+  _ = crew.plan("2027-05-01", "2027-08-31")
+  _ = crew.plan("2027-04-01", "2027-04-30", true)
+  _ = crew.progress()
+  _ = crew.stretches()
+  for list in ["/periods", "/postings"] {
+    _ = ann.client.get("{list}?after={ann.client.get("{list}?limit=1").text_at("next")}")
+  }
+
+  Customer {
+    people: [ann.client, chief.client],
+    staff: [office()],
+    staff_only: [
+      "/people/*",
+      "POST PUT DELETE /vessels/*",
+      "/stoppages/*",
+      "POST PUT DELETE /certificates/*",
+      "POST PUT DELETE /postings/*",
+      "POST /periods/:period_id/void",
+    ],
+  }
+}
+
+// This finds each route by itself, and fails if one crew can see or change another's records.
+test "each route keeps engineers apart" {
+  set_time_limit(5m)
+  access_test.run(with_server, set_up_crew, [
+    :shared("GET /vessels/*"),
+    :shared("GET /certificates"),
+    :shared("GET /certificates/:certificate_id"),
+    :shared_input("GET /certificates/*", "certificate_id"),
+    :shared_input("POST /periods", "vessel_id"),
+  ])
+}
+
+test "no sequence of requests breaks a rule of the database's, or gets a 500" (
+  seed: request_search.Seed,
+) {
+  set_time_limit(5m)
+  request_search.run(with_server, seed, set_up_crew, requests: 150)
 }

@@ -2,8 +2,9 @@
 import error
 import json { Json }
 import time { Date }
-import server/db
+import server/db { Page }
 import server/http { MaybeStaff }
+import server/owned
 import server/verbs { Verbs }
 import ./access { Person }
 import ./career { Career }
@@ -15,6 +16,7 @@ import ./plans { Forecast, Outcome, Plans }
 import ./stretches { Counts, Reason, Stretch }
 
 pub fn add_routes(edit router: http.Router<Text>) {
+  router.read("GET /certificates/:certificate_id/progress", list_progress)
   router.read("GET /certificates/:certificate_id/progress/:engineer_id", show_progress)
   router.read(
     "GET /certificates/:certificate_id/progress/:engineer_id/stretches/:number",
@@ -52,6 +54,29 @@ fn show_progress(
   })
 
   request.compute(() => progress_of(loaded, certificate, today))
+}
+
+// The office gets every engineer. Each is loaded and worked out in turn, so that only one career is
+// in memory, and no database connection is held during the work.
+fn list_progress(
+  user: MaybeStaff<Text>,
+  request: http.Request,
+  certificate_id: Int,
+  paging: owned.Wanted<20>,
+) -> Page<Progress> {
+  today = fields.today()
+  (certificate, engineers) = db.snapshot(tx => {
+    rows = access.visible_people(user).where("role = 'engineer'")
+    (certificates.find(edit tx, certificate_id), tx.page<Person>(rows, "id", paging.page()))
+  })
+
+  var items = List<Progress>()
+  for engineer in engineers.items {
+    loaded = db.snapshot(tx => career.load(edit tx, user, engineer.id.value, today))
+    items.push(request.compute(() => progress_of(loaded, certificate, today)))
+  }
+
+  Page { items, next: engineers.next }
 }
 
 fn progress_of(career: Career, certificate: Certificate, today: Date) -> Progress {
