@@ -4,13 +4,12 @@ import json { Json }
 import time { Date }
 import server/db { Page }
 import server/http { MaybeStaff }
-import server/owned
 import server/verbs { Verbs }
 import ./access { Person }
 import ./career { Career }
 import ./certificates { Certificate }
 import ./credit { Kilowatts, Rank, Requirement, Status }
-import ./fields { Days }
+import ./fields { Days, Paging }
 import ./ledger
 import ./plans { Forecast, Outcome, Plans }
 import ./stretches { Counts, Reason, Stretch }
@@ -56,27 +55,37 @@ fn show_progress(
   request.compute(() => progress_of(loaded, certificate, today))
 }
 
+// A career at the quotas takes over a second, and a request is stopped after ten. So a page ends
+// early once it has taken this long.
+const page_time = 2s
+
 // The office gets every engineer. Each is loaded and worked out in turn, so that only one career is
 // in memory, and no database connection is held during the work.
 fn list_progress(
   user: MaybeStaff<Text>,
   request: http.Request,
   certificate_id: Int,
-  paging: owned.Wanted<20>,
+  paging: Paging,
 ) -> Page<Progress> {
   today = fields.today()
-  (certificate, engineers) = db.snapshot(tx => {
-    rows = access.visible_people(user).where("role = 'engineer'")
-    (certificates.find(edit tx, certificate_id), tx.page<Person>(rows, "id", paging.page()))
-  })
+  deadline = Clock.monotonic() + page_time
+  certificate = db.snapshot(tx => certificates.find(edit tx, certificate_id))
+  engineers = access.visible_people(user).where("role = 'engineer'")
+  wanted = paging.page()
 
-  var items = List<Progress>()
-  for engineer in engineers.items {
-    loaded = db.snapshot(tx => career.load(edit tx, user, engineer.id.value, today))
-    items.push(request.compute(() => progress_of(loaded, certificate, today)))
+  var page = Page<Progress> { items: [], next: wanted.after }
+  loop {
+    one = db.page<Person>(engineers, "id", db.PageRequest { after: page.next, limit: 1 })
+    for engineer in one.items {
+      loaded = db.snapshot(tx => career.load(edit tx, user, engineer.id.value, today))
+      page.items.push(request.compute(() => progress_of(loaded, certificate, today)))
+    }
+
+    page.next = one.next
+    if page.next is none or page.items.size == wanted.limit or Clock.monotonic() > deadline {
+      return page
+    }
   }
-
-  Page { items, next: engineers.next }
 }
 
 fn progress_of(career: Career, certificate: Certificate, today: Date) -> Progress {

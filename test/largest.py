@@ -1,0 +1,144 @@
+#!/usr/bin/env python3
+"""Fills every quota for one engineer, and checks the built server's answers and its limits."""
+import datetime
+import json
+import os
+import subprocess
+import time
+import urllib.error
+import urllib.request
+
+TOKEN = "the admin's token for this script"
+
+
+def call(method, path, body=None, token=TOKEN):
+    data = None if body is None else json.dumps(body).encode()
+    headers = {"authorization": f"Bearer {token}", "content-type": "application/json"}
+    request = urllib.request.Request(os.environ["URL"] + path, data, headers, method=method)
+    try:
+        with urllib.request.urlopen(request, timeout=60) as reply:
+            return reply.status, json.loads(reply.read() or "null")
+    except urllib.error.HTTPError as refusal:
+        return refusal.code, json.loads(refusal.read())
+
+
+def ok(method, path, body=None, token=TOKEN):
+    started = time.monotonic()
+    status, reply = call(method, path, body, token)
+    assert status < 300, (method, path, status, reply)
+    if method == "GET":
+        print(f"{time.monotonic() - started:.2f} s  {path}")
+    return reply
+
+
+def over_quota(method, path, body, token=TOKEN):
+    status, reply = call(method, path, body, token)
+    assert (status, reply.get("code")) == (409, "over_quota"), (path, status, reply)
+
+
+def sql(statement):
+    subprocess.run(["psql", os.environ["DATABASE_URL"], "-qc", statement], check=True)
+
+
+def wait_until_up():
+    for _ in range(300):
+        try:
+            return urllib.request.urlopen(os.environ["URL"] + "/healthz").close()
+        except OSError:
+            time.sleep(0.1)
+    raise AssertionError("the server didn't start")
+
+
+def add_engineer(name):
+    person = ok("POST", "/people", {"staff_number": name, "name": name, "role": "engineer"})
+    return person["id"], ok("POST", f"/people/{person['id']}/token")["token"]
+
+
+def fill(chief, long_serving, much_traveled):
+    """The rows go in by SQL, since there are too many to send one at a time."""
+    # Vessel 1 has 1,000 one-day dockings, and each of the 2,000 vessels has 100 ratings.
+    sql(f"""
+        insert into vessel (name) select 'vessel ' || n from generate_series(1, 2000) n;
+        insert into chief select id, {chief} from vessel;
+        insert into rating
+          select id, date '1950-01-01' + n * 200, 3000 + n from vessel, generate_series(0, 99) n;
+        insert into stoppage (vessel_id, status, first_day, last_day)
+          select 1, 'in_dock', date '1960-01-01' + n * 2, date '1960-01-01' + n * 2
+          from generate_series(0, 999) n;
+        insert into period (engineer_id, vessel_id, rank, first_day, last_day)
+          select {long_serving}, 1, 'third', date '1950-01-01', date '1950-01-01' + 18299
+          from generate_series(1, 2);
+        insert into period (engineer_id, vessel_id, rank, first_day, last_day)
+          select {much_traveled}, id, 'third', date '1950-01-01' + 9 * id::int,
+            date '1950-01-01' + 9 * id::int + 17
+          from vessel""")
+    attest_all(chief)
+
+
+def attest_all(chief):
+    sql(f"""
+        update period set state = 'attested', decided_by = {chief}, decided_at = now()
+          where state = 'pending';
+        analyze""")
+
+
+def check_full_page(path, chief, original):
+    """With 100 such careers, a page ends early, and the next goes on from there."""
+    sql(f"""
+        insert into person (staff_number, name, role)
+          select n, 'copy', 'engineer' from generate_series(1, 100) n;
+        insert into period (engineer_id, vessel_id, rank, first_day, last_day)
+          select person.id, vessel_id, rank, first_day, last_day from person, period
+          where name = 'copy' and engineer_id = {original};
+        insert into posting (engineer_id, vessel_id, rank, first_day, last_day, is_confirmed)
+          select person.id, vessel_id, rank, first_day, last_day, false from person, posting
+          where name = 'copy' and engineer_id = {original}""")
+    attest_all(chief)
+    first = ok("GET", path)
+    second = ok("GET", f"{path}?after={first['next']}")
+    ids = [item["engineer"]["id"] for item in first["items"] + second["items"]]
+    assert second["items"] and ids == list(range(chief, chief + len(ids))), ids
+
+
+def check():
+    chief, _ = add_engineer("chief")
+    engineers = [add_engineer("long serving"), add_engineer("much traveled")]
+    fill(chief, engineers[0][0], engineers[1][0])
+
+    day = {"first_day": "2020-01-01", "last_day": "2020-01-01"}
+    over_quota("PUT", "/vessels/1/power/2020-01-01", {"kw": 1})
+    over_quota("POST", "/vessels/1/stoppages", {"status": "in_dock", **day})
+    assert len(ok("GET", "/vessels/1")["stoppages"]) == 1000
+
+    # Only a posting at the end of the calendar meets the last of these, so every day is searched.
+    rule = {"min_rank": "third", "full_power_kw": 3000, "dock_percent": 100, "dock_cap_days": 100}
+    requirements = [{**rule, "days": 1000, "window_days": 36600}] * 8
+    requirements += [{**rule, "days": 19000}, {**rule, "days": 1830, "window_days": 1830}]
+    certificate = ok("POST", "/certificates", {"name": "Largest", "requirements": requirements})
+    path = f"/certificates/{certificate['id']}/progress"
+
+    for (engineer, token), served in zip(engineers, [18300 - 900, 9 * 2000 + 9]):
+        over_quota("POST", "/periods", {"vessel_id": 1, "rank": "third", **day}, token)
+        for earlier in range(20):
+            last = datetime.date(2099, 12, 31) - datetime.timedelta(earlier)
+            posting = ok("POST", "/postings", {
+                "engineer_id": engineer, "vessel_id": 1, "rank": "third",
+                "first_day": str(last - datetime.timedelta(1829)), "last_day": str(last)})
+
+        progress = ok("GET", f"{path}/{engineer}", token=token)
+        assert progress["requirements"][8]["lacking_days"] == 19000 - served, progress
+        assert progress["forecast"]["soonest"] == {
+            "posting_id": posting["id"], "ready_on": str(last), "ready_until": str(last)}, progress
+        stretches = ok("GET", f"{path}/{engineer}/stretches/9", token=token)["stretches"]
+        assert sum(stretch["counted_days"] for stretch in stretches) == served
+
+    check_full_page(path, chief, engineers[0][0])
+
+
+server = subprocess.Popen([os.environ["PROGRAM"]], env={**os.environ, "ADMIN_TOKEN": TOKEN})
+try:
+    wait_until_up()
+    check()
+finally:
+    server.terminate()
+    server.wait()
