@@ -8,6 +8,7 @@ SPEC.md leaves these open. Each says what the service does until the owner decid
 - **Which record counts when two cover the same day?** Time at sea that earns anything is preferred
   to time in dock, since it has no cap, and then the higher rate. So a half day at sea displaces a
   whole day in dock, even while the cap has room.
+- **Is the window in days or in calendar years?** In days, so five years is entered as 1,826.
 - **Does a forecast count the past days of a posting that's under way?** No. The past only counts
   once it's attested, so an engineer who is aboard should submit their time so far.
 
@@ -20,3 +21,26 @@ SPEC.md leaves these open. Each says what the service does until the owner decid
 5. Only service that a chief has attested counts, and it can't be altered afterward.
 6. The posting that's recommended is the one that makes me ready soonest.
 7. Another engineer can't see or change my record, except that a chief sees service on their vessels.
+
+## Other rules
+- A day begins at midnight UTC. Dates are in the years 1950 to 2099.
+- A period can't end after today, and can't be edited. A promotion aboard is two periods.
+- An engineer's periods may overlap. A vessel's stoppages may not, nor a person's confirmed postings.
+- A stoppage needs a last day, so one that's under way has its expected end, to be corrected later.
+- A chief's decision is final. Rejected and voided periods stay on record, but have no stretches.
+- Relieving a chief, or revoking their token, leaves their attestations standing.
+- The office neither submits nor attests, but it issues every token, so it's trusted not to use them.
+- Staff numbers are unique, so that nobody has a second account to attest from.
+- A correction to a vessel or a certificate applies to all past service at once.
+- Each requirement has its own dock cap, and one day can count toward several requirements.
+- In the stretches, the dock cap goes to the oldest days, and a date that two periods earn equally
+  goes to the one that was submitted first.
+- A posting's days count from today, or from tomorrow if today is already attested.
+- An option that shares a day with a confirmed posting that hasn't ended is listed in
+  `clashing_posting_ids`, and isn't tried. Of options that tie, the one planned first is named.
+- Without an option, a forecast's `posting_id` is the confirmed posting that covers `ready_on`, or
+  null if attested service is enough today.
+- A page of everyone's progress ends early after two seconds, so follow `next` until there's none.
+- An engineer can have 2,000 periods, whose pending and attested days total up to 36,600, and 20
+  postings that haven't ended, of up to 1,830 days each. A vessel can have 100 power ratings and 1,000
+  stoppages, and a certificate 10 requirements.

@@ -1,3 +1,108 @@
 # Sea Time Toward Promotion
 
-An HTTP service on Postgres that counts ship engineers' qualifying sea time.
+An HTTP service on Postgres that counts ship engineers' qualifying sea time. Engineers submit
+periods aboard, chiefs attest to them, and the office records vessels, certificates and planned
+postings. The service shows what each person lacks, and which posting would make them ready soonest.
+
+## Running it
+It needs Postgres 14 or later. `stet build` writes the program to tmp/main.
+
+    export ADMIN_TOKEN=$(openssl rand -hex 16)
+    DATABASE_URL=postgres://localhost/seatime tmp/main
+
+It creates its tables, and listens on 127.0.0.1:8080 unless you set HOST or PORT. ADMIN_TOKEN signs
+in the first member of the office. On an empty database, with the same ADMIN_TOKEN, try this:
+
+```sh
+call() { curl -s -w '\n' -X "$2" "127.0.0.1:8080$3" -H "Authorization: Bearer $1" ${4:+--json "$4"}; }
+token() { call $ADMIN_TOKEN POST /people/$1/token | cut -d'"' -f4; }
+
+call $ADMIN_TOKEN POST /people '{"staff_number": "E-17", "name": "Ann", "role": "engineer"}'
+call $ADMIN_TOKEN POST /people '{"staff_number": "E-3", "name": "Cy", "role": "engineer"}'
+ANN=$(token 2) CY=$(token 3)
+
+call $ADMIN_TOKEN POST /vessels '{"name": "Tern"}'
+call $ADMIN_TOKEN PUT /vessels/1/power/2015-01-01 '{"kw": 4500}'
+call $ADMIN_TOKEN PUT /vessels/1/chiefs/3
+call $ADMIN_TOKEN POST /vessels/1/stoppages \
+  '{"status": "in_dock", "first_day": "2026-03-01", "last_day": "2026-04-15"}'
+call $ADMIN_TOKEN POST /certificates '{"name": "Second Engineer", "requirements": [
+  {"days": 360, "min_rank": "third", "full_power_kw": 3000, "part_power_kw": 750,
+   "part_power_percent": 50, "dock_percent": 100, "dock_cap_days": 30, "window_days": 1826}]}'
+
+call $ANN POST /periods \
+  '{"vessel_id": 1, "rank": "third", "first_day": "2026-01-01", "last_day": "2026-09-30"}'
+call $CY POST /periods/1/attest
+call $ADMIN_TOKEN POST /postings '{"engineer_id": 2, "vessel_id": 1, "rank": "third",
+  "first_day": "2030-01-01", "last_day": "2030-06-30"}'
+
+call $ANN GET /certificates/1/progress/2              # She lacks 103 days, until 2030-04-13.
+call $ANN GET /certificates/1/progress/2/stretches/1
+```
+
+## How days are counted
+A certificate has one or more requirements, and someone is ready on a day when they meet them all.
+The ranks are `cadet`, `fourth`, `third`, `second` and `chief`. Every span includes both its ends.
+
+| A requirement's field | What it means |
+|-|-|
+| `days` | The credit that's needed |
+| `min_rank` | A day in a lower rank earns nothing |
+| `full_power_kw` | A day at sea on a vessel of at least this power counts fully |
+| `part_power_kw`, `part_power_percent` | From this power up to full, a day earns this share. Both are 0 if left out |
+| `dock_percent` | A day in dock earns this share, or the share for its power if that's lower |
+| `dock_cap_days` | The most credit that dock time can give, within the window |
+| `window_days` | Only this many days count, ending with the day in question. If it's left out, all do |
+
+A day earns nothing if the vessel was laid up, or has no power recorded for it.
+
+A forecast begins with attested service and the confirmed postings (`as_confirmed`), and then adds
+each unconfirmed posting by itself (`options`). `soonest` is the best of these, and each requirement
+has a `soonest` of its own. `ready_on` is null if the plan never gets there. `ready_until` is the last
+day before old service drops out and readiness lapses, and is null if it never does.
+
+## Routes
+| Route | Who | What it does |
+|-|-|-|
+| `POST /people`, `GET /people` | Office | `staff_number`, `name`, and a `role` of `engineer` or `office` |
+| `POST`, `DELETE /people/:id/token` | Office | Replaces or revokes someone's token |
+| `GET /me`, `/vessels`, `/vessels/:id`, `/certificates`, `/certificates/:id` | Anyone signed in | |
+| `POST /vessels` | Office | `name` |
+| `PUT`, `DELETE /vessels/:id/power/:from_day` | Office | `kw`, from that day until the next rating |
+| `POST /vessels/:id/stoppages`, and `PUT`, `DELETE /stoppages/:id` | Office | `first_day`, `last_day`, and a `status` of `in_dock` or `laid_up` |
+| `PUT`, `DELETE /vessels/:id/chiefs/:person_id` | Office | Names or relieves a chief |
+| `POST /certificates`, and `PUT`, `DELETE /certificates/:id` | Office | `name`, `requirements` |
+| `POST /periods` | An engineer | `vessel_id`, `rank`, `first_day`, `last_day` |
+| `DELETE /periods/:id` | Its engineer | Withdraws a pending period |
+| `GET /periods`, `/periods/:id` | Its engineer, the vessel's chiefs, office | Filter by `engineer_id`, `vessel_id` or `state` |
+| `POST /periods/:id/attest`, `/reject` | A chief of the vessel | Decides someone else's pending period |
+| `POST /periods/:id/void` | Office | Stops an attested period from counting |
+| `POST /postings`, and `PUT`, `DELETE /postings/:id` | Office | A period's fields, `engineer_id` and `is_confirmed` |
+| `GET /postings` | Its engineer, office | Filter by `engineer_id` |
+| `GET /certificates/:id/progress/:engineer_id` | That engineer, office | What counts, what's lacking, and the forecast |
+| `GET /certificates/:id/progress/:engineer_id/stretches/:number` | That engineer, office | The stretches for one requirement, numbered from 1, with their reasons |
+| `GET /certificates/:id/progress` | Office | Everyone's progress. An engineer gets only their own |
+
+A list takes `limit` and `after`, which is the last page's `next`. A write can be retried safely
+under the same `Idempotency-Key` header, except that asking for a token always gives a new one.
+
+## What's proved, and what's only tested
+These are **proved** of the counting code, for any requirements and any days aboard:
+- A total is the sum of one record's credit for each date in the window, so no date counts twice.
+- Dock time never contributes more than its cap, and no day of a stoppage passes as a day at sea.
+- A day at sea in the required rank and power counts fully. One in too low a rank, on too small an
+  engine or laid up earns nothing. A day's power is the vessel's latest rating up to then.
+- Every day that's taken from someone's periods to be counted lies in an attested one.
+- A forecast's date is the first on which every requirement is met, each in that day's own window.
+  They stay met through `ready_until` and no longer, and if there's no date, no day would do.
+- None of the options that were tried is sooner than the one that's named, and none is named unless
+  it's sooner than taking none.
+
+The **database checks** on every write that nobody attests to their own service, that whoever attests
+is a chief of the vessel, and that an attested period isn't edited or deleted.
+
+The rest is **only tested**: the exact share for a partial day, which of two records of a day is the
+better, telling dock from lay-up, loading a career without missing a day, choosing which postings and
+which of their days to try, the replies' JSON, that the stretches add up to the totals, and who may
+see or change what. The forecast is also compared with a plain day-by-day count, and test/largest.py
+runs the built server with its quotas full.
