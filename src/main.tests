@@ -577,6 +577,16 @@ test "a posting's past days only count once they're attested, and today counts o
   })
 }
 
+test "a posting doesn't displace a day that's already attested" {
+  with_server(() => {
+    crew = Crew([Requirement { ..in_all, days: 1 }])
+    _ = stop(crew.vessel, "2027-03-01", "2027-03-01")
+    _ = crew.serve("2027-03-01", "2027-03-01")
+    _ = crew.plan("2027-03-01", "2027-03-31", true, add_vessel("Skua", 750))
+    expect crew.outcome() == "null 2027-03-01 null"
+  })
+}
+
 test "readiness lapses on the day after the one that was forecast" {
   with_server(() => {
     crew = Crew([recently])
