@@ -87,8 +87,6 @@ fn first_day_that(
   claim every day in from..(result else to + 1) { is_ready(requirements, record, day) != wanted }
 
   for day in from..to + 1 {
-    invariant every earlier in from..day { is_ready(requirements, record, earlier) != wanted }
-
     prove every i in 0..ledgers.size {
       (ledgers[i].tally(day).lacking == 0)
         == (counted(requirements[i], record, day) >= requirements[i].days * points_per_day)

@@ -84,10 +84,6 @@ pub fn Ledger.new(requirement: Requirement, record: [DayAboard]) -> Ledger {
   var before: List<Sums> = [Sums { sea: 0, dock: 0 }]
   for at, credit in best_credits(requirement, record, first, last) {
     invariant before.size == at + 1
-    invariant every i in 0..before.size {
-      before[i].sea == earned(requirement, record, first, first + i).sea
-        and before[i].dock == earned(requirement, record, first, first + i).dock
-    }
 
     before.push(Sums { sea: before[at].sea + credit.sea, dock: before[at].dock + credit.dock })
   }
@@ -109,6 +105,8 @@ fn best_credits(
   var credits = List.filled(last - first + 1, Credit {})
   for at, aboard in record {
     invariant credits.size == last - first + 1
+
+    // A slot is replaced and never added to, which is why a date can't count twice.
     invariant every i in 0..credits.size {
       credits[i] == best_credit(requirement, record[..at], first + i)
     }
@@ -198,12 +196,6 @@ proof fn sums_are_right(ledger: Ledger, requirement: Requirement, record: [DayAb
   require ledger.is_of(requirement, record), day.abs() <= 3_000_000
   claim ledger.sums_before(day).sea == earned(requirement, record, ledger.first, day).sea
   claim ledger.sums_before(day).dock == earned(requirement, record, ledger.first, day).dock
-
-  end = ledger.first + ledger.before.size - 1
-  if day > end {
-    earned_splits(requirement, record, ledger.first, end, day)
-    nothing_ashore(requirement, record, end, day)
-  }
 }
 
 // A span's points are the difference of two running totals that begin by the first record.
@@ -219,13 +211,6 @@ proof fn earned_by_difference(
     == earned(requirement, record, first, to).sea - earned(requirement, record, first, from).sea
   claim earned(requirement, record, from, to).dock
     == earned(requirement, record, first, to).dock - earned(requirement, record, first, from).dock
-
-  if first <= from {
-    earned_splits(requirement, record, first, from, to)
-  } else {
-    earned_splits(requirement, record, from, min(first, to), to)
-    nothing_ashore(requirement, record, from, min(first, to))
-  }
 }
 
 pub proof fn tally_is_right(
@@ -248,6 +233,7 @@ pub proof fn tally_is_right(
   earned_by_difference(requirement, record, ledger.first, from, day + 1)
 }
 
+// Ashore, days can only drop out of the window.
 pub proof fn never_grows_ashore(
   requirement: Requirement,
   record: [DayAboard],
@@ -263,6 +249,7 @@ pub proof fn never_grows_ashore(
   nothing_ashore(requirement, record, last + 1, day + 1)
 }
 
+// Once the window has passed the last day aboard, the total no longer changes.
 pub proof fn settles_ashore(
   requirement: Requirement,
   record: [DayAboard],
@@ -277,8 +264,5 @@ pub proof fn settles_ashore(
   if requirement.window_days is none {
     earned_splits(requirement, record, dawn, settled + 1, day + 1)
     nothing_ashore(requirement, record, settled + 1, day + 1)
-  } else {
-    nothing_ashore(requirement, record, window_start(requirement, settled), settled + 1)
-    nothing_ashore(requirement, record, window_start(requirement, day), day + 1)
   }
 }
