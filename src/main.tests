@@ -666,9 +666,10 @@ test "each route keeps engineers apart" {
   ])
 }
 
-test "no sequence of requests breaks a rule of the database's, or gets a 500" (
-  seed: request_search.Seed,
-) {
+// Each seed takes about 40 seconds, so all 128 would hold up every landing.
+type FewSeeds = u8 where it < 8
+
+test "no sequence of requests breaks a rule of the database's, or gets a 500" (seed: FewSeeds) {
   set_time_limit(5m)
   request_search.run(with_server, seed, set_up_crew, requests: 150)
 }
