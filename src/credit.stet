@@ -45,10 +45,46 @@ pub data DayAboard { day: DayNumber, rank: Rank, power_kw: Kilowatts?, status: S
 // A day's points, which are either for sea time or for dock time.
 pub data Credit { sea: Percent = 0, dock: Percent = 0 } where sea == 0 or dock == 0
 
+// ## What the answer should be
+// These follow README.md and NOTES.md, and call none of the code below.
+
+// The share of a day that each condition allows. A day earns the least of them.
+spec fn due_percent(requirement: Requirement, aboard: DayAboard) -> Int {
+  for_rank = if Int(aboard.rank) < Int(requirement.min_rank) { 0 } else { 100 }
+  for_power = match aboard.power_kw {
+    some(kw) if requirement.full_power_kw <= kw => 100
+    some(kw) if requirement.part_power_kw <= kw => requirement.part_power_percent
+    else => 0
+  }
+
+  for_status = match aboard.status {
+    :at_sea => 100
+    :in_dock => requirement.dock_percent
+    :laid_up => 0
+  }
+
+  min(for_rank, min(for_power, for_status))
+}
+
+pub spec fn due_credit(requirement: Requirement, aboard: DayAboard) -> Credit {
+  percent = due_percent(requirement, aboard)
+  if aboard.status == :in_dock { Credit { dock: percent } } else { Credit { sea: percent } }
+}
+
+// Of two records of a day, the one with the higher precedence counts. Any sea time is above all
+// dock time.
+pub spec fn precedence(credit: Credit) -> Int {
+  if credit.sea > 0 { 100 + credit.sea } else { credit.dock }
+}
+
+// ## The code
+
 pub fn Credit.points(self) -> Percent { @sea + @dock }
 
 // Says which of two records of the same day counts. Sea time comes first, since it has no cap.
 pub fn Credit.beats(self, other: Credit) -> Bool {
+  claim result == (precedence(self) > precedence(other))
+
   @sea > other.sea or (@sea == other.sea and @dock > other.dock)
 }
 
@@ -61,6 +97,8 @@ pub fn Requirement.power_percent(self, power_kw: Kilowatts?) -> Percent {
 
 // The day's credit, before the window and the dock cap are applied.
 pub fn Requirement.credit_for(self, aboard: DayAboard) -> Credit {
+  claim result == due_credit(self, aboard)
+
   // A day at sea, in the rank and at the power that are asked for, counts fully.
   claim if aboard.status == :at_sea
       and Int(aboard.rank) >= Int(@min_rank)
@@ -77,6 +115,13 @@ pub fn Requirement.credit_for(self, aboard: DayAboard) -> Credit {
   claim if Int(aboard.rank) < Int(@min_rank) or aboard.power_kw is none { result == Credit {} }
   claim if aboard.power_kw is some(kw) and kw < @full_power_kw {
     result.sea + result.dock <= if kw < @part_power_kw { 0 } else { @part_power_percent }
+  }
+
+  // Nobody is shortchanged: in a rank that's accepted, a day on a smaller engine earns the whole
+  // part share, and a day in dock at full power earns the whole dock share.
+  claim if Int(aboard.rank) >= Int(@min_rank) and aboard.power_kw is some(kw) {
+    (if aboard.status == :at_sea and @part_power_kw <= kw { result.sea >= @part_power_percent })
+      and (if aboard.status == :in_dock and kw >= @full_power_kw { result.dock >= @dock_percent })
   }
 
   if not @accepts_rank(aboard.rank) { return Credit {} }

@@ -1,7 +1,7 @@
 // Adds up an engineer's days toward one requirement. A ledger has one slot for each calendar day,
 // so however the records overlap, no day can count twice.
 import time { DayNumber }
-import ./credit { Credit, DayAboard, Requirement, points_per_day }
+import ./credit { Credit, DayAboard, Requirement, due_credit, points_per_day, precedence }
 
 // No date is earlier than this.
 const dawn = -719_528
@@ -12,17 +12,19 @@ const dawn = -719_528
 pub spec fn best_credit(requirement: Requirement, record: [DayAboard], day: Int) -> Credit {
   // It's the credit of a single record of that day, and no other record of the day beats it.
   claim result == Credit {} or any aboard in record {
-    aboard.day == day and requirement.credit_for(aboard) == result
+    aboard.day == day and due_credit(requirement, aboard) == result
   }
 
   claim every aboard in record {
-    if aboard.day == day { not requirement.credit_for(aboard).beats(result) }
+    if aboard.day == day {
+      precedence(due_credit(requirement, aboard)) <= precedence(result)
+    }
   }
 
   last = record.last() else return Credit {}
   best = best_credit(requirement, record[..record.size - 1], day)
-  credit = requirement.credit_for(last)
-  if last.day == day and credit.beats(best) { credit } else { best }
+  credit = due_credit(requirement, last)
+  if last.day == day and precedence(credit) > precedence(best) { credit } else { best }
 }
 
 pub spec data Points { sea: Int, dock: Int }
