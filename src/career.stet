@@ -68,13 +68,59 @@ fn load_histories(edit tx: Tx, stays: [Stay]) -> Map<Int, History> {
       and stay.first_day <= stoppage.last_day and stay.last_day >= stoppage.first_day
     """)
 
+  histories_of(vessel_ids, ratings, stoppages)
+}
+
+// Whether `history` has each of this vessel's rows, and nothing else.
+spec fn has_ratings(history: History, vessel_id: Int, rows: [RatingRow]) -> Bool {
+  every rating: Rating {
+    history.ratings.has(rating) == any row in rows {
+      row.vessel_id == vessel_id
+        and row.from_day.day_number() == rating.from
+        and row.kw == rating.kw
+    }
+  }
+}
+
+spec fn has_stoppages(history: History, vessel_id: Int, rows: [StoppageRow]) -> Bool {
+  every stoppage: Stoppage {
+    history.stoppages.has(stoppage) == any row in rows {
+      row.vessel_id == vessel_id
+        and row.first_day.day_number() == stoppage.span.first
+        and row.last_day.day_number() == stoppage.span.last
+        and row.status == stoppage.status
+    }
+  }
+}
+
+fn histories_of(
+  vessel_ids: [Int],
+  ratings: [RatingRow],
+  stoppages: [StoppageRow],
+) -> Map<Int, History> {
+  // Each vessel has all of its own rows, and none of another's.
+  claim every id in vessel_ids { result.has(id) }
+  claim every id, history in result {
+    has_ratings(history, id, ratings) and has_stoppages(history, id, stoppages)
+  }
+
   var histories = Map.of(vessel_ids, id => (id, History {}))
-  for rating in ratings {
+  for at, rating in ratings {
+    invariant every id in vessel_ids { histories.has(id) }
+    invariant every id, history in histories {
+      has_ratings(history, id, ratings[..at]) and history.stoppages.is_empty()
+    }
+
     edit history = histories.get(rating.vessel_id) else panic("only these vessels were asked for")
     history.ratings.push(Rating { from: rating.from_day.day_number(), kw: rating.kw })
   }
 
-  for stoppage in stoppages {
+  for at, stoppage in stoppages {
+    invariant every id in vessel_ids { histories.has(id) }
+    invariant every id, history in histories {
+      has_ratings(history, id, ratings) and has_stoppages(history, id, stoppages[..at])
+    }
+
     edit history = histories.get(stoppage.vessel_id) else panic("only these vessels were asked for")
     span = Span(stoppage.first_day, stoppage.last_day)
     history.stoppages.push(Stoppage { span, status: stoppage.status })
@@ -83,12 +129,46 @@ fn load_histories(edit tx: Tx, stays: [Stay]) -> Map<Int, History> {
   histories
 }
 
+// ## Days aboard
+
+// The days from `first` to `last`, each with the power and the status that this vessel had then.
+pub spec fn Career.days_on(
+  self,
+  vessel_id: Int,
+  rank: Rank,
+  first: Date,
+  last: Date,
+) -> [DayAboard] {
+  history = @histories.get(vessel_id) else History {}
+  history.due_days(rank, first.day_number(), last.day_number())
+}
+
+// Every day of every attested period, and no other.
+pub spec fn Career.attested(self) -> [DayAboard] {
+  @periods.flat_map(period => if period.state == :attested {
+    @days_on(period.vessel_id, period.rank, period.first_day, period.last_day)
+  } else {
+    []
+  })
+}
+
 fn Career.days_of(self, stay: Stay) -> List<DayAboard> {
   history = @histories.get(stay.vessel_id) else panic("every stay's vessel was loaded")
   history.days_aboard(stay.rank, stay.span)
 }
 
 pub fn Career.attested_days(self) -> List<DayAboard> {
+  claim result == @attested()
+
+  // No attested day is left out.
+  claim every period in @periods {
+    if period.state == :attested {
+      every aboard in @days_on(period.vessel_id, period.rank, period.first_day, period.last_day) {
+        result.has(aboard)
+      }
+    }
+  }
+
   // Only service that a chief has attested counts.
   claim every aboard in result {
     any period in @periods {
@@ -107,6 +187,8 @@ pub fn Career.attested_days(self) -> List<DayAboard> {
 }
 
 pub fn Career.planned_days(self, posting: Posting) -> List<DayAboard> {
+  claim result == @days_on(posting.vessel_id, posting.rank, posting.first_day, posting.last_day)
+
   @days_of(planned_stay(posting))
 }
 

@@ -54,17 +54,30 @@ fn History.status_on(self, day: DayNumber) -> Status {
   claim (result == :at_sea)
     == every stoppage in @stoppages { day < stoppage.span.first or day > stoppage.span.last }
 
+  // Nor does a day laid up pass as one in dock, or the other way round.
+  claim result == :at_sea or any stoppage in @stoppages {
+    stoppage.status == result and stoppage.span.first <= day <= stoppage.span.last
+  }
+
   @stoppages.first_where(stoppage => stoppage.span.has(day))?.status else :at_sea
 }
 
-pub fn History.days_aboard(self, rank: Rank, span: Span) -> List<DayAboard> {
-  claim result.size == span.last - span.first + 1
+// Each day in `first..=last` once, with the power and the status of that day.
+pub spec fn History.due_days(self, rank: Rank, first: DayNumber, last: DayNumber) -> [DayAboard] {
+  claim result.size == max(last - first + 1, 0)
   claim every i in 0..result.size {
-    result[i].day == span.first + i
+    result[i].day == first + i
       and result[i].rank == rank
-      and result[i].power_kw == @power_on(span.first + i)
-      and result[i].status == @status_on(span.first + i)
+      and result[i].power_kw == @power_on(first + i)
+      and result[i].status == @status_on(first + i)
   }
+
+  range_list(first, last + 1)
+    .map(day => DayAboard { day, rank, power_kw: @power_on(day), status: @status_on(day) })
+}
+
+pub fn History.days_aboard(self, rank: Rank, span: Span) -> List<DayAboard> {
+  claim result == @due_days(rank, span.first, span.last)
 
   List.filled_by(span.size(), i => {
     day = span.first + i
