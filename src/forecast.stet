@@ -9,14 +9,14 @@ const last_date = 2_932_896
 // Ready on `first` and each day through `last`. If that's none, readiness never lapses.
 pub data Spell { first: DayNumber, last: DayNumber? }
 
-spec fn is_ready(requirements: [Requirement], record: [DayAboard], day: Int) -> Bool {
+pub spec fn is_ready(requirements: [Requirement], record: [DayAboard], day: Int) -> Bool {
   every requirement in requirements {
     counted(requirement, record, day) >= requirement.days * points_per_day
   }
 }
 
 // Whether `found` is the first unbroken run of ready days from `today` on.
-spec fn is_first_spell(
+pub spec fn is_first_spell(
   requirements: [Requirement],
   record: [DayAboard],
   today: Int,

@@ -7,6 +7,40 @@ import ./credit { DayAboard, Requirement }
 import ./forecast { Comparison, Spell }
 import ./postings { Posting }
 
+// ## What should be tried
+
+// A posting's days from today on, or from tomorrow if today is already attested.
+spec fn days_to_come(career: Career, posting: Posting, today: Int) -> [DayAboard] {
+  is_today_open = every aboard in career.attested() { aboard.day != today }
+  career.days_on(posting.vessel_id, posting.rank, posting.first_day, posting.last_day)
+    .filter(aboard => aboard.day > today or (aboard.day == today and is_today_open))
+}
+
+// The record if they take no option.
+spec fn as_confirmed(career: Career, today: Int) -> [DayAboard] {
+  career.attested() + career.postings.flat_map(posting => {
+    if posting.is_confirmed { days_to_come(career, posting, today) } else { [] }
+  })
+}
+
+// Whether the posting shares a day with one that's confirmed.
+spec fn clashes(career: Career, posting: Posting) -> Bool {
+  any other in career.postings {
+    other.is_confirmed
+      and not (other.last_day < posting.first_day or posting.last_day < other.first_day)
+  }
+}
+
+spec fn open_options(career: Career) -> [Posting] {
+  career.postings.filter(posting => not posting.is_confirmed and not clashes(career, posting))
+}
+
+spec fn clashing_options(career: Career) -> [Posting] {
+  career.postings.filter(posting => not posting.is_confirmed and clashes(career, posting))
+}
+
+// ## The plans
+
 pub type Plans {
   today: DayNumber,
   confirmed: List<Posting>,
@@ -17,7 +51,20 @@ pub type Plans {
   clashing_ids: List<Int>,
 }
 
+pub spec fn Plans.is_of(self, career: Career, today: Int) -> Bool {
+  options = open_options(career)
+  @today == today
+    and @confirmed == career.postings.filter(posting => posting.is_confirmed)
+    and @expected == as_confirmed(career, today)
+    and @option_ids == options.map(posting => posting.id)
+    and @option_days == options.map(posting => days_to_come(career, posting, today))
+    and @clashing_ids == clashing_options(career).map(posting => posting.id)
+}
+
 pub fn Plans.new(career: Career, attested: [DayAboard], today: DayNumber) -> Plans {
+  proved require attested == career.attested()
+  claim result.is_of(career, today)
+
   is_today_attested = attested.any(aboard => aboard.day == today)
   from = if is_today_attested { today + 1 } else { today }
   confirmed = career.postings.filter(posting => posting.is_confirmed)
@@ -30,8 +77,21 @@ pub fn Plans.new(career: Career, attested: [DayAboard], today: DayNumber) -> Pla
     clashing_ids: [],
   }
 
-  for posting in career.postings {
+  for at, posting in career.postings {
+    spec done = career.postings[..at]
+    spec tried = done.filter(other => not other.is_confirmed and not clashes(career, other))
+
+    invariant plans.today == today and plans.confirmed == confirmed
+    invariant plans.option_ids == tried.map(other => other.id)
+    invariant plans.option_days == tried.map(other => days_to_come(career, other, today))
+    invariant plans.clashing_ids
+      == done
+        .filter(other => not other.is_confirmed and clashes(career, other))
+        .map(other => other.id)
+
     days = career.planned_days(posting).filter(aboard => aboard.day >= from)
+    prove days == days_to_come(career, posting, today)
+    prove confirmed.any(other => overlap(posting, other)) == clashes(career, posting)
     if posting.is_confirmed {
       plans.expected.append(days)
     } else if confirmed.any(other => overlap(posting, other)) {
