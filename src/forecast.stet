@@ -4,7 +4,7 @@ import time { DayNumber }
 import ./credit { DayAboard, Requirement, points_per_day }
 import ./ledger { Ledger, counted }
 
-const last_date = 2_932_896
+pub const last_date = 2_932_896
 
 // Ready on `first` and each day through `last`. If that's none, readiness never lapses.
 pub data Spell { first: DayNumber, last: DayNumber? }
@@ -105,8 +105,8 @@ fn first_day_that(
 // `best` is the option that makes them ready soonest, if any is sooner than taking none.
 pub data Comparison { planned: Spell?, with_option: List<Spell?>, best: Size? }
 
-pub fn Comparison.soonest(self) -> Spell? {
-  if @best is some(at) { @with_option[at] } else { @planned }
+pub spec fn Comparison.soonest(self) -> Spell? {
+  if @best is some(at) { try @with_option.get(at) } else { @planned }
 }
 
 fn is_sooner(spell: Spell?, than: Spell?) -> Bool {
@@ -133,6 +133,13 @@ pub fn compare(
       and every day in today..=spell.first { not is_ready(requirements, record, day) }
   }
 
+  // Of options that tie, the first is named.
+  claim if result.best is some(at) and result.with_option[at] is some(spell) {
+    every earlier in 0..at {
+      not is_ready(requirements, record + options[earlier], spell.first)
+    }
+  }
+
   // No other choice would have made them ready on an earlier day.
   claim every day in today..(result.soonest()?.first else last_date + 1) {
     not is_ready(requirements, record, day)
@@ -150,6 +157,8 @@ pub fn compare(
     }
 
     invariant every earlier in 0..at { not is_sooner(with_option[earlier], soonest) }
+
+    invariant every earlier in 0..(best else 0) { is_sooner(soonest, with_option[earlier]) }
 
     if is_sooner(spell, soonest) {
       best = at

@@ -4,7 +4,7 @@ import json { Json }
 import time { Date, DayNumber }
 import ./career { Career }
 import ./credit { DayAboard, Requirement }
-import ./forecast { Comparison, Spell }
+import ./forecast { Comparison, Spell, is_first_spell, is_ready }
 import ./postings { Posting }
 
 // ## What should be tried
@@ -21,6 +21,10 @@ spec fn as_confirmed(career: Career, today: Int) -> [DayAboard] {
   career.attested() + career.postings.flat_map(posting => {
     if posting.is_confirmed { days_to_come(career, posting, today) } else { [] }
   })
+}
+
+spec fn with_option(career: Career, option: Posting, today: Int) -> [DayAboard] {
+  as_confirmed(career, today) + days_to_come(career, option, today)
 }
 
 // Whether the posting shares a day with one that's confirmed.
@@ -42,49 +46,37 @@ spec fn clashing_options(career: Career) -> [Posting] {
 // ## The plans
 
 pub type Plans {
-  today: DayNumber,
+  pub readonly today: DayNumber,
   confirmed: List<Posting>,
   expected: List<DayAboard>,  // The attested days, and those of the confirmed postings.
   option_ids: List<Int>,
   option_days: List<List<DayAboard>>,
   // Options that share a day with a confirmed posting, and so aren't tried.
   clashing_ids: List<Int>,
+  pub readonly career: ProofOnly<Career>,
 }
-
-pub spec fn Plans.is_of(self, career: Career, today: Int) -> Bool {
-  options = open_options(career)
-  @today == today
-    and @confirmed == career.postings.filter(posting => posting.is_confirmed)
-    and @expected == as_confirmed(career, today)
-    and @option_ids == options.map(posting => posting.id)
-    and @option_days == options.map(posting => days_to_come(career, posting, today))
-    and @clashing_ids == clashing_options(career).map(posting => posting.id)
-}
+  claim @confirmed == @career.postings.filter(posting => posting.is_confirmed)
+  claim @expected == as_confirmed(@career, @today)
+  claim @option_ids == open_options(@career).map(option => option.id)
+  claim @option_days == open_options(@career).map(option => days_to_come(@career, option, @today))
+  claim @clashing_ids == clashing_options(@career).map(option => option.id)
 
 pub fn Plans.new(career: Career, attested: [DayAboard], today: DayNumber) -> Plans {
   proved require attested == career.attested()
-  claim result.is_of(career, today)
+  claim identical(result.career, career) and result.today == today
 
   is_today_attested = attested.any(aboard => aboard.day == today)
   from = if is_today_attested { today + 1 } else { today }
   confirmed = career.postings.filter(posting => posting.is_confirmed)
-  var plans = Plans {
-    today,
-    confirmed,
-    expected: copy attested,
-    option_ids: [],
-    option_days: [],
-    clashing_ids: [],
-  }
-
+  var expected = copy attested, option_days = List<List<DayAboard>>()
+  var option_ids = List<Int>(), clashing_ids = List<Int>()
   for at, posting in career.postings {
     spec done = career.postings[..at]
     spec tried = done.filter(other => not other.is_confirmed and not clashes(career, other))
 
-    invariant plans.today == today and plans.confirmed == confirmed
-    invariant plans.option_ids == tried.map(other => other.id)
-    invariant plans.option_days == tried.map(other => days_to_come(career, other, today))
-    invariant plans.clashing_ids
+    invariant option_ids == tried.map(other => other.id)
+    invariant option_days == tried.map(other => days_to_come(career, other, today))
+    invariant clashing_ids
       == done
         .filter(other => not other.is_confirmed and clashes(career, other))
         .map(other => other.id)
@@ -93,16 +85,24 @@ pub fn Plans.new(career: Career, attested: [DayAboard], today: DayNumber) -> Pla
     prove days == days_to_come(career, posting, today)
     prove confirmed.any(other => overlap(posting, other)) == clashes(career, posting)
     if posting.is_confirmed {
-      plans.expected.append(days)
+      expected.append(days)
     } else if confirmed.any(other => overlap(posting, other)) {
-      plans.clashing_ids.push(posting.id)
+      clashing_ids.push(posting.id)
     } else {
-      plans.option_ids.push(posting.id)
-      plans.option_days.push(days)
+      option_ids.push(posting.id)
+      option_days.push(days)
     }
   }
 
-  plans
+  Plans {
+    today,
+    confirmed,
+    expected,
+    option_ids,
+    option_days,
+    clashing_ids,
+    career: proof_only(career),
+  }
 }
 
 fn overlap(a: Posting, b: Posting) -> Bool {
@@ -121,7 +121,109 @@ pub data Forecast {
   clashing_posting_ids: List<Int>,
 }
 
+// ## What the answer should be
+
+// Whether its dates are those of the first run of ready days, for someone with this record.
+spec fn Outcome.has_dates_of(
+  self,
+  requirements: [Requirement],
+  record: [DayAboard],
+  today: Int,
+) -> Bool {
+  is_first_spell(requirements, record, today, @spell())
+    and (@ready_on is not none or @ready_until is none)
+}
+
+spec fn Outcome.spell(self) -> Spell? {
+  @ready_on.map(first => Spell {
+    first: first.day_number(),
+    last: @ready_until.map(last => last.day_number()),
+  })
+}
+
+// Whether it's what comes of taking no option.
+spec fn Outcome.is_as_confirmed(
+  self,
+  career: Career,
+  requirements: [Requirement],
+  today: Int,
+) -> Bool {
+  if not @has_dates_of(requirements, as_confirmed(career, today), today) { return false }
+  date = @ready_on else return @posting_id is none
+  if is_ready(requirements, career.attested(), today) { return @posting_id is none }
+  is_confirmed_on(@posting_id, career, date)
+}
+
+// Whether that's the id of a confirmed posting that covers the date, or none if there isn't one.
+spec fn is_confirmed_on(posting_id: Int?, career: Career, date: Date) -> Bool {
+  covering = career.postings.filter(
+    posting => posting.is_confirmed and posting.first_day <= date <= posting.last_day
+  )
+  if posting_id is some(id) {
+    any posting in covering { posting.id == id }
+  } else {
+    covering.is_empty()
+  }
+}
+
+// Whether it names this option, and has this option's dates.
+spec fn Outcome.is_of(
+  self,
+  option: Posting,
+  career: Career,
+  requirements: [Requirement],
+  today: Int,
+) -> Bool {
+  @posting_id == option.id
+    and @has_dates_of(requirements, with_option(career, option, today), today)
+}
+
+// Whether it's the outcome of one of their choices, and no other would make them ready earlier. In
+// a tie, taking no option comes first, and then the one that was planned first.
+pub spec fn Outcome.is_soonest(
+  self,
+  career: Career,
+  requirements: [Requirement],
+  today: Int,
+) -> Bool {
+  options = open_options(career)
+  ready_day = @spell()?.first else forecast.last_date + 1
+  is_none_earlier = every day in today..ready_day {
+    not is_ready(requirements, as_confirmed(career, today), day) and every option in options {
+      not is_ready(requirements, with_option(career, option, today), day)
+    }
+  }
+
+  is_none_earlier
+    and (@is_as_confirmed(career, requirements, today) or any at in 0..options.size {
+      @is_of(options[at], career, requirements, today)
+        and @ready_on is not none
+        and not is_ready(requirements, as_confirmed(career, today), ready_day)
+        and every earlier in 0..at {
+          not is_ready(requirements, with_option(career, options[earlier], today), ready_day)
+        }
+    })
+}
+
+pub spec fn Forecast.is_of(self, career: Career, requirements: [Requirement], today: Int) -> Bool {
+  options = open_options(career)
+  @soonest.is_soonest(career, requirements, today)
+    and @as_confirmed.is_as_confirmed(career, requirements, today)
+    and @options.size == options.size
+    and (every at in 0..options.size {
+      @options[at].is_of(options[at], career, requirements, today)
+    })
+    and @clashing_posting_ids == clashing_options(career).map(posting => posting.id)
+}
+
+// ## The forecast
+
 fn outcome(posting_id: Int?, spell: Spell?) -> Outcome {
+  claim result.posting_id == posting_id and result.spell() == spell
+  claim result.ready_on is not none or result.ready_until is none
+
+  proof time.date_round_trip_from_day(spell?.first else 0)
+  proof time.date_round_trip_from_day(spell?.last else 0)
   Outcome {
     posting_id,
     ready_on: spell.map(found => Date.from_day_number(found.first)),
@@ -131,23 +233,31 @@ fn outcome(posting_id: Int?, spell: Spell?) -> Outcome {
 
 // `is_met` says whether attested service meets the requirements today.
 pub fn Plans.forecast(self, requirements: [Requirement], is_met: Bool) -> Forecast {
+  proved require is_met == is_ready(requirements, @career.attested(), @today)
+  claim result.is_of(@career, requirements, @today)
+
   compared = forecast.compare(requirements, @expected, @option_days, @today)
-  completing_id = if is_met { none } else { @confirmed_on(compared.planned?.first) }
-  Forecast {
-    soonest: outcome(
-      if compared.best is some(at) { @option_ids[at] } else { completing_id },
-      compared.soonest(),
-    ),
-    as_confirmed: outcome(completing_id, compared.planned),
-    options: List.filled_by(
-      @option_ids.size,
-      at => outcome(@option_ids[at], compared.with_option[at]),
-    ),
-    clashing_posting_ids: @clashing_ids,
+  var planned = outcome(none, compared.planned)
+  if not is_met and planned.ready_on is some(date) { planned.posting_id = @confirmed_on(date) }
+  options =
+    List.filled_by(@option_ids.size, at => outcome(@option_ids[at], compared.with_option[at]))
+  soonest = if compared.best is some(at) { options[at] } else { planned }
+
+  spec tried = open_options(@career)
+  prove planned.has_dates_of(requirements, as_confirmed(@career, @today), @today)
+  prove planned.is_as_confirmed(@career, requirements, @today)
+  prove every at in 0..tried.size {
+    with_option(@career, tried[at], @today) == @expected + @option_days[at]
   }
+
+  prove every at in 0..tried.size { options[at].is_of(tried[at], @career, requirements, @today) }
+  prove soonest.spell() == compared.soonest()
+  prove soonest.is_soonest(@career, requirements, @today)
+  Forecast { soonest, as_confirmed: planned, options, clashing_posting_ids: @clashing_ids }
 }
 
-fn Plans.confirmed_on(self, day: DayNumber?) -> Int? {
-  date = Date.from_day_number(try day)
+fn Plans.confirmed_on(self, date: Date) -> Int? {
+  claim is_confirmed_on(result, @career, date)
+
   @confirmed.first_where(posting => posting.first_day <= date <= posting.last_day)?.id
 }

@@ -10,6 +10,7 @@ import ./career { Career }
 import ./certificates { Certificate }
 import ./credit { Kilowatts, Rank, Requirement, Status }
 import ./fields { Days, Paging }
+import ./forecast
 import ./ledger
 import ./plans { Forecast, Outcome, Plans }
 import ./stretches { Counts, Reason, Stretch }
@@ -39,6 +40,30 @@ data Standing {
   dock_days_over_cap: Days,
   lacking_days: Days,
   soonest: Outcome,  // For this requirement by itself.
+}
+
+// Whether each of its figures is the count of the attested days toward its own requirement.
+spec fn Standing.is_of(self, career: Career, today: Int) -> Bool {
+  points = ledger.in_window(@requirement, career.attested(), today)
+  @sea_days.units == points.sea
+    and @dock_days.units == min(points.dock, @requirement.dock_cap_days * 100)
+    and @dock_days_over_cap.units == points.dock - @dock_days.units
+    and @lacking_days.units == max(@requirement.days * 100 - @sea_days.units - @dock_days.units, 0)
+    and @soonest.is_soonest(career, [@requirement], today)
+}
+
+spec fn Progress.is_of(self, career: Career, certificate: Certificate, today: Date) -> Bool {
+  (requirements, day) = (certificate.requirements, today.day_number())
+  @engineer == career.engineer
+    and @today == today
+    and @is_ready == forecast.is_ready(requirements, career.attested(), day)
+    and @forecast.is_of(career, requirements, day)
+    and @requirements.size == requirements.size
+    and every at, standing in @requirements {
+      standing.number == at + 1
+        and standing.requirement == requirements[at]
+        and standing.is_of(career, day)
+    }
 }
 
 fn show_progress(
@@ -89,6 +114,8 @@ fn list_progress(
 }
 
 fn progress_of(career: Career, certificate: Certificate, today: Date) -> Progress {
+  claim result.is_of(career, certificate, today)
+
   attested = career.attested_days()
   plans = Plans(career, attested, today.day_number())
   var standings = List<Standing>()
@@ -106,8 +133,13 @@ fn progress_of(career: Career, certificate: Certificate, today: Date) -> Progres
   }
 
   is_ready = standings.all(standing => standing.lacking_days == 0)
-  forecast = plans.forecast(certificate.requirements, is_ready)
-  Progress { engineer: career.engineer, today, is_ready, requirements: standings, forecast }
+  Progress {
+    engineer: career.engineer,
+    today,
+    is_ready,
+    requirements: standings,
+    forecast: plans.forecast(certificate.requirements, is_ready),
+  }
 }
 
 // ## Stretches
