@@ -9,6 +9,7 @@ import server/db { Schema }
 import server/request_search
 import server/scenarios { Reply, TestClient, anonymous, as_user, day, kill, start, wait }
 import server/test_db
+import ./by_hand { date }
 import ./credit { Requirement }
 
 with scenarios
@@ -614,6 +615,69 @@ test "the office pages through every engineer's progress" {
     expect second.int_at("items.size") == 1 and second.text_at("items.0.engineer.name") == "cy"
     expect second.json_at("items.0.requirements.0.lacking_days") == "100.00"
     expect crew.chief.client.get(path).json_at("items") == second.json_at("items")
+  })
+}
+
+// ## Drawn careers
+
+fn stay_json(stay: by_hand.Stay, vessels: [Int]) -> json.Writer {
+  aboard(vessels[stay.vessel], date(stay.first), date(stay.last), stay.rank.name)
+}
+
+fn enter_vessel(vessel: by_hand.Vessel) -> Int {
+  id = office().post("/vessels", `{"name":"Tern"}`).int_at("id")
+  for from, kw in vessel.power { expect set_power(id, date(from), kw).status() == 204 }
+  for each in vessel.stops {
+    expect stop(id, date(each.first), date(each.last), each.status.name).status() == 201
+  }
+
+  id
+}
+
+fn Engineer.enter(self, career: by_hand.Career, vessels: [Int], chief: Engineer) {
+  for period in career.periods {
+    id = @client.post("/periods", stay_json(period.stay, vessels).finish()).int_at("id")
+    if period.fate is :attested | :voided { expect chief.attest(id).status() == 200 }
+    if period.fate == :voided {
+      expect office().post("/periods/{id}/void", "").status() == 200
+    }
+
+    if period.fate == :rejected {
+      expect chief.client.post("/periods/{id}/reject", "").status() == 200
+    }
+  }
+
+  for posting in career.postings {
+    plan = stay_json(posting.stay, vessels)
+      .put("engineer_id", @id)
+      .put("is_confirmed", posting.is_confirmed)
+    expect office().post("/postings", plan.finish()).status() == 201
+  }
+}
+
+test "the routes agree with counting a drawn career by hand" (seed: by_hand.Seed) {
+  set_time_limit(5m)
+  career = by_hand.draw(seed)
+  with_server(() => {
+    vessels = career.vessels.map(enter_vessel)
+    (ann, bo) = (add_chief("ann", vessels), add_chief("bo", vessels))
+    ann.enter(career, vessels, bo)
+
+    // She can see his periods, but they aren't hers.
+    bo.enter(by_hand.draw(seed + 100), vessels, ann)
+
+    path = "/certificates/{add_certificate(career.requirements)}/progress"
+    shown = ann.client.get("{path}/{ann.id}")
+    for (field, expected) in career.progress() {
+      expect (field, shown.json_at(field)) == (field, expected)
+    }
+
+    expect office().get(path).json_at("items.0") == shown.body
+    for at, rule in career.requirements {
+      stretches = career.stretches(rule).map(stretch => stretch.json())
+      expect ann.client.get("{path}/{ann.id}/stretches/{at + 1}").json_at("stretches")
+        == "[{stretches.join(",")}]"
+    }
   })
 }
 

@@ -1,0 +1,343 @@
+// A drawn career, and what the service should say of it, worked out a day at a time from README.md
+// and NOTES.md. It calls nothing in the service or its claims. Days are counted from today.
+import json
+import random
+import time { Date }
+import ./credit { Rank, Requirement, Status }
+
+// Every period begins after `long_ago`, and every posting has left every window by `far_ahead`.
+const long_ago = -30
+const far_ahead = 60
+
+pub fn date(day: Int) -> Text {
+  "{Date.of(2027, 3, 1)?.plus_days(day) else panic("it's within a few months")}"
+}
+
+// ## A career
+
+pub data Stay { vessel: Size, rank: Rank, first: Int, last: Int }
+pub data Stop { first: Int, last: Int, status: Status }
+pub data Vessel { power: Map<Int, Int>, stops: List<Stop> }  // `power` has the kW from each day on.
+
+pub type Fate = attested | pending | rejected | voided
+pub data Period { id: Int, stay: Stay, fate: Fate }
+pub data Posting { id: Int, stay: Stay, is_confirmed: Bool }
+
+// The ids are those that an empty database gives. Another engineer's rows come after these.
+pub data Career {
+  vessels: List<Vessel>,
+  periods: List<Period>,
+  postings: List<Posting>,
+  requirements: List<Requirement>,
+}
+
+fn Stay.has(self, day: Int) -> Bool { @first <= day <= @last }
+
+fn Stay.meets(self, other: Stay) -> Bool {
+  List.filled_by(@last - @first + 1, i => @first + i).any(day => other.has(day))
+}
+
+fn pick<T: Copy + Owned>(edit rng: random.Rng, choices: [T]) -> T {
+  choices[rng.below(choices.size)]
+}
+
+fn draw_vessel(edit rng: random.Rng) -> Vessel {
+  var vessel = Vessel { power: Map(), stops: [] }
+  vessel.power[pick(edit rng, [long_ago, long_ago, -10])] = pick(edit rng, [750, 3000])
+  for _ in 0..rng.below(3) {
+    vessel.power[rng.below(40) - 20] = pick(edit rng, [749, 750, 2999, 3000, 3000])
+  }
+
+  var first = long_ago + rng.below(20)
+  while first < 25 {
+    last = first + rng.below(5)
+    vessel.stops.push(Stop {
+      first,
+      last,
+      status: pick(edit rng, [Status.in_dock, :in_dock, :laid_up]),
+    })
+
+    first = last + 1 + rng.below(18)
+  }
+
+  vessel
+}
+
+fn draw_stay(edit rng: random.Rng, last: Int) -> Stay {
+  rank = pick(edit rng, [Rank.fourth, :third, :third, :second, :chief])
+  Stay { vessel: rng.below(3), rank, first: last - rng.below(10), last }
+}
+
+fn draw_requirement(edit rng: random.Rng) -> Requirement {
+  days = 2 + rng.below(14)
+  Requirement {
+    days,
+    min_rank: pick(edit rng, [Rank.cadet, :cadet, :third]),
+    full_power_kw: 3000,
+    part_power_kw: 750,
+    part_power_percent: pick(edit rng, [0, 50, 80, 100]),
+    dock_percent: pick(edit rng, [0, 30, 75, 100, 100]),
+    dock_cap_days: rng.below(4),
+    window_days: if rng.below(3) == 0 { none } else { days + rng.below(15) },
+  }
+}
+
+pub fn draw(seed: u8) -> Career {
+  var rng = random.new(seed)
+  var career = Career { vessels: [], periods: [], postings: [], requirements: [] }
+  for _ in 0..3 { career.vessels.push(draw_vessel(edit rng)) }
+  for _ in 0..=rng.below(2) { career.requirements.push(draw_requirement(edit rng)) }
+  for at in 0..2 + rng.below(6) {
+    last = min(rng.below(24) - 19, 0)
+    fate = if rng.below(3) == 0 { pick(edit rng, Fate.all) } else { :attested }
+    career.periods.push(Period { id: at + 1, stay: draw_stay(edit rng, last), fate })
+  }
+
+  for at in 0..2 + rng.below(6) {
+    last = rng.below(28) - 2
+    stay = draw_stay(edit rng, last)
+    is_free = not career.postings.any(other => other.is_confirmed and other.stay.meets(stay))
+    career.postings.push(Posting { id: at + 1, stay, is_confirmed: is_free and rng.below(5) == 0 })
+  }
+
+  career
+}
+
+// ## Counting
+
+fn Career.power(self, stay: Stay, day: Int) -> Int? {
+  for since in reverse long_ago..day + 1 {
+    if @vessels[stay.vessel].power.get(since) is some(kw) { return kw }
+  }
+
+  none
+}
+
+fn Career.status(self, stay: Stay, day: Int) -> Status {
+  @vessels[stay.vessel].stops.first_where(stop => stop.first <= day <= stop.last)?.status
+    else :at_sea
+}
+
+fn power_share(rule: Requirement, kw: Int) -> Int {
+  if kw < rule.part_power_kw {
+    0
+  } else if kw < rule.full_power_kw {
+    rule.part_power_percent
+  } else {
+    100
+  }
+}
+
+// Returns hundredths of a day at sea and in dock, which compare as NOTES.md says that records do.
+fn Career.earns(self, rule: Requirement, stay: Stay, day: Int) -> (Int, Int) {
+  if not stay.has(day) or Int(stay.rank) < Int(rule.min_rank) { return (0, 0) }
+  share = power_share(rule, @power(stay, day) else return (0, 0))
+  match @status(stay, day) {
+    :at_sea => (share, 0)
+    :in_dock => (0, min(share, rule.dock_percent))
+    :laid_up => (0, 0)
+  }
+}
+
+fn is_recent(rule: Requirement, day: Int, on_day: Int) -> Bool {
+  0 <= on_day - day < (rule.window_days else 1000)
+}
+
+data Count { sea: Int, dock: Int, over_cap: Int, lacking: Int }
+
+fn Career.count(self, rule: Requirement, stays: [Stay], on_day: Int) -> Count {
+  var sea = 0, all_dock = 0
+  for day in long_ago..=on_day {
+    if not is_recent(rule, day, on_day) { continue }
+    best = stays.map(stay => @earns(rule, stay, day)).max() else (0, 0)
+    sea += best.0
+    all_dock += best.1
+  }
+
+  dock = min(all_dock, rule.dock_cap_days * 100)
+  Count { sea, dock, over_cap: all_dock - dock, lacking: max(rule.days * 100 - sea - dock, 0) }
+}
+
+fn Career.is_ready(self, rules: [Requirement], stays: [Stay], day: Int) -> Bool {
+  rules.all(rule => @count(rule, stays, day).lacking == 0)
+}
+
+fn Career.attested(self) -> List<Stay> {
+  @periods.filter(period => period.fate == :attested).map(period => period.stay)
+}
+
+// ## The forecast
+
+data Outcome { posting_id: Int?, first: Int?, last: Int? }
+
+fn Outcome.json(self) -> Text {
+  json.object()
+    .put("posting_id", @posting_id)
+    .put("ready_on", @first.map(date))
+    .put("ready_until", @last.map(date))
+    .finish()
+}
+
+fn Career.confirmed(self) -> List<Posting> {
+  @postings.filter(posting => posting.is_confirmed and posting.stay.last >= 0)
+}
+
+fn Career.options(self, is_clashing: Bool) -> List<Posting> {
+  @postings.filter(
+    posting => not posting.is_confirmed
+      and posting.stay.last >= 0
+      and @confirmed().any(other => other.stay.meets(posting.stay)) == is_clashing
+  )
+}
+
+fn Career.outcome(self, rules: [Requirement], option: Posting?) -> Outcome {
+  var postings = @confirmed()
+  if option is some(taken) { postings.push(taken) }
+  from = if @attested().any(stay => stay.has(0)) { 1 } else { 0 }
+  stays = @attested()
+    + postings.map(posting => Stay { ..posting.stay, first: max(posting.stay.first, from) })
+  ready = List.filled_by(far_ahead, day => @is_ready(rules, stays, day))
+  first = ready.find(true) else return Outcome { posting_id: option?.id, first: none, last: none }
+  last = ready[first..].find(false).map(size => first + size - 1)
+  if option is none and not @is_ready(rules, @attested(), 0) {
+    // Only a day aboard can make someone ready, so there's always a posting to name.
+    completing = postings.first_where(posting => posting.stay.has(first)) else panic("she's ashore")
+    return Outcome { posting_id: completing.id, first, last }
+  }
+
+  Outcome { posting_id: option?.id, first, last }
+}
+
+// Taking no option comes first, and then each option that's tried.
+fn Career.outcomes(self, rules: [Requirement]) -> List<Outcome> {
+  [@outcome(rules, none)] + @options(false).map(option => @outcome(rules, option))
+}
+
+fn soonest(outcomes: [Outcome]) -> Outcome {
+  outcomes.min_by(outcome => outcome.first else far_ahead) else panic("she can take no option")
+}
+
+// ## The replies
+
+fn days(hundredths: Int) -> Text { "{hundredths / 100}.{(hundredths % 100).zero_pad(2)}" }
+
+// Returns each path in the progress reply, with the JSON that should be there.
+pub fn Career.progress(self) -> List<(Text, Text)> {
+  outcomes = @outcomes(@requirements)
+  var fields: List<(Text, Text)> = [
+    ("is_ready", "{@is_ready(@requirements, @attested(), 0)}"),
+    ("forecast.soonest", soonest(outcomes).json()),
+    ("forecast.as_confirmed", outcomes[0].json()),
+    ("forecast.options", "[{outcomes[1..].map(outcome => outcome.json()).join(",")}]"),
+    ("forecast.clashing_posting_ids", json.encode(@options(true).map(posting => posting.id))),
+  ]
+  for at, rule in @requirements {
+    count = @count(rule, @attested(), 0)
+    fields.push(("requirements.{at}.sea_days", days(count.sea)))
+    fields.push(("requirements.{at}.dock_days", days(count.dock)))
+    fields.push(("requirements.{at}.dock_days_over_cap", days(count.over_cap)))
+    fields.push(("requirements.{at}.lacking_days", days(count.lacking)))
+    fields.push(("requirements.{at}.soonest", soonest(@outcomes([rule])).json()))
+  }
+
+  fields
+}
+
+fn Career.exclusion(self, rule: Requirement, period: Period, day: Int) -> Str? {
+  if period.fate != :attested { return "not_attested" }
+  if not is_recent(rule, day, 0) { return "outside_window" }
+  if Int(period.stay.rank) < Int(rule.min_rank) { return "rank_too_low" }
+  kw = @power(period.stay, day) else return "power_unknown"
+  if power_share(rule, kw) == 0 { return "power_too_low" }
+  if @status(period.stay, day) == :laid_up { "laid_up" } else { none }
+}
+
+// Returns why a period's day earns what it does, and how much that is.
+fn Career.verdict(self, rule: Requirement, period: Period, day: Int) -> (Text, Int) {
+  if @exclusion(rule, period, day) is some(reason) { return (reason, 0) }
+  (sea, dock) = @earns(rule, period.stay, day)
+  is_beaten = @periods.any(
+    other => other.stay.has(day)
+      and @exclusion(rule, other, day) is none
+      and (@earns(rule, other.stay, day), -other.id) > ((sea, dock), -period.id)
+  )
+  if is_beaten { return ("counted_elsewhere", 0) }
+  if sea > 0 {
+    return (if sea == 100 { "at_sea" } else { "part_power" }, sea)
+  }
+
+  older = @attested().map(stay => Stay { ..stay, last: min(stay.last, day - 1) })
+  room = rule.dock_cap_days * 100 - @count(rule, older, 0).dock
+  if room < dock { ("dock_cap_reached", room) } else { ("in_dock", dock) }
+}
+
+pub data Stretch {
+  period: Period,
+  first: Int,
+  last: Int,
+  kw: Int?,
+  status: Status,
+  reason: Text,
+  percent: Int,
+}
+
+pub fn Career.stretches(self, rule: Requirement) -> List<Stretch> {
+  var stretches = List<Stretch>()
+  for day in long_ago..=0 {
+    for period in @periods {
+      if period.fate is :rejected | :voided or not period.stay.has(day) { continue }
+      (reason, percent) = @verdict(rule, period, day)
+      (kw, status) = (@power(period.stay, day), @status(period.stay, day))
+      next = Stretch { period, first: day, last: day, kw, status, reason, percent }
+      if stretches.find_where(each => each == Stretch { ..next, first: each.first, last: day - 1 })
+          is some(at) {
+        stretches[at].last = day
+      } else {
+        stretches.push(next)
+      }
+    }
+  }
+
+  stretches
+}
+
+pub fn Stretch.json(self) -> Text {
+  json.object()
+    .put("period_id", @period.id)
+    .put("first_day", date(@first))
+    .put("last_day", date(@last))
+    .put("rank", @period.stay.rank.name)
+    .put("power_kw", @kw)
+    .put("status", @status.name)
+    .put("counts", match @percent {
+      0 => "not_at_all"
+      100 => "fully"
+      else => "partly"
+    })
+    .put("reason", @reason)
+    .put("percent", @percent)
+    .raw("counted_days", days(@percent * (@last - @first + 1)))
+    .finish()
+}
+
+// The seeds that go through the routes.
+pub type Seed = u8 where it < 64
+
+test "the drawn careers reach the cases that matter" {
+  careers = List.filled_by(64, seed => draw(u8(seed)))
+  stretches = careers.flat_map(career => career.stretches(career.requirements[0]))
+  expect Set.of(stretches.map(stretch => stretch.reason)).size == 11
+  expect stretches.any(stretch => stretch.reason == "dock_cap_reached" and stretch.percent > 0)
+  expect careers.any(career => not career.options(true).is_empty())
+
+  forecasts = careers.map(career => career.outcomes(career.requirements))
+  expect forecasts.any(all => all[0].posting_id is not none)
+  expect forecasts.any(all => all[0].posting_id is none and all[0].last is not none)
+  expect forecasts.any(all => soonest(all).first is none)
+  expect forecasts.any(
+    all => all.size > 2 and all[2..].has(soonest(all)) and all[1].first is not none
+  )
+  expect forecasts.any(
+    all => soonest(all) != all[0] and all.count(each => each.first == soonest(all).first) > 1
+  )
+}
