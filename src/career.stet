@@ -9,7 +9,7 @@ import ./history { History, Rating, Span, Stoppage }
 import ./people
 import ./periods { Period }
 import ./postings { Posting }
-import ./stretches { Service }
+import ./stretches { DayServed }
 
 // Some time on one vessel, in one rank.
 data Stay { vessel_id: Int, rank: Rank, span: Span }
@@ -192,10 +192,10 @@ pub fn Career.planned_days(self, posting: Posting) -> List<DayAboard> {
   @days_of(planned_stay(posting))
 }
 
-pub fn Career.services(self) -> List<Service> {
-  @periods.map(period => Service {
+pub fn Career.days_served(self) -> List<DayServed> {
+  @periods.flat_map(period => @days_of(stay_of(period)).map(aboard => DayServed {
     period_id: period.id.value,
     is_attested: period.state == :attested,
-    days: @days_of(stay_of(period)),
-  })
+    aboard,
+  }))
 }

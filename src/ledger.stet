@@ -56,6 +56,20 @@ pub spec fn counted(requirement: Requirement, record: [DayAboard], day: Int) -> 
   points.sea + min(points.dock, requirement.dock_cap_days * points_per_day)
 }
 
+// What one date adds to the count on `today`. The dock cap goes to the oldest days.
+pub spec fn due_share(
+  requirement: Requirement,
+  record: [DayAboard],
+  today: Int,
+  day: Int,
+) -> Credit {
+  from = window_start(requirement, today)
+  if day < from or day > today { return Credit {} }
+  best = best_credit(requirement, record, day)
+  room = requirement.dock_cap_days * points_per_day - earned(requirement, record, from, day).dock
+  Credit { sea: best.sea, dock: min(best.dock, max(room, 0)) }
+}
+
 // ## The ledger
 
 // How a requirement stands on one day, in points.
@@ -123,9 +137,31 @@ fn best_credits(
 // Nothing is earned outside the ledger, so a day beyond either end has that end's sums.
 fn Ledger.sums_before(self, day: Int) -> Sums { @before[(day - @first).clamp(0, @before.size - 1)] }
 
+fn Ledger.window_start(self, day: DayNumber) -> Int {
+  if @requirement.window_days is some(size) { day + 1 - size } else { dawn }
+}
+
+pub fn Ledger.is_in_window(self, day: DayNumber, today: DayNumber) -> Bool {
+  @window_start(today) <= day <= today
+}
+
+// The credit of the best record of `day`.
+pub fn Ledger.credit_on(self, day: DayNumber) -> Credit {
+  (start, end) = (@sums_before(day), @sums_before(day + 1))
+  Credit { sea: end.sea - start.sea, dock: end.dock - start.dock }
+}
+
+// What's left of that credit on `today`, once the window and the dock cap are applied.
+pub fn Ledger.share(self, day: DayNumber, today: DayNumber) -> Credit {
+  if not @is_in_window(day, today) { return Credit {} }
+  credit = @credit_on(day)
+  used = @sums_before(day).dock - @sums_before(@window_start(today)).dock
+  room = max(@requirement.dock_cap_days * points_per_day - used, 0)
+  Credit { sea: credit.sea, dock: min(credit.dock, room) }
+}
+
 pub fn Ledger.tally(self, day: DayNumber) -> Tally {
-  from = if @requirement.window_days is some(size) { day + 1 - size } else { dawn }
-  (start, end) = (@sums_before(from), @sums_before(day + 1))
+  (start, end) = (@sums_before(@window_start(day)), @sums_before(day + 1))
   (sea, all_dock) = (end.sea - start.sea, end.dock - start.dock)
   dock = min(all_dock, @requirement.dock_cap_days * points_per_day)
   lacking = max(@requirement.days * points_per_day - sea - dock, 0)
@@ -233,6 +269,28 @@ pub proof fn tally_is_right(
   sums_are_right(ledger, requirement, record, from)
   sums_are_right(ledger, requirement, record, day + 1)
   earned_by_difference(requirement, record, ledger.first, from, day + 1)
+}
+
+pub proof fn share_is_right(
+  ledger: Ledger,
+  requirement: Requirement,
+  record: [DayAboard],
+  today: DayNumber,
+  day: DayNumber,
+) {
+  require ledger.is_of(requirement, record)
+  claim ledger.credit_on(day) == best_credit(requirement, record, day)
+  claim ledger.share(day, today) == due_share(requirement, record, today, day)
+  claim ledger.is_in_window(day, today) or due_share(requirement, record, today, day) == Credit {}
+
+  from = window_start(requirement, today)
+  sums_are_right(ledger, requirement, record, from)
+  sums_are_right(ledger, requirement, record, day)
+  sums_are_right(ledger, requirement, record, day + 1)
+  earned_by_difference(requirement, record, ledger.first, day, day + 1)
+  if from <= day {
+    earned_by_difference(requirement, record, ledger.first, from, day)
+  }
 }
 
 // Ashore, days can only drop out of the window.

@@ -192,7 +192,7 @@ fn show_stretches(
   requirement = certificate.requirements.get(number - 1)
     else fail error.not_found("There's no such requirement.")
   request.compute(() => {
-    cut = stretches.cut(requirement, loaded.services(), today.day_number())
+    cut = stretches.cut(requirement, loaded.days_served(), today.day_number())
     Stretches { today, stretches: cut.map(shown_stretch) }
   })
 }

@@ -1,12 +1,13 @@
 import ./ledger
 import ./samples { Rule, SmallDay, Trip }
 
-fn services_of(trips: [(Trip, Bool)]) -> List<Service> {
-  List.filled_by(trips.size, i => Service {
-    period_id: i,
-    is_attested: trips[i].1,
-    days: trips[i].0.days(),
-  })
+fn days_served(trips: [(Trip, Bool)]) -> List<DayServed> {
+  var served = List<DayServed>()
+  for period_id, (trip, is_attested) in trips {
+    served.append(trip.days().map(aboard => DayServed { period_id, is_attested, aboard }))
+  }
+
+  served
 }
 
 test "the stretches add up to the ledger's total" (
@@ -14,9 +15,9 @@ test "the stretches add up to the ledger's total" (
   trips: List<(Trip, Bool)>,
   today: SmallDay,
 ) {
-  services = services_of(trips)
-  stretches = cut(rule.requirement(), services, today)
-  attested = services.filter(service => service.is_attested).flat_map(service => copy service.days)
+  served = days_served(trips)
+  stretches = cut(rule.requirement(), served, today)
+  attested = served.filter(day => day.is_attested).map(day => day.aboard)
   tally = ledger.tally(rule.requirement(), attested, today)
   expect stretches.sum(stretch => stretch.points()) == tally.sea + tally.dock
   expect stretches
@@ -30,13 +31,12 @@ test "each day of a period is in one stretch, and one stretch at most counts for
   trips: List<(Trip, Bool)>,
   today: SmallDay,
 ) {
-  services = services_of(trips)
-  stretches = cut(rule.requirement(), services, today)
+  served = days_served(trips)
+  stretches = cut(rule.requirement(), served, today)
   for day in 0..40 {
     covering = stretches.filter(stretch => stretch.first.day <= day <= stretch.last_day)
-    aboard = services.filter(service => service.days.any(served => served.day == day))
-    expect covering.map(stretch => stretch.period_id).sorted()
-      == aboard.map(service => service.period_id)
+    aboard = served.filter(each => each.aboard.day == day)
+    expect covering.map(stretch => stretch.period_id).sorted() == aboard.map(each => each.period_id)
     expect covering.count(stretch => stretch.percent > 0) <= 1
   }
 }
@@ -44,7 +44,7 @@ test "each day of a period is in one stretch, and one stretch at most counts for
 test "the day on which the dock cap runs out gets what's left of it" {
   rule = Rule { days: 5, is_senior: false, part: :low, dock: :high, cap: 4, window: none }
   docked = Trip { first: 1, size: 5, rank: :third, engine: :large, status: :in_dock }
-  stretches = cut(rule.requirement(), services_of([(docked, true)]), 9)
+  stretches = cut(rule.requirement(), days_served([(docked, true)]), 9)
   expect stretches.map(stretch => (stretch.last_day, stretch.reason, stretch.percent))
     == [(2, :in_dock, 75), (3, :dock_cap_reached, 50), (5, :dock_cap_reached, 0)]
 }
