@@ -152,6 +152,18 @@ pub spec fn Career.attested(self) -> [DayAboard] {
   })
 }
 
+// Every day of every period, with the period that it's from.
+pub spec fn Career.served(self) -> [DayServed] {
+  @periods.flat_map(
+    period => @days_on(period.vessel_id, period.rank, period.first_day, period.last_day)
+      .map(aboard => DayServed {
+        period_id: period.id.value,
+        is_attested: period.state == :attested,
+        aboard,
+      })
+  )
+}
+
 fn Career.days_of(self, stay: Stay) -> List<DayAboard> {
   history = @histories.get(stay.vessel_id) else panic("every stay's vessel was loaded")
   history.days_aboard(stay.rank, stay.span)
@@ -193,6 +205,9 @@ pub fn Career.planned_days(self, posting: Posting) -> List<DayAboard> {
 }
 
 pub fn Career.days_served(self) -> List<DayServed> {
+  claim result == @served()
+  claim stretches.attested_in(result) == @attested()
+
   @periods.flat_map(period => @days_of(stay_of(period)).map(aboard => DayServed {
     period_id: period.id.value,
     is_attested: period.state == :attested,

@@ -42,7 +42,7 @@ pub spec fn earned(requirement: Requirement, record: [DayAboard], from: Int, to:
 }
 
 // A window ends with `day`, and includes it.
-spec fn window_start(requirement: Requirement, day: Int) -> Int {
+pub spec fn window_start(requirement: Requirement, day: Int) -> Int {
   if requirement.window_days is some(size) { day + 1 - size } else { dawn }
 }
 
@@ -291,6 +291,26 @@ pub proof fn share_is_right(
   if from <= day {
     earned_by_difference(requirement, record, ledger.first, from, day)
   }
+}
+
+// The dates' shares add up to the count.
+pub proof fn shares_add_up(
+  requirement: Requirement,
+  record: [DayAboard],
+  today: Int,
+  from: Int,
+  to: Int,
+) {
+  require from <= to, from <= window_start(requirement, today)
+  decreases to - from
+
+  spec points = earned(requirement, record, window_start(requirement, today), min(to, today + 1))
+  claim range_list(from, to).sum(day => due_share(requirement, record, today, day).sea)
+    == points.sea
+  claim range_list(from, to).sum(day => due_share(requirement, record, today, day).dock)
+    == min(points.dock, requirement.dock_cap_days * points_per_day)
+
+  if from < to { shares_add_up(requirement, record, today, from, to - 1) }
 }
 
 // Ashore, days can only drop out of the window.

@@ -162,6 +162,14 @@ data ShownStretch {
 ShownStretch is Json { writes_null = true }
 
 fn shown_stretch(stretch: Stretch) -> ShownStretch {
+  claim result.first_day.day_number() == stretch.first.day
+    and result.last_day.day_number() == stretch.last_day
+  claim result.counted_days.units == (stretch.last_day - stretch.first.day + 1) * result.percent
+  claim (result.counts == :fully) == (result.percent == 100)
+    and (result.counts == :not_at_all) == (result.percent == 0)
+
+  proof time.date_round_trip_from_day(stretch.first.day)
+  proof time.date_round_trip_from_day(stretch.last_day)
   ShownStretch {
     period_id: stretch.period_id,
     first_day: Date.from_day_number(stretch.first.day),
@@ -191,8 +199,19 @@ fn show_stretches(
 
   requirement = certificate.requirements.get(number - 1)
     else fail error.not_found("There's no such requirement.")
-  request.compute(() => {
-    cut = stretches.cut(requirement, loaded.days_served(), today.day_number())
-    Stretches { today, stretches: cut.map(shown_stretch) }
-  })
+  request.compute(() => stretches_of(loaded, requirement, today))
+}
+
+fn stretches_of(career: Career, requirement: Requirement, today: Date) -> Stretches {
+  // The stretches add up to what's shown as progress, and those in dock stay within the cap.
+  claim result.stretches.sum(shown => shown.counted_days.units)
+    == ledger.counted(requirement, career.attested(), today.day_number())
+  claim result.stretches.sum(shown => if shown.status == :in_dock {
+    shown.counted_days.units
+  } else {
+    0
+  }) <= requirement.dock_cap_days * 100
+
+  cut = stretches.cut(requirement, career.days_served(), today.day_number())
+  Stretches { today, stretches: cut.map(shown_stretch) }
 }
