@@ -7,4 +7,5 @@ limits src/main.stet
 
   // One file says which rows a statement can reach. Plain SQL can reach any (stet doc POSTGRES).
   only src/access may use server/tables
-  nobody may use db.unchecked
+  // A period's key needs this opt-out, and src/main.stet claims that nothing else uses it.
+  only src/period_changes may use db.unchecked, server/db_group

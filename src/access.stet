@@ -7,6 +7,7 @@ import keys
 import sql { Row }
 import time { Date }
 import server/auth
+import server/db { Tx }
 import server/http { MaybeStaff, SignedIn, Staff }
 import server/row_ids { Id }
 import server/tables
@@ -44,8 +45,6 @@ pub fn sign_in(request: http.SignInRequest, admin_token: keys.Key) -> auth.SignI
 
 fn person_id(caller_id: Str) -> Int { caller_id.to_int() else panic("sign_in gives a row's id") }
 
-pub fn id_in_office(office: Staff<Text>) -> Int { person_id(office.id) }
-
 // A caller who serves aboard. The office can neither submit service nor attest to it.
 pub check Engineer { pub readonly id: Int }
 
@@ -55,6 +54,22 @@ pub Engineer is verbs.Caller<Text> {
     if by.role != Int(Role.engineer) { fail error.forbidden("Only an engineer can do that.") }
     Engineer { id: person_id(by.id) }
   }
+}
+
+// Who is changing a period. `chief_of` has the vessels on which they may decide one.
+pub check Actor { pub readonly id: Int, pub readonly role: Role, pub readonly chief_of: List<Int> }
+
+pub fn as_office(office: Staff<Text>) -> Actor {
+  Actor { id: person_id(office.id), role: :office, chief_of: [] }
+}
+
+pub fn as_engineer(engineer: Engineer) -> Actor {
+  Actor { id: engineer.id, role: :engineer, chief_of: [] }
+}
+
+pub fn as_chief(edit tx: Tx, chief: Engineer) -> Actor {
+  chief_of = tx.all<Int>("select vessel_id from {chiefs()} where chief_id = {chief.id}")
+  Actor { id: chief.id, role: :engineer, chief_of }
 }
 
 // ## People
@@ -149,6 +164,7 @@ pub fn chiefs() -> sql.Rows<Chiefs> { Chiefs.rows().read_only() }
 pub fn chiefs_for_office(_: Staff<Text>) -> sql.Writable<Chiefs, sql.Everyone> { Chiefs.rows() }
 
 // ## Periods aboard
+// These only read. src/period_changes.stet is the one way to write a period.
 
 pub type Periods {}
 
@@ -162,13 +178,8 @@ pub Periods is row_ids.Table {
   fn column() -> row_ids.Column { Periods.whole().ids_in("id") }
 }
 
-pub fn own_periods(engineer: Engineer) -> sql.Writable<Periods, sql.Everyone> {
-  Periods.rows().restrict_to("engineer_id = {engineer.id}")
-}
-
-// Other people's service on the vessels where the caller is a chief.
-pub fn periods_to_decide(chief: Engineer) -> sql.Writable<Periods, sql.Everyone> {
-  Periods.rows().where(on_vessels_of(chief)).where("engineer_id <> {chief.id}")
+pub fn own_periods(engineer: Engineer) -> sql.Rows<Periods> {
+  Periods.rows().where("engineer_id = {engineer.id}").read_only()
 }
 
 fn on_vessels_of(chief: Engineer) -> sql.Where<Periods> {
@@ -179,10 +190,10 @@ pub fn periods_seen_by(engineer: Engineer) -> sql.Rows<Periods> {
   Periods.rows().where_any(["engineer_id = {engineer.id}", on_vessels_of(engineer)]).read_only()
 }
 
-pub fn periods_for_office(_: Staff<Text>) -> sql.Writable<Periods, sql.Everyone> { Periods.rows() }
+pub fn periods_for_office(_: Staff<Text>) -> sql.Rows<Periods> { Periods.rows().read_only() }
 
 pub fn visible_periods(user: MaybeStaff<Text>) -> sql.Rows<Periods> {
-  if user.staff is some(office) { return periods_for_office(office).read_only() }
+  if user.staff is some(office) { return periods_for_office(office) }
   periods_seen_by(Engineer { id: person_id(user.caller.id) })
 }
 

@@ -1,5 +1,5 @@
 // The office names each vessel's chiefs, and they attest to the periods served on it or reject
-// them. The database keeps these rules too, so that no other route can break them.
+// them. src/period_changes.stet has the rules, which no other route can break either.
 import error
 import server/db { Tx }
 import server/http { Staff }
@@ -7,7 +7,8 @@ import server/row
 import server/verbs { Verbs }
 import ./access { Engineer }
 import ./people
-import ./periods { Period, State }
+import ./period_changes { State }
+import ./periods { Period }
 import ./vessels
 
 pub fn add_routes(edit router: http.Router<Text>) {
@@ -41,30 +42,41 @@ fn reject(chief: Engineer, edit tx: Tx, period_id: Int) -> Period {
   decide(edit tx, chief, period_id, :rejected)
 }
 
-fn decide(edit tx: Tx, chief: Engineer, period_id: Int, state: State) -> Period {
-  period = error.found(tx.find<Period>(access.periods_seen_by(chief), period_id))
-  if period.engineer_id == chief.id {
-    fail error.forbidden("Nobody attests to their own service.", code: "own_service")
-  }
+type Decision = State where it is :attested | :rejected
 
-  period.must_be_pending()
-  row.required(tx.execute_one<Period>("""
-    update {access.periods_to_decide(chief)}
-    set state = {state}, decided_by = {chief.id}, decided_at = now()
-    where id = {period_id} returning *
-    """))
+fn decide(edit tx: Tx, chief: Engineer, period_id: Int, decision: Decision) -> Period {
+  now = Clock.now()
+  actor = access.as_chief(edit tx, chief)
+  period_changes.update(edit tx, period_id, actor, (slot, who) => {
+    edit period = slot.period else fail error.not_found()
+    if period.service.engineer_id == who.id {
+      fail error.forbidden("Nobody attests to their own service.", code: "own_service")
+    }
+
+    if not who.chief_of.has(period.service.vessel_id) { fail error.not_found() }
+    periods.must_be_pending(period)
+    period.state = decision
+    period.decided_by = who.id
+    period.decided_at = now
+  })
+
+  row.required(tx.find<Period>(access.periods_seen_by(chief), period_id))
 }
 
 // This is how a mistaken attestation is undone. The period stays on record, but no longer counts.
 fn void(office: Staff<Text>, edit tx: Tx, period_id: Int) -> Period {
-  periods = access.periods_for_office(office)
-  period = error.found(tx.find<Period>(periods, period_id))
-  if period.state != :attested {
-    fail error.conflict("Only an attested period can be voided.", code: "not_attested")
-  }
+  now = Clock.now()
+  period_changes.update(edit tx, period_id, access.as_office(office), (slot, who) => {
+    if who.role != :office { fail error.forbidden() }  // The proof doesn't see the route's check.
+    edit period = slot.period else fail error.not_found()
+    if period.state != :attested {
+      fail error.conflict("Only an attested period can be voided.", code: "not_attested")
+    }
 
-  row.required(tx.execute_one<Period>("""
-    update {periods} set state = 'voided', voided_by = {access.id_in_office(office)}, voided_at = now()
-    where id = {period_id} returning *
-    """))
+    period.state = :voided
+    period.voided_by = who.id
+    period.voided_at = now
+  })
+
+  row.required(tx.find<Period>(access.periods_for_office(office), period_id))
 }

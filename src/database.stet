@@ -1,5 +1,6 @@
 // The tables. The rules that they keep hold for every route, and for every copy of the server.
 import server/db
+import server/db_group
 import server/db_rules
 import server/idempotency_sql
 
@@ -126,5 +127,6 @@ pub Migrations is db.Schema {
         create index posting_by_engineer on posting (engineer_id, id)
         """,
     ),
+    db_group.create_table,
   ]
 }

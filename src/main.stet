@@ -16,8 +16,22 @@ import ./postings
 import ./progress
 import ./certificates
 import ./attestation
+import ./period_changes
 import ./periods
 import ./vessels
+
+// Only these write to the database. Of them, only the first may touch a period.
+claim never uses Db.write except [
+  period_changes.update,
+  attestation.appoint_chief,
+  attestation.relieve_chief,
+  certificates.add_routes,
+  people.add_routes,
+  postings.add_routes,
+  vessels.add_routes,
+]
+
+claim never uses db.unchecked except [period_changes.key_of]
 
 fn add_routes(edit router: http.Router<Text>) {
   people.add_routes(edit router)

@@ -13,6 +13,7 @@ import ./access { Engineer, Periods }
 import ./credit { Rank }
 import ./fields { CalendarDate, Paging }
 import ./history { Span }
+import ./period_changes { Record, Service, State }
 import ./vessels
 
 const max_periods = 2000
@@ -24,10 +25,6 @@ pub fn add_routes(edit router: http.Router<Text>) {
   router.read("GET /periods/:period_id", show_period)
   router.change("DELETE /periods/:period_id", withdraw)
 }
-
-pub type State = pending | attested | rejected | voided
-pub State is Json
-pub State is Row
 
 pub data Period is Json, Row {
   id: Id<Periods>,
@@ -58,11 +55,16 @@ fn submit(engineer: Engineer, edit tx: Tx, new: NewPeriod) -> Created<Period> {
 
   _ = vessels.find(edit tx, new.vessel_id)
   check_quota(edit tx, engineer, Span(new.first_day, new.last_day))
-  Created(row.required(tx.execute_one<Period>("""
-    insert into {access.own_periods(engineer)} (engineer_id, vessel_id, rank, first_day, last_day)
-    values ({engineer.id}, {new.vessel_id}, {new.rank}, {new.first_day}, {new.last_day})
-    returning *
-    """)))
+  period_id = period_changes.new_id(edit tx)
+  period_changes.update(edit tx, period_id, access.as_engineer(engineer), (slot, who) => {
+    if slot.period is not none { panic("the id is new") }
+    NewPeriod { vessel_id, rank, first_day, last_day } = new
+    slot.period = Record {
+      service: Service { engineer_id: who.id, vessel_id, rank, first_day, last_day },
+    }
+  })
+
+  Created(row.required(tx.find<Period>(access.own_periods(engineer), period_id)))
 }
 
 data Usage is Row { periods: Int, days: Int }
@@ -93,15 +95,17 @@ fn show_period(user: MaybeStaff<Text>, period_id: Int) -> Period {
   error.found(db.find<Period>(access.visible_periods(user), period_id))
 }
 
-pub fn Period.must_be_pending(self) {
-  if @state != :pending {
+pub fn must_be_pending(period: Record) {
+  if period.state != :pending {
     fail error.conflict("That period has been decided.", code: "decided")
   }
 }
 
 fn withdraw(engineer: Engineer, edit tx: Tx, period_id: Int) {
-  periods = access.own_periods(engineer)
-  period = error.found(tx.find<Period>(periods, period_id))
-  period.must_be_pending()
-  tx.delete(periods, period)
+  period_changes.update(edit tx, period_id, access.as_engineer(engineer), (slot, who) => {
+    period = slot.period else fail error.not_found()
+    if period.service.engineer_id != who.id { fail error.not_found() }
+    must_be_pending(period)
+    slot.period = none
+  })
 }
