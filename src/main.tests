@@ -9,6 +9,7 @@ import server/db { Schema }
 import server/request_search
 import server/scenarios { Reply, TestClient, anonymous, as_user, day, kill, start, wait }
 import server/test_db
+import server/two_worlds
 import ./by_hand { date }
 import ./credit { Requirement }
 
@@ -728,6 +729,42 @@ test "each route keeps engineers apart" {
     :shared_input("GET /certificates/*", "certificate_id"),
     :shared_input("POST /periods", "vessel_id"),
   ])
+}
+
+// Her chief on the Tern is an outsider too, since he may only see her service there.
+test "no reply tells an outsider about her service or her postings" {
+  set_time_limit(10m)
+  two_worlds.run(with_server, worlds => {
+    (crew, skua) = (Crew([recently]), add_vessel("Skua"))
+    (bo, relief) = (add_engineer("bo"), add_chief("relief", [skua]))
+    _ = crew.serve("2027-01-01", "2027-01-20")
+    _ = bo.submit(skua, "2027-02-01", "2027-02-20")
+
+    // Ids show how many periods there are, so the other world has someone else's in place of hers.
+    hidden = worlds.secretly_either(
+      owner: crew.ann.client,
+      outsiders: [bo.client, crew.chief.client],
+      () => {
+        expect crew.plan("2027-04-01", "2027-04-30", true).status() == 201
+        relief.attest(crew.ann.submit(skua, "2027-02-01", "2027-02-28").int_at("id"))
+      },
+      () => relief.submit(skua, "2026-01-01", "2026-01-02", "chief"),
+    )
+
+    for outsider in [bo.client, crew.chief.client] {
+      for action in ["attest", "reject"] {
+        expect outsider.post("/periods/{hidden.int_at("id")}/{action}", "").body
+          == outsider.post("/periods/99/{action}", "").body
+      }
+    }
+
+    worlds.also_get([
+      "/periods?limit=1",
+      "/postings?limit=1",
+      crew.path(),
+      "{crew.path()}/stretches/1",
+    ])
+  })
 }
 
 // Each seed takes about 40 seconds, so all 128 would hold up every landing.
