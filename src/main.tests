@@ -252,6 +252,22 @@ test "of an attestation, a rejection and a withdrawal at once, only one happens"
   })
 }
 
+test "periods that are submitted and attested at once are each saved once" {
+  with_server(() => {
+    tern = add_vessel("Tern")
+    (engineers, cy) = (["ann", "bo", "di"].map(name => add_engineer(name)), add_chief("cy", [tern]))
+    attested = tasks.map_index(3, i => {
+      cy.attest(engineers[i].submit(tern, "2027-01-01", "2027-01-31").int_at("id")).body
+    })
+
+    for i, engineer in engineers {
+      expect engineer.client.get("/periods?state=attested").json_at("items") == "[{attested[i]}]"
+    }
+  })
+}
+
+type Edit {}
+
 fn database_accepts(statement: sql.Statement) -> Bool {
   with db.Pool = db.new_pool(), db.Db = test_db.of_scene() {
     db.transaction(tx => tx.execute(statement)) catch _ { return false }
@@ -275,6 +291,36 @@ test "the database itself refuses a false attestation, or a change to a true one
       insert into period (engineer_id, vessel_id, rank, first_day, last_day, state, decided_by)
       select engineer_id, vessel_id, rank, first_day, last_day, state, decided_by from period
       """)
+  })
+}
+
+test "the database itself refuses an edit that comes with a decision, or a second decision" {
+  with_server(() => {
+    (tern, skua) = (add_vessel("Tern"), add_vessel("Skua"))
+    (ann, bo) = (add_engineer("ann"), add_engineer("bo"))
+    (cy, di) = (add_chief("cy", [tern, skua]), add_chief("di", [tern]))
+    id = ann.submit(tern, "2027-01-01", "2027-01-31").int_at("id")
+    edits: List<sql.Fragment<Edit>> = [
+      "engineer_id = {bo.id}",
+      "vessel_id = {skua}",
+      "rank = 'chief'",
+      "first_day = first_day - 1",
+      "last_day = last_day + 1",
+    ]
+    for change in edits {
+      expect not database_accepts(
+        "update period set state = 'attested', decided_by = {cy.id}, {change}"
+      )
+    }
+
+    expect not database_accepts("update period set state = 'voided', decided_by = {cy.id}")
+    expect cy.attest(id).status() == 200
+    expect not database_accepts("update period set state = 'pending', decided_by = null")
+    expect not database_accepts("update period set state = 'rejected'")
+    expect not database_accepts("update period set state = 'voided', decided_by = {di.id}")
+    expect database_accepts("update period set state = 'voided'")
+    expect not database_accepts("update period set state = 'attested'")
+    expect not database_accepts("delete from period")
   })
 }
 
@@ -497,6 +543,22 @@ test "when two clerks confirm the same days at once, only one succeeds" {
     crew = Crew([in_all])
     statuses = tasks.map_index(2, _ => crew.plan("2027-04-01", "2027-04-30", true).status())
     expect statuses.sorted() == [201, 409]
+  })
+}
+
+// The proofs allow either of two that overlap, so it's these constraints that leave one answer.
+test "the database itself refuses two stoppages, or two confirmed postings, on one day" {
+  with_server(() => {
+    crew = Crew([in_all])
+    _ = stop(crew.vessel, "2027-01-01", "2027-01-10")
+    _ = stop(crew.vessel, "2027-01-12", "2027-01-20", "laid_up")
+    expect database_accepts("update stoppage set last_day = last_day + 1")
+    expect not database_accepts("update stoppage set last_day = last_day + 1")
+
+    _ = crew.plan("2027-04-01", "2027-04-10", true)
+    _ = crew.plan("2027-04-12", "2027-04-20", true)
+    expect database_accepts("update posting set last_day = last_day + 1")
+    expect not database_accepts("update posting set last_day = last_day + 1")
   })
 }
 
