@@ -105,18 +105,12 @@ fn histories_of(
   }
 
   var histories = Map.of(vessel_ids, id => (id, History {}))
-  for at, rating in ratings {
-    invariant every id in vessel_ids { histories.has(id) }
-    invariant every id, history in histories {
-      has_ratings(history, id, ratings[..at]) and history.stoppages.is_empty()
-    }
-
+  for rating in ratings {
     edit history = histories.get(rating.vessel_id) else panic("only these vessels were asked for")
     history.ratings.push(Rating { from: rating.from_day.day_number(), kw: rating.kw })
   }
 
   for at, stoppage in stoppages {
-    invariant every id in vessel_ids { histories.has(id) }
     invariant every id, history in histories {
       has_ratings(history, id, ratings) and has_stoppages(history, id, stoppages[..at])
     }

@@ -158,8 +158,6 @@ pub fn compare(
 
     invariant every earlier in 0..at { not is_sooner(with_option[earlier], soonest) }
 
-    invariant every earlier in 0..(best else 0) { is_sooner(soonest, with_option[earlier]) }
-
     if is_sooner(spell, soonest) {
       best = at
       soonest = spell

@@ -120,8 +120,6 @@ fn best_credits(
 
   var credits = List.filled(last - first + 1, Credit {})
   for at, aboard in record {
-    invariant credits.size == last - first + 1
-
     // A slot is replaced and never added to, which is why a date can't count twice.
     invariant every i in 0..credits.size {
       credits[i] == best_credit(requirement, record[..at], first + i)
@@ -284,10 +282,11 @@ pub proof fn share_is_right(
   claim ledger.is_in_window(day, today) or due_share(requirement, record, today, day) == Credit {}
 
   from = window_start(requirement, today)
-  sums_are_right(ledger, requirement, record, from)
-  sums_are_right(ledger, requirement, record, day)
-  sums_are_right(ledger, requirement, record, day + 1)
+
+  // A day's credit is the difference of the running totals on either side of it.
   earned_by_difference(requirement, record, ledger.first, day, day + 1)
+
+  // The cap that's used up before it is their difference from the window's start.
   if from <= day {
     earned_by_difference(requirement, record, ledger.first, from, day)
   }

@@ -222,8 +222,6 @@ fn outcome(posting_id: Int?, spell: Spell?) -> Outcome {
   claim result.posting_id == posting_id and result.spell() == spell
   claim result.ready_on is not none or result.ready_until is none
 
-  proof time.date_round_trip_from_day(spell?.first else 0)
-  proof time.date_round_trip_from_day(spell?.last else 0)
   Outcome {
     posting_id,
     ready_on: spell.map(found => Date.from_day_number(found.first)),

@@ -168,8 +168,6 @@ fn shown_stretch(stretch: Stretch) -> ShownStretch {
   claim (result.counts == :fully) == (result.percent == 100)
     and (result.counts == :not_at_all) == (result.percent == 0)
 
-  proof time.date_round_trip_from_day(stretch.first.day)
-  proof time.date_round_trip_from_day(stretch.last_day)
   ShownStretch {
     period_id: stretch.period_id,
     first_day: Date.from_day_number(stretch.first.day),

@@ -277,7 +277,6 @@ proof fn total_by_dates(stretches: [Stretch], status: Status, from: Int, to: Int
   if stretches.last() is some(last) {
     total_by_dates(stretches[..stretches.size - 1], status, from, to)
     one_more_stretch(stretches[..stretches.size - 1], last, status, from, to)
-    prove stretches == stretches[..stretches.size - 1] + [last]
   }
 }
 
