@@ -31,6 +31,7 @@ SPEC.md leaves these open. Each says what the service does until the owner decid
 - Relieving a chief, or revoking their token, leaves their attestations standing.
 - The office neither submits nor attests, but it issues every token, so it's trusted not to use them.
 - Staff numbers are unique, so that nobody has a second account to attest from.
+- Ids are given out in order, so a new period's id shows about how many there are in all.
 - A correction to a vessel or a certificate applies to all past service at once.
 - Each requirement has its own dock cap, and one day can count toward several requirements.
 - In the stretches, the dock cap goes to the oldest days, and a date that two periods earn equally

@@ -87,22 +87,50 @@ A list takes `limit` and `after`, which is the last page's `next`. A write can b
 under the same `Idempotency-Key` header, except that asking for a token always gives a new one.
 
 ## What's proved, and what's only tested
-These are **proved** of the counting code, for any requirements and any days aboard:
-- A total is the sum of one record's credit for each date in the window, so no date counts twice.
-- Dock time never contributes more than its cap, and no day of a stoppage passes as a day at sea.
-- A day at sea in the required rank and power counts fully. One in too low a rank, on too small an
-  engine or laid up earns nothing. A day's power is the vessel's latest rating up to then.
-- Every day that's taken from someone's periods to be counted lies in an attested one.
-- A forecast's date is the first on which every requirement is met, each in that day's own window.
+### Proved of the counting
+These hold for any requirements, and for any periods, postings and vessel histories that are loaded.
+- A day earns exactly what the table above says. Of two records of a date, time at sea that earns
+  anything counts before time in dock, and then the higher rate.
+- Every day of every attested period goes into the count, and no other. Each has its own vessel's latest
+  rating up to then, and the status of that vessel's stoppage if there is one.
+- The days shown at sea, in dock, over the cap and lacking come from one record for each date in the
+  window, so no date counts twice. Dock time never contributes more than its cap.
+- A forecast tries the attested days and the confirmed postings' days to come, by themselves and then
+  with each option's. An option is left out, and listed, just when it overlaps a confirmed posting.
+- Each `ready_on` is the first day on which every requirement is met, each in that day's own window.
   They stay met through `ready_until` and no longer, and if there's no date, no day would do.
-- None of the options that were tried is sooner than the one that's named, and none is named unless
-  it's sooner than taking none.
+- Each option's dates go with its own id. No option that's tried is sooner than `soonest`, none is
+  named unless it's sooner than taking none, and the first wins a tie.
+- Each day of each period that's loaded is in one stretch, with its rank, power and status. At most
+  one stretch counts for a date, and only an attested period's. They add up to the days shown as
+  progress, and the dock cap goes to the oldest days.
 
-The **database checks** on every write that nobody attests to their own service, that whoever attests
-is a chief of the vessel, and that an attested period isn't edited or deleted.
+These proofs begin with the rows that the queries returned, and end with the record that's sent as
+JSON. They don't say that a request finishes without a panic or within its limits.
 
-The rest is **only tested**: the exact share for a partial day, which of two records of a day is the
-better, telling dock from lay-up, loading a career without missing a day, choosing which postings and
-which of their days to try, the replies' JSON, that the stretches add up to the totals, and who may
-see or change what. The forecast is also compared with a plain day-by-day count, and test/largest.py
-runs the built server with its quotas full.
+### Proved of every route that writes a period
+- Nobody attests to their own service. Only a chief of the vessel decides a period, in their own name.
+- Only its engineer adds or removes a period, and only as a pending one. Its engineer, vessel, rank
+  and dates never change.
+- A decision is final, except that the office can void an attestation.
+
+This trusts sign-in to say who is calling, one query to say on which vessels they're a chief, and the library
+(server/db_group, which is experimental) to lock, load and save the row. The compiler keeps other
+statements from writing the table, as long as src/access.stet only gives it out for reading. It
+doesn't cover migrations or other programs, or one person who has two accounts.
+
+### Checked by the database, on every write from any program
+- Nobody is recorded as deciding their own period, and whoever is recorded is a chief of the vessel.
+- A period begins as pending, is never edited, and is kept once it's decided.
+- A vessel's stoppages don't overlap, and nor do a person's confirmed postings.
+
+### Only tested
+- Which rows the queries load and in what order, that each route passes on the right engineer,
+  certificate and date, and the replies' JSON.
+- A stretch's `reason`, which of two equal records gets a date, and the order of the stretches.
+- That a valid submission or decision is accepted, and saved as it was sent.
+- Who may see what, and who may change anything but a period. One test runs with and without an
+  engineer's period and posting, and compares all that outsiders are sent.
+
+Drawn careers also go through the routes, and their progress and stretches are compared with a count
+by hand (src/by_hand.tests). test/largest.py runs the built server with its quotas full.
