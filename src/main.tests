@@ -829,7 +829,7 @@ test "no reply tells an outsider about her service or her postings" {
   })
 }
 
-// Each seed takes about 40 seconds, so all 128 would hold up every landing.
+// Each seed takes about a minute, so all 128 would hold up every landing.
 type FewSeeds = u8 where it < 8
 
 test "no sequence of requests breaks a rule of the database's, or gets a 500" (seed: FewSeeds) {

@@ -162,6 +162,9 @@ data ShownStretch {
 ShownStretch is Json { writes_null = true }
 
 fn shown_stretch(stretch: Stretch) -> ShownStretch {
+  claim result.period_id == stretch.period_id and result.percent == stretch.percent
+  claim (result.rank, result.power_kw, result.status)
+    == (stretch.first.rank, stretch.first.power_kw, stretch.first.status)
   claim result.first_day.day_number() == stretch.first.day
     and result.last_day.day_number() == stretch.last_day
   claim result.counted_days.units == (stretch.last_day - stretch.first.day + 1) * result.percent
@@ -201,6 +204,10 @@ fn show_stretches(
 }
 
 fn stretches_of(career: Career, requirement: Requirement, today: Date) -> Stretches {
+  // So all that's claimed of `cut` is true of the reply.
+  claim result.stretches
+    == stretches.cut(requirement, career.days_served(), today.day_number()).map(shown_stretch)
+
   // The stretches add up to what's shown as progress, and those in dock stay within the cap.
   claim result.stretches.sum(shown => shown.counted_days.units)
     == ledger.counted(requirement, career.attested(), today.day_number())
