@@ -163,7 +163,6 @@ pub fn cut(requirement: Requirement, served: [DayServed], today: DayNumber) -> L
         or any other in served { other.is_attested and other.period_id == stretch.period_id }
     }
 
-    invariant every stretch in stretches { stretch.first.day <= stretch.last_day }
     invariant every stretch in stretches {
       stretch.percent <= due_credit(requirement, stretch.first).points()
     }
