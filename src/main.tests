@@ -53,6 +53,19 @@ test "the office adds each person once" {
   })
 }
 
+fn add_numbered(staff_number: Str) -> Reply {
+  person =
+    json.object().put("staff_number", staff_number).put("name", "Ann").put("role", "engineer")
+  office().post("/people", person.finish())
+}
+
+test "a staff number that's typed again in another way gives no second account to attest from" {
+  with_server(() => {
+    expect add_numbered("E-17").status() == 201
+    for again in ["e-17", "E-17 "] { expect add_numbered(again).status() == 409 }
+  })
+}
+
 test "only the office hands out tokens, and each works until it's replaced or revoked" {
   with_server(() => {
     ann = add_engineer("ann")
