@@ -2,8 +2,10 @@
 // begins on 2027-03-01.
 import json
 import keys { FakeKeys }
+import random
 import sql
 import tasks
+import unicode
 import server/access_test { Customer }
 import server/db { Schema }
 import server/request_search
@@ -63,6 +65,54 @@ test "a staff number that's typed again in another way gives no second account t
   with_server(() => {
     expect add_numbered("E-17").status() == 201
     for again in ["e-17", "E-17 "] { expect add_numbered(again).status() == 409 }
+  })
+}
+
+// No two of these are the same, however they're typed.
+const staff_numbers: List<Text> = ["E-17", "E-1 7", "E-170", "É-17", "Ø-17", "Ж-17", "1-23", "12-3"]
+
+// What comes along unseen when a number is pasted from a spreadsheet or a web page.
+const unseen: List<Text> = [
+  "",
+  " ",
+  "  ",
+  "\t",
+  "\r\n",
+  "\u{a0}",
+  "\u{3000}",
+  "\u{200b}",
+  "\u{feff}",
+]
+
+fn retype(edit rng: random.Rng, number: Str) -> Text {
+  cased = if rng.below(2) == 0 { unicode.lower(number) } else { copy number }
+  accented = if rng.below(2) == 0 { unicode.nfd(cased) } else { cased }
+  "{unseen[rng.below(unseen.size)]}{accented}{unseen[rng.below(unseen.size)]}"
+}
+
+test "each staff number gets one account, however it's typed" {
+  seed = each(0..8)
+  with_server(() => {
+    var rng = random.new(seed), added = Set<Text>()
+    for _ in 0..40 {
+      number = staff_numbers[rng.below(staff_numbers.size)]
+      typed = retype(edit rng, number)
+      if added.add(number) {
+        expect add_numbered(typed).text_at("staff_number") == typed
+      } else {
+        expect add_numbered(typed).text_at("code") == "staff_number_taken"
+        expect not database_accepts(
+          "insert into person (staff_number, name, role) values ({typed}, 'Ann', 'engineer')"
+        )
+      }
+    }
+  })
+}
+
+test "when several clerks add the same person at once, only one succeeds" {
+  with_server(() => {
+    statuses = tasks.map_index(3, i => add_numbered(["E-17", "e-17", " E-17"][i]).status())
+    expect statuses.sorted() == [201, 409, 409]
   })
 }
 
