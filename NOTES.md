@@ -30,7 +30,11 @@ SPEC.md leaves these open. Each says what the service does until the owner decid
 - A chief's decision is final. Rejected and voided periods stay on record, but have no stretches.
 - Relieving a chief, or revoking their token, leaves their attestations standing.
 - The office neither submits nor attests, but it issues every token, so it's trusted not to use them.
-- Staff numbers are unique, so that nobody has a second account to attest from.
+- Staff numbers are unique, so that nobody has a second account to attest from. Two are the same if
+  they differ only in case, extra spaces, common invisible characters or how an accent is typed.
+  Beyond A to Z, case follows the database's locale. `E17`, `E-17` and `E-017` are three numbers.
+- An account that repeated a staff number before that was checked still works, and has
+  `is_second_account` set in the table `person`.
 - Ids are given out in order, so a new period's id shows about how many there are in all.
 - A correction to a vessel or a certificate applies to all past service at once.
 - Each requirement has its own dock cap, and one day can count toward several requirements.

@@ -5,7 +5,7 @@ periods aboard, chiefs attest to them, and the office records vessels, certifica
 postings. The service shows what each person lacks, and which posting would make them ready soonest.
 
 ## Running it
-It needs Postgres 14 or later. `stet build` writes the program to tmp/main.
+It needs Postgres 14 or later, in UTF-8. `stet build` writes the program to tmp/main.
 
     export ADMIN_TOKEN=$(openssl rand -hex 16)
     DATABASE_URL=postgres://localhost/seatime tmp/main
@@ -123,6 +123,7 @@ doesn't cover migrations or other programs, or one person who has two accounts.
 - Nobody is recorded as deciding their own period, and whoever is recorded is a chief of the vessel.
 - A period begins as pending, is never edited, and is kept once it's decided.
 - A vessel's stoppages don't overlap, and nor do a person's confirmed postings.
+- A new account can't repeat a staff number. NOTES.md says which spellings are the same.
 
 ### Only tested
 - Which rows the queries load and in what order, that each route passes on the right engineer,

@@ -128,5 +128,21 @@ pub Migrations is db.Schema {
         """,
     ),
     db_group.create_table,
+    // A number's key leaves out case, extra spaces, invisible characters and how an accent is
+    // typed. Accounts that already repeat an earlier one's are marked, so that the server starts.
+    db.step(
+      "one_account_for_each_staff_number",
+      """
+        create function staff_key(number text) returns text language sql immutable
+          return lower(btrim(regexp_replace(
+            regexp_replace(normalize(number, nfkc), '[\\u00ad\\u200b-\\u200f\\u2060\\ufeff]', '', 'g'),
+            '[[:space:]]+', ' ', 'g')));
+        alter table person add is_second_account boolean not null default false;
+        update person set is_second_account = true
+          where id not in (select min(id) from person group by staff_key(staff_number));
+        create unique index person_by_staff_key on person (staff_key(staff_number))
+          where not is_second_account
+        """,
+    ),
   ]
 }

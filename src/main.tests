@@ -116,6 +116,23 @@ test "when several clerks add the same person at once, only one succeeds" {
   })
 }
 
+// Starts the server on a database from the first release, which has these rows.
+fn with_old_rows(rows: Sql, scene: fn()) {
+  test_db.run(main, database.Migrations.steps[..12], inserts: [rows], scene)
+}
+
+test "second accounts from before staff numbers had keys are kept and marked" {
+  people: Sql = """
+    insert into person (staff_number, name, role)
+    values ('E-17', 'Ann', 'engineer'), ('E-3', 'Cy', 'engineer'), ('e-17 ', 'Ann', 'engineer')
+    """
+  with_old_rows(people, () => {
+    expect office().get("/people").int_at("items.size") == 4
+    expect test_db.rows("select staff_number from person where is_second_account") == [["e-17 "]]
+    for again in ["e-17", "e-17 ", "e-3"] { expect add_numbered(again).status() == 409 }
+  })
+}
+
 test "only the office hands out tokens, and each works until it's replaced or revoked" {
   with_server(() => {
     ann = add_engineer("ann")

@@ -27,12 +27,13 @@ pub fn find_engineer(edit tx: Tx, among: sql.Rows<People>, person_id: Int) -> Pe
 
 data NewPerson is Json { staff_number: Name, name: Name, role: Role }
 
-// Someone with two accounts could attest to their own service, so staff numbers are unique.
+// Someone with two accounts could attest to their own service, so the database keeps staff numbers
+// unique, however they're typed.
 fn add_person(office: Staff<Text>, edit tx: Tx, new: NewPerson) -> Created<Person> {
   added = tx.execute_one<Person>("""
     insert into {access.people_for_office(office)} (staff_number, name, role)
     values ({new.staff_number}, {new.name}, {new.role})
-    on conflict (staff_number) do nothing returning *
+    on conflict do nothing returning *
     """)
     else fail error.conflict("That staff number is taken.", code: "staff_number_taken")
 
