@@ -148,6 +148,13 @@ test "only the office hands out tokens, and each works until it's replaced or re
   })
 }
 
+test "the office isn't told that ADMIN_TOKEN is revoked while it still works" {
+  with_server(() => {
+    is_revoked = office().delete("/people/1/token").status() == 204
+    expect office().get("/me").status() == if is_revoked { 401 } else { 200 }
+  })
+}
+
 // ## Vessels
 
 fn set_power(vessel: Int, from_day: Str, kw: Int) -> Reply {
