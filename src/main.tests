@@ -155,6 +155,45 @@ test "the office isn't told that ADMIN_TOKEN is revoked while it still works" {
   })
 }
 
+// A token that someone has been given, and whether the office's replies say that it should work.
+data Issued { person: Int, client: TestClient, is_current: Bool = true }
+
+test "everyone's tokens work just as the office was told, whatever it replaces or revokes" {
+  seed = each(0..4)
+  with_server(() => {
+    clerk = `{"staff_number":"O-2","name":"Di","role":"office"}`
+    for person in [clerk, person_json("ann")] {
+      expect office().post("/people", person).status() == 201
+    }
+
+    var rng = random.new(seed), issued: List<Issued> = [Issued { person: 1, client: office() }]
+    for _ in 0..12 {
+      (person, is_replacing) = (1 + rng.below(3), rng.below(3) > 0)
+      path = "/people/{person}/token"
+      reply = if is_replacing { office().post(path, "") } else { office().delete(path) }
+      if person != 1 {
+        expect reply.status() == if is_replacing { 201 } else { 204 }
+      }
+
+      if reply.status() < 300 {
+        for edit token in issued {
+          if token.person == person { token.is_current = false }
+        }
+
+        if is_replacing {
+          issued.push(Issued { person, client: with_token("holder", reply.text_at("token")) })
+        }
+      }
+
+      for token in issued {
+        me = token.client.get("/me")
+        expect me.status() == if token.is_current { 200 } else { 401 }
+        if token.is_current { expect me.int_at("id") == token.person }
+      }
+    }
+  })
+}
+
 // ## Vessels
 
 fn set_power(vessel: Int, from_day: Str, kw: Int) -> Reply {
