@@ -11,7 +11,8 @@ It needs Postgres 14 or later, in UTF-8. `stet build` writes the program to tmp/
     DATABASE_URL=postgres://localhost/seatime tmp/main
 
 It creates its tables, and listens on 127.0.0.1:8080 unless you set HOST or PORT. ADMIN_TOKEN signs
-in the first member of the office. On an empty database, with the same ADMIN_TOKEN, try this:
+in the admin, who is the first member of the office. To replace it, change it and restart. On an
+empty database, with the same ADMIN_TOKEN, try this:
 
 ```sh
 call() { curl -s -w '\n' -X "$2" "127.0.0.1:8080$3" -H "Authorization: Bearer $1" ${4:+--json "$4"}; }
@@ -65,7 +66,7 @@ day before old service drops out and readiness lapses, and is null if it never d
 | Route | Who | What it does |
 |-|-|-|
 | `POST /people`, `GET /people` | Office | `staff_number`, `name`, and a `role` of `engineer` or `office` |
-| `POST`, `DELETE /people/:id/token` | Office | Replaces or revokes someone's token |
+| `POST`, `DELETE /people/:id/token` | Office | Replaces or revokes someone's token. For the admin it's refused with 409 |
 | `GET /me`, `/vessels`, `/vessels/:id`, `/certificates`, `/certificates/:id` | Anyone signed in | |
 | `POST /vessels` | Office | `name` |
 | `PUT`, `DELETE /vessels/:id/power/:from_day` | Office | `kw`, from that day until the next rating |
@@ -124,6 +125,7 @@ doesn't cover migrations or other programs, or one person who has two accounts.
 - A period begins as pending, is never edited, and is kept once it's decided.
 - A vessel's stoppages don't overlap, and nor do a person's confirmed postings.
 - A new account can't repeat a staff number. NOTES.md says which spellings are the same.
+- The admin has no token but ADMIN_TOKEN.
 
 ### Only tested
 - Which rows the queries load and in what order, that each route passes on the right engineer,

@@ -144,5 +144,13 @@ pub Migrations is db.Schema {
           where not is_second_account
         """,
     ),
+    // So changing ADMIN_TOKEN ends every way of signing in as the admin.
+    db.step(
+      "admin_has_no_stored_token",
+      """
+        update person set token_hash = null where id = 1;
+        alter table person add constraint only_admin_token check (id <> 1 or token_hash is null)
+        """,
+    ),
   ]
 }

@@ -150,8 +150,23 @@ test "only the office hands out tokens, and each works until it's replaced or re
 
 test "the office isn't told that ADMIN_TOKEN is revoked while it still works" {
   with_server(() => {
-    is_revoked = office().delete("/people/1/token").status() == 204
-    expect office().get("/me").status() == if is_revoked { 401 } else { 200 }
+    for reply in [office().delete("/people/1/token"), office().post("/people/1/token", "")] {
+      expect reply.status() == 409 and reply.text_at("code") == "admin_token"
+    }
+
+    expect office().get("/me").status() == 200
+  })
+}
+
+test "the admin has no token but ADMIN_TOKEN, even if one was stored before" {
+  tokens: Sql = """
+    insert into person (staff_number, name, role) values ('E-17', 'Ann', 'engineer');
+    update person set token_hash = sha256(name::bytea)
+    """
+  with_old_rows(tokens, () => {
+    expect test_db.rows("select name from person where token_hash is not null") == [["Ann"]]
+    expect not database_accepts("update person set token_hash = sha256('new') where id = 1")
+    expect database_accepts("update person set token_hash = sha256('new') where id = 2")
   })
 }
 

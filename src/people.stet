@@ -48,8 +48,19 @@ fn show_me(caller: SignedIn<Text>) -> Person {
   error.found(db.one<Person>("select * from {access.own_person(caller)}"))
 }
 
+// No route can end ADMIN_TOKEN, so none may say that it has.
+fn refuse_admin(person_id: Int) {
+  if person_id == access.admin_id {
+    fail error.conflict(
+      "The admin's token is the setting ADMIN_TOKEN. Change that, and restart.",
+      code: "admin_token",
+    )
+  }
+}
+
 // The person's last token stops working.
 fn replace_token(office: Staff<Text>, edit tx: Tx, person_id: Int) -> http.Response {
+  refuse_admin(person_id)
   token = auth.new_token()
   people = access.people_for_office(office)
   tx.must_change("update {people} set token_hash = {token.hash} where id = {person_id}")
@@ -58,6 +69,7 @@ fn replace_token(office: Staff<Text>, edit tx: Tx, person_id: Int) -> http.Respo
 
 // Someone who leaves loses their token. Their service and their attestations stay.
 fn revoke_token(office: Staff<Text>, edit tx: Tx, person_id: Int) {
+  refuse_admin(person_id)
   people = access.people_for_office(office)
   tx.must_change("update {people} set token_hash = null where id = {person_id}")
 }
