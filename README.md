@@ -106,7 +106,7 @@ These hold for any requirements, and for any periods, postings and vessel histor
   one stretch counts for a date, and only an attested period's. They add up to the days shown as
   progress, and the dock cap goes to the oldest days.
 
-These proofs begin with the rows that the queries returned, and end with the record that's sent as
+These proofs begin with the rows that `career.load` hands on, and end with the record that's sent as
 JSON. They don't say that a request finishes without a panic or within its limits.
 
 ### Proved of every route that writes a period
@@ -115,10 +115,11 @@ JSON. They don't say that a request finishes without a panic or within its limit
   and dates never change.
 - A decision is final, except that the office can void an attestation.
 
-This trusts sign-in to say who is calling, one query to say on which vessels they're a chief, and the library
-(server/db_group, which is experimental) to lock, load and save the row. The compiler keeps other
-statements from writing the table, as long as src/access.stet only gives it out for reading. It
-doesn't cover migrations or other programs, or one person who has two accounts.
+This trusts sign-in to say who is calling, and one query to say on which vessels they're a chief.
+It trusts `period_changes.update` to put each change through the rules and add none of its own, and
+the library (server/db_group, which is experimental) to lock, load and save the row. The compiler
+keeps other statements from writing the table, as long as src/access.stet only gives it out for
+reading. It doesn't cover migrations or other programs, or one person who has two accounts.
 
 ### Checked by the database, on every write from any program
 - Nobody is recorded as deciding their own period, and whoever is recorded is a chief of the vessel.
@@ -128,10 +129,11 @@ doesn't cover migrations or other programs, or one person who has two accounts.
 - The admin has no token but ADMIN_TOKEN.
 
 ### Only tested
-- Which rows the queries load and in what order, that each route passes on the right engineer,
-  certificate and date, and the replies' JSON.
+- Which rows the queries load and in what order, and that all of them are handed on to the count.
+- That each route passes on the right engineer, certificate and date, and the replies' JSON.
 - A stretch's `reason`, which of two equal records gets a date, and the order of the stretches.
 - That a valid submission or decision is accepted, and saved as it was sent.
+- That a token stops working once it's replaced or revoked.
 - Who may see what, and who may change anything but a period. One test runs with and without an
   engineer's period and posting, and compares all that outsiders are sent.
 
