@@ -3,27 +3,15 @@
 ## Open questions
 SPEC.md leaves these open. Each says what the service does until the owner decides.
 
-- **Which chief may attest?** One whom the office has named as a chief of that vessel, for any of
-  its dates. The service doesn't check that the chief was aboard at the time. So one who was named
-  today can attest to service from twenty years ago, and two chiefs can attest for each other.
 - **May a chief see whose service it is?** Today they can't. A period has only an `engineer_id`, and
   only the office can look up a name, so a chief has to ask. A period could show its engineer's name
   and staff number instead.
-- **Which record counts when two cover the same day?** Time at sea that earns anything is preferred
-  to time in dock, since it has no cap, and then the higher rate. So a half day at sea displaces a
-  whole day in dock, even while the cap has room. That can undo readiness: with 30 of 30 days, all
-  in dock, having the last also attested on a half-rate vessel leaves 29.5. The alternative is to
-  count whichever records give the most within the cap.
-- **Is the window in days or in calendar years?** In days, so five years is entered as 1,826.
 - **Does a forecast count the past days of a posting that's under way?** No. The past only counts
   once it's attested, so an engineer who is aboard should submit their time so far. Until they do,
   someone who lacks 30 days and is 20 days into a confirmed 40 is told that it won't be enough, and
   is pointed to a later option. The alternative is to assume that those days will be attested.
 - **Is an option still open once its first day has passed?** Yes, as if they joined today. So one
   that sailed two months ago can be named as soonest until the office removes it.
-- **Can a posting improve on today, if today is attested?** No, even if that day earned nothing. So
-  for someone who changes vessels today, a forecast can be a day late, or have no date if the posting
-  is only just long enough. The alternative is to count the better of the two.
 
 ## Rules that must always hold
 1. No calendar day counts twice toward one requirement.
@@ -40,6 +28,7 @@ SPEC.md leaves these open. Each says what the service does until the owner decid
 - A period can't end after today, and can't be edited. A promotion aboard is two periods.
 - An engineer's periods may overlap. A vessel's stoppages may not, nor a person's confirmed postings.
 - A stoppage needs a last day, so one that's under way has its expected end, to be corrected later.
+- Any chief whom the office has named for a vessel may attest to any of its dates.
 - A chief's decision is final. Rejected and voided periods stay on record, but have no stretches.
 - Relieving a chief, or revoking their token, leaves their attestations standing.
 - For a day, a chief who repeats a decision under the same `Idempotency-Key` gets the first reply
@@ -52,11 +41,15 @@ SPEC.md leaves these open. Each says what the service does until the owner decid
   `is_second_account` set in the table `person`.
 - Ids are given out in order, so a new period's id shows about how many there are in all.
 - A correction to a vessel or a certificate applies to all past service at once.
+- Of two records of a date, time at sea that earns anything comes first, even where that lowers a
+  total. After that, the higher rate does.
+- A window is in days, so five years is entered as 1,826.
 - Each requirement has its own dock cap, and one day can count toward several requirements.
 - In the stretches, the dock cap goes to the oldest days, and a date that two periods earn equally
   goes to the one that was submitted first. The other says `counted_elsewhere`, even if the date
   then earns nothing, as when it's over the dock cap.
 - A posting's days count from today, or from tomorrow if today is already attested.
+- A posting doesn't improve on a date that's attested, even if that date earned nothing.
 - An option that shares a day with a confirmed posting that hasn't ended is listed in
   `clashing_posting_ids`, and isn't tried. Of options that tie, the one planned first is named.
 - Without an option, a forecast's `posting_id` is the confirmed posting that covers `ready_on`, or

@@ -62,6 +62,14 @@ each unconfirmed posting by itself (`options`). `soonest` is the best of these, 
 has a `soonest` of its own. `ready_on` is null if the plan never gets there. `ready_until` is the last
 day before old service drops out and readiness lapses, and is null if it never does.
 
+## Limits
+- Any chief whom the office has named for a vessel may attest to any of its dates. The service doesn't
+  check that they were aboard at the time. So one who was named today can attest to service from
+  twenty years ago, and two chiefs can attest for each other.
+- Of two records of a date, time at sea that earns anything comes first, even where that lowers a
+  total. So attesting more service can undo readiness: with 30 of 30 days, all in dock, having the
+  last also attested at sea on a half-rate vessel leaves 29.5.
+
 ## Routes
 | Route | Who | What it does |
 |-|-|-|

@@ -575,6 +575,27 @@ test "progress follows rank, power and dock, and counts an overlap once" {
   })
 }
 
+test "a chief who was named today may attest to service from long ago" {
+  with_server(() => {
+    crew = Crew([in_all])
+    _ = crew.serve("2001-01-01", "2001-01-31")
+    expect crew.lacking() == "69.00"
+  })
+}
+
+test "half a day at sea displaces a whole day in dock, even where that undoes readiness" {
+  with_server(() => {
+    (crew, small) = (Crew([Requirement { ..recently, dock_cap_days: 30 }]), add_vessel("Skua", 750))
+    _ = stop(crew.vessel, date(-29), date(0))
+    _ = crew.serve(date(-29), date(0))
+    expect crew.lacking() == "0.00"
+
+    id = crew.ann.submit(small, date(0), date(0)).int_at("id")
+    expect add_chief("di", [small]).attest(id).status() == 200
+    expect crew.lacking() == "0.50"
+  })
+}
+
 test "only the engineer and the office see her progress" {
   with_server(() => {
     crew = Crew([recently])
@@ -789,6 +810,15 @@ test "a posting doesn't displace a day that's already attested" {
     _ = crew.serve("2027-03-01", "2027-03-01")
     _ = crew.plan("2027-03-01", "2027-03-31", true, add_vessel("Skua", 750))
     expect crew.outcome() == "null 2027-03-01 null"
+  })
+}
+
+test "a posting doesn't improve on a day that's attested, even if it earned nothing" {
+  with_server(() => {
+    crew = Crew([Requirement { ..in_all, days: 1 }])
+    _ = crew.serve(date(0), date(0), "fourth")
+    _ = crew.plan(date(0), date(9), true)
+    expect crew.outcome() == "1 {date(1)} null"
   })
 }
 
