@@ -852,6 +852,49 @@ test "the office pages through every engineer's progress" {
   })
 }
 
+// ## Postings that have begun
+// Days are counted from today, which is 0.
+
+// She has 300 of the 360 days that she needs, and the first of them drops out after day 1325.
+fn crew_lacking_sixty() -> Crew {
+  crew = Crew([
+    Requirement {
+      days: 360,
+      min_rank: :third,
+      full_power_kw: 3000,
+      dock_percent: 100,
+      dock_cap_days: 30,
+      window_days: 1826,
+    },
+  ])
+  expect set_power(crew.vessel, "2000-01-01", 4500).status() == 204
+  _ = crew.serve(date(-500), date(-201))
+  crew
+}
+
+fn Crew.offer(self, first: Int, last: Int) -> Int { @plan(date(first), date(last)).int_at("id") }
+
+fn Crew.confirm(self, first: Int, last: Int) -> Int {
+  @plan(date(first), date(last), true).int_at("id")
+}
+
+fn Crew.forecast(self, field: Str) -> Text { @progress().json_at("forecast.{field}") }
+
+test "an option that has sailed is listed as missed, and one that begins today is tried" {
+  with_server(() => {
+    crew = crew_lacking_sixty()
+    (a, b) = (crew.offer(-1, 100), crew.offer(0, 100))
+    expect crew.outcome() == "{b} {date(59)} {date(1366)}"
+    expect crew.forecast("options") == "[{crew.forecast("soonest")}]"
+    expect crew.forecast("missed_posting_ids") == "[{a}]"
+
+    c = crew.confirm(90, 200)
+    expect crew.forecast("missed_posting_ids") == "[{a}]"
+    expect crew.forecast("clashing_posting_ids") == "[{b}]" and crew.forecast("options") == "[]"
+    expect crew.outcome() == "{c} {date(149)} {date(1376)}"
+  })
+}
+
 // ## Drawn careers
 
 fn stay_json(stay: by_hand.Stay, vessels: [Int]) -> json.Writer {
