@@ -185,8 +185,14 @@ fn Career.confirmed(self) -> List<Posting> {
 fn Career.options(self, is_clashing: Bool) -> List<Posting> {
   @postings.filter(
     posting => not posting.is_confirmed
-      and posting.stay.last >= 0
+      and posting.stay.first >= 0
       and @confirmed().any(other => other.stay.meets(posting.stay)) == is_clashing
+  )
+}
+
+fn Career.missed(self) -> List<Posting> {
+  @postings.filter(
+    posting => not posting.is_confirmed and posting.stay.has(-1) and posting.stay.has(0)
   )
 }
 
@@ -321,14 +327,16 @@ pub fn Stretch.json(self) -> Text {
 }
 
 // The seeds that go through the routes.
-pub type Seed = u8 where it < 64
+pub type Seed = u8 where it < 128
 
 test "the drawn careers reach the cases that matter" {
-  careers = List.filled_by(64, seed => draw(u8(seed)))
+  careers = List.filled_by(128, seed => draw(u8(seed)))
   stretches = careers.flat_map(career => career.stretches(career.requirements[0]))
   expect Set.of(stretches.map(stretch => stretch.reason)).size == 11
   expect stretches.any(stretch => stretch.reason == "dock_cap_reached" and stretch.percent > 0)
   expect careers.any(career => not career.options(true).is_empty())
+  expect careers.any(career => career.missed().size > 1)
+  expect careers.any(career => career.options(false).any(option => option.stay.first == 0))
 
   forecasts = careers.map(career => career.outcomes(career.requirements))
   expect forecasts.any(all => all[0].posting_id is not none)

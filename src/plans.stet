@@ -35,12 +35,17 @@ spec fn clashes(career: Career, posting: Posting) -> Bool {
   }
 }
 
-spec fn open_options(career: Career) -> [Posting] {
-  career.postings.filter(posting => not posting.is_confirmed and not clashes(career, posting))
+// Whether it's an option that hasn't sailed yet.
+spec fn is_on_offer(posting: Posting, today: Int) -> Bool {
+  not posting.is_confirmed and today <= posting.first_day.day_number()
 }
 
-spec fn clashing_options(career: Career) -> [Posting] {
-  career.postings.filter(posting => not posting.is_confirmed and clashes(career, posting))
+spec fn open_options(career: Career, today: Int) -> [Posting] {
+  career.postings.filter(posting => is_on_offer(posting, today) and not clashes(career, posting))
+}
+
+spec fn clashing_options(career: Career, today: Int) -> [Posting] {
+  career.postings.filter(posting => is_on_offer(posting, today) and clashes(career, posting))
 }
 
 // ## The plans
@@ -57,9 +62,10 @@ pub type Plans {
 }
   claim @confirmed == @career.postings.filter(posting => posting.is_confirmed)
   claim @expected == as_confirmed(@career, @today)
-  claim @option_ids == open_options(@career).map(option => option.id)
-  claim @option_days == open_options(@career).map(option => days_to_come(@career, option, @today))
-  claim @clashing_ids == clashing_options(@career).map(option => option.id)
+  claim @option_ids == open_options(@career, @today).map(option => option.id)
+  claim @option_days
+    == open_options(@career, @today).map(option => days_to_come(@career, option, @today))
+  claim @clashing_ids == clashing_options(@career, @today).map(option => option.id)
 
 pub fn Plans.new(career: Career, attested: [DayAboard], today: DayNumber) -> Plans {
   proved require attested == career.attested()
@@ -72,13 +78,13 @@ pub fn Plans.new(career: Career, attested: [DayAboard], today: DayNumber) -> Pla
   var option_ids = List<Int>(), clashing_ids = List<Int>()
   for at, posting in career.postings {
     spec done = career.postings[..at]
-    spec tried = done.filter(other => not other.is_confirmed and not clashes(career, other))
+    spec tried = done.filter(other => is_on_offer(other, today) and not clashes(career, other))
 
     invariant option_ids == tried.map(other => other.id)
     invariant option_days == tried.map(other => days_to_come(career, other, today))
     invariant clashing_ids
       == done
-        .filter(other => not other.is_confirmed and clashes(career, other))
+        .filter(other => is_on_offer(other, today) and clashes(career, other))
         .map(other => other.id)
 
     days = career.planned_days(posting).filter(aboard => aboard.day >= from)
@@ -186,7 +192,7 @@ pub spec fn Outcome.is_soonest(
   requirements: [Requirement],
   today: Int,
 ) -> Bool {
-  options = open_options(career)
+  options = open_options(career, today)
   ready_day = @spell()?.first else forecast.last_date + 1
   is_none_earlier = every day in today..ready_day {
     not is_ready(requirements, as_confirmed(career, today), day) and every option in options {
@@ -206,14 +212,14 @@ pub spec fn Outcome.is_soonest(
 }
 
 pub spec fn Forecast.is_of(self, career: Career, requirements: [Requirement], today: Int) -> Bool {
-  options = open_options(career)
+  options = open_options(career, today)
   @soonest.is_soonest(career, requirements, today)
     and @as_confirmed.is_as_confirmed(career, requirements, today)
     and @options.size == options.size
     and (every at in 0..options.size {
       @options[at].is_of(options[at], career, requirements, today)
     })
-    and @clashing_posting_ids == clashing_options(career).map(posting => posting.id)
+    and @clashing_posting_ids == clashing_options(career, today).map(posting => posting.id)
 }
 
 // ## The forecast
@@ -234,6 +240,13 @@ pub fn Plans.forecast(self, requirements: [Requirement], is_met: Bool) -> Foreca
   proved require is_met == is_ready(requirements, @career.attested(), @today)
   claim result.is_of(@career, requirements, @today)
 
+  // Nobody is told to join a vessel that has left without them.
+  claim if result.soonest.posting_id is some(id) {
+    any posting in @career.postings {
+      posting.id == id and (posting.is_confirmed or posting.first_day.day_number() >= @today)
+    }
+  }
+
   compared = forecast.compare(requirements, @expected, @option_days, @today)
   var planned = outcome(none, compared.planned)
   if not is_met and planned.ready_on is some(date) { planned.posting_id = @confirmed_on(date) }
@@ -241,7 +254,7 @@ pub fn Plans.forecast(self, requirements: [Requirement], is_met: Bool) -> Foreca
     List.filled_by(@option_ids.size, at => outcome(@option_ids[at], compared.with_option[at]))
   soonest = if compared.best is some(at) { options[at] } else { planned }
 
-  spec tried = open_options(@career)
+  spec tried = open_options(@career, @today)
   prove planned.has_dates_of(requirements, as_confirmed(@career, @today), @today)
   prove planned.is_as_confirmed(@career, requirements, @today)
   prove every at in 0..tried.size {
