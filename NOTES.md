@@ -10,8 +10,6 @@ SPEC.md leaves these open. Each says what the service does until the owner decid
   once it's attested, so an engineer who is aboard should submit their time so far. Until they do,
   someone who lacks 30 days and is 20 days into a confirmed 40 is told that it won't be enough, and
   is pointed to a later option. The alternative is to assume that those days will be attested.
-- **Is an option still open once its first day has passed?** Yes, as if they joined today. So one
-  that sailed two months ago can be named as soonest until the office removes it.
 
 ## Rules that must always hold
 1. No calendar day counts twice toward one requirement.
@@ -20,7 +18,8 @@ SPEC.md leaves these open. Each says what the service does until the owner decid
 4. A forecast allows for old service dropping out of the window: on the date that it gives, every
    requirement is met, and on no earlier one.
 5. Only service that a chief has attested counts, and it can't be altered afterward.
-6. The posting that's recommended is the one that makes me ready soonest.
+6. The posting that's recommended is the one that makes me ready soonest, and is never an option
+   that has sailed.
 7. Another engineer can't see or change my record, except that a chief sees service on their vessels.
 
 ## Other rules
@@ -50,7 +49,9 @@ SPEC.md leaves these open. Each says what the service does until the owner decid
   then earns nothing, as when it's over the dock cap.
 - A posting's days count from today, or from tomorrow if today is already attested.
 - A posting doesn't improve on a date that's attested, even if that date earned nothing.
-- An option that shares a day with a confirmed posting that hasn't ended is listed in
+- An option whose first day is before today isn't tried. Until it ends, it's listed only in
+  `missed_posting_ids`, in the order planned. One that begins today is still tried.
+- Any other option that shares a day with a confirmed posting that hasn't ended is listed in
   `clashing_posting_ids`, and isn't tried. Of options that tie, the one planned first is named.
 - Without an option, a forecast's `posting_id` is the confirmed posting that covers `ready_on`, or
   null if attested service is enough today.

@@ -58,9 +58,10 @@ The ranks are `cadet`, `fourth`, `third`, `second` and `chief`. Every span inclu
 A day earns nothing if the vessel was laid up, or has no power recorded for it.
 
 A forecast begins with attested service and the confirmed postings (`as_confirmed`), and then adds
-each unconfirmed posting by itself (`options`). `soonest` is the best of these, and each requirement
-has a `soonest` of its own. `ready_on` is null if the plan never gets there. `ready_until` is the last
-day before old service drops out and readiness lapses, and is null if it never does.
+each unconfirmed posting by itself (`options`), unless it has sailed (`missed_posting_ids`) or overlaps
+a confirmed one (`clashing_posting_ids`). `soonest` is the best of these, and each requirement has a
+`soonest` of its own. `ready_on` is null if the plan never gets there. `ready_until` is the last day
+before old service drops out and readiness lapses, and is null if it never does.
 
 ## Limits
 - Any chief whom the office has named for a vessel may attest to any of its dates. The service doesn't
@@ -105,7 +106,8 @@ These hold for any requirements, and for any periods, postings and vessel histor
 - The days shown at sea, in dock, over the cap and lacking come from one record for each date in the
   window, so no date counts twice. Dock time never contributes more than its cap.
 - A forecast tries the attested days and the confirmed postings' days to come, by themselves and then
-  with each option's. An option is left out, and listed, just when it overlaps a confirmed posting.
+  with each option's. An option is left out just when it began before today, and is then listed as
+  missed, or else overlaps a confirmed posting, and is then listed as clashing.
 - Each `ready_on` is the first day on which every requirement is met, each in that day's own window.
   They stay met through `ready_until` and no longer, and if there's no date, no day would do.
 - Each option's dates go with its own id. No option that's tried is sooner than `soonest`, none is

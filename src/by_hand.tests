@@ -236,6 +236,7 @@ pub fn Career.progress(self) -> List<(Text, Text)> {
     ("forecast.as_confirmed", outcomes[0].json()),
     ("forecast.options", "[{outcomes[1..].map(outcome => outcome.json()).join(",")}]"),
     ("forecast.clashing_posting_ids", json.encode(@options(true).map(posting => posting.id))),
+    ("forecast.missed_posting_ids", json.encode(@missed().map(posting => posting.id))),
   ]
   for at, rule in @requirements {
     count = @count(rule, @attested(), 0)

@@ -895,6 +895,20 @@ test "an option that has sailed is listed as missed, and one that begins today i
   })
 }
 
+test "an option is missed from its second day through its last" {
+  with_server(() => {
+    crew = crew_lacking_sixty()
+    (later, earlier) = (crew.offer(1, 2), crew.offer(0, 1))
+    expect crew.forecast("missed_posting_ids") == "[]"
+    for missed in ["[{earlier}]", "[{later}]", "[]"] {
+      kill()
+      wait(day)
+      start([])
+      expect crew.forecast("missed_posting_ids") == missed
+    }
+  })
+}
+
 // ## Drawn careers
 
 fn stay_json(stay: by_hand.Stay, vessels: [Int]) -> json.Writer {

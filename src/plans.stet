@@ -48,6 +48,10 @@ spec fn clashing_options(career: Career, today: Int) -> [Posting] {
   career.postings.filter(posting => is_on_offer(posting, today) and clashes(career, posting))
 }
 
+spec fn missed_options(career: Career, today: Int) -> [Posting] {
+  career.postings.filter(posting => not posting.is_confirmed and not is_on_offer(posting, today))
+}
+
 // ## The plans
 
 pub type Plans {
@@ -58,6 +62,7 @@ pub type Plans {
   option_days: List<List<DayAboard>>,
   // Options that share a day with a confirmed posting, and so aren't tried.
   clashing_ids: List<Int>,
+  missed_ids: List<Int>,  // Options that began before today, which aren't tried either.
   pub readonly career: ProofOnly<Career>,
 }
   claim @confirmed == @career.postings.filter(posting => posting.is_confirmed)
@@ -66,6 +71,7 @@ pub type Plans {
   claim @option_days
     == open_options(@career, @today).map(option => days_to_come(@career, option, @today))
   claim @clashing_ids == clashing_options(@career, @today).map(option => option.id)
+  claim @missed_ids == missed_options(@career, @today).map(option => option.id)
 
 pub fn Plans.new(career: Career, attested: [DayAboard], today: DayNumber) -> Plans {
   proved require attested == career.attested()
@@ -75,7 +81,7 @@ pub fn Plans.new(career: Career, attested: [DayAboard], today: DayNumber) -> Pla
   from = if is_today_attested { today + 1 } else { today }
   confirmed = career.postings.filter(posting => posting.is_confirmed)
   var expected = copy attested, option_days = List<List<DayAboard>>()
-  var option_ids = List<Int>(), clashing_ids = List<Int>()
+  var option_ids = List<Int>(), clashing_ids = List<Int>(), missed_ids = List<Int>()
   for at, posting in career.postings {
     spec done = career.postings[..at]
     spec tried = done.filter(other => is_on_offer(other, today) and not clashes(career, other))
@@ -92,6 +98,8 @@ pub fn Plans.new(career: Career, attested: [DayAboard], today: DayNumber) -> Pla
     prove confirmed.any(other => overlap(posting, other)) == clashes(career, posting)
     if posting.is_confirmed {
       expected.append(days)
+    } else if posting.first_day.day_number() < today {
+      missed_ids.push(posting.id)
     } else if confirmed.any(other => overlap(posting, other)) {
       clashing_ids.push(posting.id)
     } else {
@@ -107,6 +115,7 @@ pub fn Plans.new(career: Career, attested: [DayAboard], today: DayNumber) -> Pla
     option_ids,
     option_days,
     clashing_ids,
+    missed_ids,
     career: proof_only(career),
   }
 }
@@ -125,6 +134,7 @@ pub data Forecast {
   as_confirmed: Outcome,
   options: List<Outcome>,
   clashing_posting_ids: List<Int>,
+  missed_posting_ids: List<Int>,
 }
 
 // ## What the answer should be
@@ -220,6 +230,7 @@ pub spec fn Forecast.is_of(self, career: Career, requirements: [Requirement], to
       @options[at].is_of(options[at], career, requirements, today)
     })
     and @clashing_posting_ids == clashing_options(career, today).map(posting => posting.id)
+    and @missed_posting_ids == missed_options(career, today).map(posting => posting.id)
 }
 
 // ## The forecast
@@ -264,7 +275,13 @@ pub fn Plans.forecast(self, requirements: [Requirement], is_met: Bool) -> Foreca
   prove every at in 0..tried.size { options[at].is_of(tried[at], @career, requirements, @today) }
   prove soonest.spell() == compared.soonest()
   prove soonest.is_soonest(@career, requirements, @today)
-  Forecast { soonest, as_confirmed: planned, options, clashing_posting_ids: @clashing_ids }
+  Forecast {
+    soonest,
+    as_confirmed: planned,
+    options,
+    clashing_posting_ids: @clashing_ids,
+    missed_posting_ids: @missed_ids,
+  }
 }
 
 fn Plans.confirmed_on(self, date: Date) -> Int? {
