@@ -329,6 +329,7 @@ fn add_chief(name: Str, vessels: [Int]) -> Engineer {
 }
 
 fn Engineer.attest(self, period: Int) -> Reply { @client.post("/periods/{period}/attest", "") }
+fn Engineer.reject(self, period: Int) -> Reply { @client.post("/periods/{period}/reject", "") }
 
 test "nobody attests to their own service, not even the vessel's chief" {
   with_server(() => {
@@ -906,6 +907,86 @@ test "an option is missed from its second day through its last" {
       start([])
       expect crew.forecast("missed_posting_ids") == missed
     }
+  })
+}
+
+fn Crew.submit(self, first: Int, last: Int) -> Int {
+  @ann.submit(@vessel, date(first), date(last)).int_at("id")
+}
+
+test "someone who is aboard is ready on her present posting, submitted and attested or not" {
+  with_server(() => {
+    crew = crew_lacking_sixty()
+    (present, later) = (crew.confirm(-20, 40), crew.offer(120, 240))
+    for path in ["forecast.soonest", "forecast.as_confirmed", "requirements.0.soonest"] {
+      expect crew.outcome(path) == "{present} {date(39)} {date(1326)}"
+    }
+
+    expect crew.outcome("forecast.options.0") == "{later} {date(39)} {date(1447)}"
+    expect crew.forecast("assumed_days") == "21" and crew.lacking() == "60.00"
+    (before, stretches) = (crew.progress(), crew.stretches())
+    expect before.json_at("is_ready") == "false" and stretches.size == 1
+
+    period = crew.submit(-20, 0)
+    expect crew.progress().body == before.body
+
+    expect crew.chief.attest(period).status() == 200
+    for field in ["soonest", "as_confirmed", "options"] {
+      expect crew.forecast(field) == before.json_at("forecast.{field}")
+    }
+
+    expect crew.forecast("assumed_days") == "0" and crew.lacking() == "39.00"
+  })
+}
+
+test "a posting's days that were rejected aren't assumed, until she submits them again" {
+  with_server(() => {
+    crew = crew_lacking_sixty()
+    (present, later) = (crew.confirm(-20, 40), crew.offer(120, 240))
+    expect crew.chief.reject(crew.submit(-20, -11)).status() == 200
+    expect crew.outcome() == "{later} {date(128)} {date(1437)}"
+    expect crew.outcome("forecast.as_confirmed") == "null null null"
+    expect crew.forecast("assumed_days") == "11"
+
+    _ = crew.submit(-20, -11)
+    expect crew.outcome() == "{present} {date(39)} {date(1326)}"
+    expect crew.forecast("assumed_days") == "21"
+  })
+}
+
+test "the days of a posting that has ended are only assumed while they're pending" {
+  with_server(() => {
+    crew = crew_lacking_sixty()
+    _ = crew.confirm(-70, -11)
+    before = crew.progress()
+    period = crew.submit(-70, -11)
+    expect crew.outcome() == "null {date(0)} {date(1325)}"
+    expect crew.forecast("assumed_days") == "60" and crew.progress().json_at("is_ready") == "false"
+
+    expect crew.ann.client.delete("/periods/{period}").status() == 204
+    expect crew.outcome() == "null null null" and crew.forecast("assumed_days") == "0"
+    expect crew.progress().body == before.body
+  })
+}
+
+test "a date is assumed once, and not at all if it's attested" {
+  with_server(() => {
+    crew = crew_lacking_sixty()
+    _ = (crew.submit(-210, -191), crew.submit(-195, -181))
+    next = crew.confirm(1, 60)
+    expect crew.outcome() == "{next} {date(40)} {date(1345)}"
+    expect crew.forecast("assumed_days") == "20"
+  })
+}
+
+test "assumed days in dock stay within the cap, and aren't shown as earned" {
+  with_server(() => {
+    crew = crew_lacking_sixty()
+    present = crew.confirm(-49, 60)
+    expect stop(crew.vessel, date(-49), date(0)).status() == 201
+    expect crew.outcome() == "{present} {date(30)} {date(1355)}"
+    expect crew.forecast("assumed_days") == "50"
+    expect crew.progress().json_at("requirements.0.dock_days") == "0.00"
   })
 }
 
