@@ -103,6 +103,27 @@ pub fn draw(seed: u8) -> Career {
   career
 }
 
+// A career with much going on around today: periods in every state, and a first posting that's
+// either under way or an option that begins today.
+pub fn draw_aboard(seed: u8) -> Career {
+  var rng = random.new(1000 + Int(seed)), career = draw(seed)
+  for edit period in career.periods {
+    last = if period.id == 1 { -rng.below(2) } else { -rng.below(12) }
+    period.stay = draw_stay(edit rng, last)
+    period.fate = pick(edit rng, Fate.all)
+  }
+
+  is_confirmed = rng.below(2) == 0
+  first = if is_confirmed { -rng.below(20) } else { 0 }
+  present = Stay { ..career.postings[0].stay, first, last: rng.below(10) }
+  for edit posting in career.postings {
+    if posting.stay.meets(present) { posting.is_confirmed = false }
+  }
+
+  career.postings[0] = Posting { id: 1, stay: present, is_confirmed }
+  career
+}
+
 // ## Counting
 
 fn Career.power(self, stay: Stay, day: Int) -> Int? {
@@ -196,19 +217,38 @@ fn Career.missed(self) -> List<Posting> {
   )
 }
 
+fn Career.fates(self, day: Int) -> List<Fate> {
+  @periods.filter(period => period.stay.has(day)).map(period => period.fate)
+}
+
+// The records of one date that a forecast takes, for someone who has these postings.
+fn Career.taken(self, postings: [Posting], day: Int) -> List<Stay> {
+  covering = @periods.filter(period => period.stay.has(day))
+  for fate in [Fate.attested, :pending] {
+    stays = covering.filter(period => period.fate == fate).map(period => period.stay)
+    if not stays.is_empty() { return stays }
+  }
+
+  if not covering.is_empty() { return [] }
+  postings.map(posting => posting.stay).filter(stay => stay.has(day))
+}
+
 fn Career.outcome(self, rules: [Requirement], option: Posting?) -> Outcome {
-  var postings = @confirmed()
+  var postings = @confirmed(), stays = List<Stay>()
   if option is some(taken) { postings.push(taken) }
-  from = if @attested().any(stay => stay.has(0)) { 1 } else { 0 }
-  stays = @attested()
-    + postings.map(posting => Stay { ..posting.stay, first: max(posting.stay.first, from) })
+  for day in long_ago..far_ahead {
+    stays.append(@taken(postings, day).map(stay => Stay { ..stay, first: day, last: day }))
+  }
+
   ready = List.filled_by(far_ahead, day => @is_ready(rules, stays, day))
   first = ready.find(true) else return Outcome { posting_id: option?.id, first: none, last: none }
   last = ready[first..].find(false).map(size => first + size - 1)
   if option is none and not @is_ready(rules, @attested(), 0) {
-    // Only a day aboard can make someone ready, so there's always a posting to name.
-    completing = postings.first_where(posting => posting.stay.has(first)) else panic("she's ashore")
-    return Outcome { posting_id: completing.id, first, last }
+    completing = postings.first_where(posting => posting.stay.has(first))
+
+    // After today, only a day aboard can make someone ready, so there's a posting to name.
+    if first > 0 and completing is none { panic("she's ashore") }
+    return Outcome { posting_id: completing?.id, first, last }
   }
 
   Outcome { posting_id: option?.id, first, last }
@@ -349,4 +389,30 @@ test "the drawn careers reach the cases that matter" {
   expect forecasts.any(
     all => soonest(all) != all[0] and all.count(each => each.first == soonest(all).first) > 1
   )
+}
+
+test "the careers that are drawn aboard reach each way of taking a date" {
+  careers = List.filled_by(128, seed => draw_aboard(u8(seed)))
+  posted = careers.filter(career => career.postings[0].is_confirmed).flat_map(career => {
+    first = career.postings[0].stay.first
+    List.filled_by(1 - first, at => Set.of(career.fates(first + at)))
+  })
+
+  expect posted.any(fates => fates.is_empty())
+  for a in Fate.all {
+    for b in Fate.all { expect posted.has(Set.of([a, b])) }
+  }
+
+  joining = careers.filter(career => career.options(false).any(option => option.stay.first == 0))
+  expect joining.any(career => career.fates(0).is_empty())
+  for fate in Fate.all {
+    expect joining.any(career => Set.of(career.fates(0)) == Set.of([fate]))
+  }
+
+  // Some are only ready today by what's assumed, both aboard and ashore.
+  planned = careers
+    .filter(career => not career.is_ready(career.requirements, career.attested(), 0))
+    .map(career => career.outcome(career.requirements, none))
+  expect planned.any(outcome => outcome.first == 0 and outcome.posting_id is none)
+  expect planned.any(outcome => outcome.first == 0 and outcome.posting_id is not none)
 }

@@ -7,6 +7,7 @@ import ./access { Person, RatingRow, StoppageRow }
 import ./credit { DayAboard, Rank }
 import ./history { History, Rating, Span, Stoppage }
 import ./people
+import ./period_changes { State }
 import ./periods { Period }
 import ./postings { Posting }
 import ./stretches { DayServed }
@@ -137,14 +138,16 @@ pub spec fn Career.days_on(
   history.due_days(rank, first.day_number(), last.day_number())
 }
 
-// Every day of every attested period, and no other.
-pub spec fn Career.attested(self) -> [DayAboard] {
-  @periods.flat_map(period => if period.state == :attested {
+// Every day of every period that's in this state, and no other.
+pub spec fn Career.submitted(self, state: State) -> [DayAboard] {
+  @periods.flat_map(period => if period.state == state {
     @days_on(period.vessel_id, period.rank, period.first_day, period.last_day)
   } else {
     []
   })
 }
+
+pub spec fn Career.attested(self) -> [DayAboard] { @submitted(:attested) }
 
 // Every day of every period, with the period that it's from.
 pub spec fn Career.served(self) -> [DayServed] {

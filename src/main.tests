@@ -1014,9 +1014,7 @@ fn Engineer.enter(self, career: by_hand.Career, vessels: [Int], chief: Engineer)
       expect office().post("/periods/{id}/void", "").status() == 200
     }
 
-    if period.fate == :rejected {
-      expect chief.client.post("/periods/{id}/reject", "").status() == 200
-    }
+    if period.fate == :rejected { expect chief.reject(id).status() == 200 }
   }
 
   for posting in career.postings {
@@ -1027,16 +1025,14 @@ fn Engineer.enter(self, career: by_hand.Career, vessels: [Int], chief: Engineer)
   }
 }
 
-test "the routes agree with counting a drawn career by hand" (seed: by_hand.Seed) {
-  set_time_limit(5m)
-  career = by_hand.draw(seed)
+fn compare_with_hand(career: by_hand.Career, other: by_hand.Career) {
   with_server(() => {
     vessels = career.vessels.map(enter_vessel)
     (ann, bo) = (add_chief("ann", vessels), add_chief("bo", vessels))
     ann.enter(career, vessels, bo)
 
     // She can see his periods, but they aren't hers.
-    bo.enter(by_hand.draw(seed + 100), vessels, ann)
+    bo.enter(other, vessels, ann)
 
     path = "/certificates/{add_certificate(career.requirements)}/progress"
     shown = ann.client.get("{path}/{ann.id}")
@@ -1051,6 +1047,16 @@ test "the routes agree with counting a drawn career by hand" (seed: by_hand.Seed
         == "[{stretches.join(",")}]"
     }
   })
+}
+
+test "the routes agree with counting a drawn career by hand" (seed: by_hand.Seed) {
+  set_time_limit(5m)
+  compare_with_hand(by_hand.draw(seed), by_hand.draw(seed + 100))
+}
+
+test "the routes agree with counting by hand for someone who is aboard" (seed: by_hand.Seed) {
+  set_time_limit(5m)
+  compare_with_hand(by_hand.draw_aboard(seed), by_hand.draw_aboard(seed + 100))
 }
 
 // ## Every route

@@ -5,26 +5,39 @@ import time { Date, DayNumber }
 import ./career { Career }
 import ./credit { DayAboard, Requirement }
 import ./forecast { Comparison, Spell, is_first_spell, is_ready }
+import ./period_changes { State }
 import ./postings { Posting }
 
 // ## What should be tried
 
-// A posting's days from today on, or from tomorrow if today is already attested.
-spec fn days_to_come(career: Career, posting: Posting, today: Int) -> [DayAboard] {
-  is_today_open = every aboard in career.attested() { aboard.day != today }
+// The states of the periods that cover the date, on any vessel.
+spec fn states_on(career: Career, day: Int) -> [State] {
+  career.periods
+    .filter(period => period.first_day.day_number() <= day <= period.last_day.day_number())
+    .map(period => period.state)
+}
+
+// The days that are waiting for a chief, apart from dates that are attested.
+spec fn awaited_days(career: Career, today: Int) -> [DayAboard] {
+  career.submitted(:pending)
+    .filter(aboard => aboard.day <= today and not states_on(career, aboard.day).has(:attested))
+}
+
+// A posting's days to come, and those of its days so far that no period covers.
+spec fn posted_days(career: Career, posting: Posting, today: Int) -> [DayAboard] {
   career.days_on(posting.vessel_id, posting.rank, posting.first_day, posting.last_day)
-    .filter(aboard => aboard.day > today or (aboard.day == today and is_today_open))
+    .filter(aboard => aboard.day > today or states_on(career, aboard.day).is_empty())
 }
 
 // The record if they take no option.
 spec fn as_confirmed(career: Career, today: Int) -> [DayAboard] {
-  career.attested() + career.postings.flat_map(posting => {
-    if posting.is_confirmed { days_to_come(career, posting, today) } else { [] }
+  career.attested() + awaited_days(career, today) + career.postings.flat_map(posting => {
+    if posting.is_confirmed { posted_days(career, posting, today) } else { [] }
   })
 }
 
 spec fn with_option(career: Career, option: Posting, today: Int) -> [DayAboard] {
-  as_confirmed(career, today) + days_to_come(career, option, today)
+  as_confirmed(career, today) + posted_days(career, option, today)
 }
 
 // Whether the posting shares a day with one that's confirmed.
@@ -69,7 +82,7 @@ pub type Plans {
   claim @expected == as_confirmed(@career, @today)
   claim @option_ids == open_options(@career, @today).map(option => option.id)
   claim @option_days
-    == open_options(@career, @today).map(option => days_to_come(@career, option, @today))
+    == open_options(@career, @today).map(option => posted_days(@career, option, @today))
   claim @clashing_ids == clashing_options(@career, @today).map(option => option.id)
   claim @missed_ids == missed_options(@career, @today).map(option => option.id)
 
@@ -87,14 +100,14 @@ pub fn Plans.new(career: Career, attested: [DayAboard], today: DayNumber) -> Pla
     spec tried = done.filter(other => is_on_offer(other, today) and not clashes(career, other))
 
     invariant option_ids == tried.map(other => other.id)
-    invariant option_days == tried.map(other => days_to_come(career, other, today))
+    invariant option_days == tried.map(other => posted_days(career, other, today))
     invariant clashing_ids
       == done
         .filter(other => is_on_offer(other, today) and clashes(career, other))
         .map(other => other.id)
 
     days = career.planned_days(posting).filter(aboard => aboard.day >= from)
-    prove days == days_to_come(career, posting, today)
+    prove days == posted_days(career, posting, today)
     prove confirmed.any(other => overlap(posting, other)) == clashes(career, posting)
     if posting.is_confirmed {
       expected.append(days)
