@@ -6,21 +6,21 @@ SPEC.md leaves these open. Each says what the service does until the owner decid
 - **May a chief see whose service it is?** Today they can't. A period has only an `engineer_id`, and
   only the office can look up a name, so a chief has to ask. A period could show its engineer's name
   and staff number instead.
-- **Does a forecast count the past days of a posting that's under way?** No. The past only counts
-  once it's attested, so an engineer who is aboard should submit their time so far. Until they do,
-  someone who lacks 30 days and is 20 days into a confirmed 40 is told that it won't be enough, and
-  is pointed to a later option. The alternative is to assume that those days will be attested.
 
 ## Rules that must always hold
-1. No calendar day counts twice toward one requirement.
+1. No calendar day counts twice toward one requirement. Nor does it in a forecast, whatever periods
+   and postings cover it.
 2. Nobody attests to their own service.
-3. Dock time never contributes more than its cap.
+3. Dock time never contributes more than its cap, even if it's only assumed.
 4. A forecast allows for old service dropping out of the window: on the date that it gives, every
-   requirement is met, and on no earlier one.
-5. Only service that a chief has attested counts, and it can't be altered afterward.
+   requirement is met, and on no earlier one from today on.
+5. Only service that a chief has attested makes me ready, or shows as days that I've earned. It can't
+   be altered afterward.
 6. The posting that's recommended is the one that makes me ready soonest, and is never an option
    that has sailed.
 7. Another engineer can't see or change my record, except that a chief sees service on their vessels.
+8. If no period covers my confirmed posting's days so far, then submitting them as posted, and having
+   them attested, moves none of my forecast's dates.
 
 ## Other rules
 - A day begins at midnight UTC. Dates are in the years 1950 to 2099.
@@ -47,14 +47,13 @@ SPEC.md leaves these open. Each says what the service does until the owner decid
 - In the stretches, the dock cap goes to the oldest days, and a date that two periods earn equally
   goes to the one that was submitted first. The other says `counted_elsewhere`, even if the date
   then earns nothing, as when it's over the dock cap.
-- A posting's days count from today, or from tomorrow if today is already attested.
 - A posting doesn't improve on a date that's attested, even if that date earned nothing.
 - An option whose first day is before today isn't tried. Until it ends, it's listed only in
   `missed_posting_ids`, in the order planned. One that begins today is still tried.
 - Any other option that shares a day with a confirmed posting that hasn't ended is listed in
   `clashing_posting_ids`, and isn't tried. Of options that tie, the one planned first is named.
-- Without an option, a forecast's `posting_id` is the confirmed posting that covers `ready_on`, or
-  null if attested service is enough today.
+- Without an option, a forecast's `posting_id` is null if attested service is enough today. Otherwise
+  it's the confirmed posting that covers `ready_on`, or null if none does.
 - A page of everyone's progress ends early after two seconds, so follow `next` until there's none.
 - An engineer can have 2,000 periods, whose pending and attested days total up to 36,600, and 20
   postings that haven't ended, of up to 1,830 days each. A vessel can have 100 power ratings and 1,000

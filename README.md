@@ -57,11 +57,25 @@ The ranks are `cadet`, `fourth`, `third`, `second` and `chief`. Every span inclu
 
 A day earns nothing if the vessel was laid up, or has no power recorded for it.
 
-A forecast begins with attested service and the confirmed postings (`as_confirmed`), and then adds
-each unconfirmed posting by itself (`options`), unless it has sailed (`missed_posting_ids`) or overlaps
-a confirmed one (`clashing_posting_ids`). `soonest` is the best of these, and each requirement has a
-`soonest` of its own. `ready_on` is null if the plan never gets there. `ready_until` is the last day
-before old service drops out and readiness lapses, and is null if it never does.
+## The forecast
+Only attested service makes someone ready, or shows as days earned. But a forecast assumes that service
+which is under way, or waiting for a chief, will be attested. For each date up to and including today,
+it takes the first of these that applies:
+
+1. If attested periods cover the date, those alone.
+2. If pending periods cover it, those.
+3. If a rejected or voided period covers it, on any vessel, nothing.
+4. If a confirmed posting that hasn't ended covers it, that posting.
+
+`assumed_days` is how many dates it took under 2 or 4, whatever they earn. A posting that has ended
+adds nothing, so its days leave the forecast until they're submitted.
+
+To those it adds the confirmed postings' days to come (`as_confirmed`), and then each unconfirmed
+posting by itself (`options`), unless that has sailed (`missed_posting_ids`) or overlaps a confirmed
+one (`clashing_posting_ids`). An option that begins today adds that date only if no period covers it.
+`soonest` is the best of these, and each requirement has a `soonest` of its own. `ready_on` is never
+before today, and is null if the plan never gets there. `ready_until` is the last day before old
+service drops out and readiness lapses, and is null if it never does.
 
 ## Limits
 - Any chief whom the office has named for a vessel may attest to any of its dates. The service doesn't
@@ -105,16 +119,19 @@ These hold for any requirements, and for any periods, postings and vessel histor
   rating up to then, and the status of that vessel's stoppage if there is one.
 - The days shown at sea, in dock, over the cap and lacking come from one record for each date in the
   window, so no date counts twice. Dock time never contributes more than its cap.
-- A forecast tries the attested days and the confirmed postings' days to come, by themselves and then
-  with each option's. An option is left out just when it began before today, and is then listed as
-  missed, or else overlaps a confirmed posting, and is then listed as clashing.
-- Each `ready_on` is the first day on which every requirement is met, each in that day's own window.
-  They stay met through `ready_until` and no longer, and if there's no date, no day would do.
+- `is_ready` and those days come from attested service alone.
+- A forecast takes each date so far by the four steps above, and `assumed_days` counts those that it
+  took under 2 or 4. It tries them with the confirmed postings' days to come, and then with each
+  option's too. It counts them as it does attested days, so each date once, and within the dock cap.
+- An option is left out just when it began before today, and is then listed as missed, or else
+  overlaps a confirmed posting, and is then listed as clashing.
+- Each `ready_on` is the first day from today on which every requirement is met, each in that day's
+  own window. They stay met through `ready_until` and no longer. If there's no date, no day would do.
 - Each option's dates go with its own id. No option that's tried is sooner than `soonest`, none is
   named unless it's sooner than taking none, and the first wins a tie.
-- Each day of each period that's loaded is in one stretch, with its rank, power and status. At most
-  one stretch counts for a date, and only an attested period's. They add up to the days shown as
-  progress, and the dock cap goes to the oldest days.
+- Each day of each pending or attested period is in one stretch, with its rank, power and status, and
+  no other day is. At most one stretch counts for a date, and only an attested period's. They add up
+  to the days shown as progress, and the dock cap goes to the oldest days.
 
 These proofs begin with the rows that `career.load` hands on, and end with the record that's sent as
 JSON. They don't say that a request finishes without a panic or within its limits.
@@ -139,7 +156,8 @@ reading. It doesn't cover migrations or other programs, or one person who has tw
 - The admin has no token but ADMIN_TOKEN.
 
 ### Only tested
-- Which rows the queries load and in what order, and that all of them are handed on to the count.
+- Which rows the queries load and in what order, and that all of them are handed on to the count. It's
+  a query that leaves out the postings that have ended.
 - That each route passes on the right engineer, certificate and date, and the replies' JSON.
 - A stretch's `reason`, which of two equal records gets a date, and the order of the stretches.
 - That a valid submission or decision is accepted, and saved as it was sent.

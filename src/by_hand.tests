@@ -233,6 +233,12 @@ fn Career.taken(self, postings: [Posting], day: Int) -> List<Stay> {
   postings.map(posting => posting.stay).filter(stay => stay.has(day))
 }
 
+fn Career.assumed_days(self) -> Int {
+  List
+    .filled_by(1 - long_ago, ago => -ago)
+    .count(day => not @fates(day).has(:attested) and not @taken(@confirmed(), day).is_empty())
+}
+
 fn Career.outcome(self, rules: [Requirement], option: Posting?) -> Outcome {
   var postings = @confirmed(), stays = List<Stay>()
   if option is some(taken) { postings.push(taken) }
@@ -277,6 +283,7 @@ pub fn Career.progress(self) -> List<(Text, Text)> {
     ("forecast.options", "[{outcomes[1..].map(outcome => outcome.json()).join(",")}]"),
     ("forecast.clashing_posting_ids", json.encode(@options(true).map(posting => posting.id))),
     ("forecast.missed_posting_ids", json.encode(@missed().map(posting => posting.id))),
+    ("forecast.assumed_days", "{@assumed_days()}"),
   ]
   for at, rule in @requirements {
     count = @count(rule, @attested(), 0)

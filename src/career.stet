@@ -1,6 +1,6 @@
 // Loads all that one engineer's sea time depends on. Nothing that's worked out from it is stored,
 // so a correction to a vessel's history shows at once.
-import time { Date }
+import time { Date, DayNumber }
 import server/db { Tx }
 import server/http { MaybeStaff }
 import ./access { Person, RatingRow, StoppageRow }
@@ -23,6 +23,9 @@ fn stay_of(period: Period) -> Stay {
   }
 }
 
+// Only these are laid out day by day. No quota limits the days of rejected and voided periods.
+fn stands(period: Period) -> Bool { period.state is :pending | :attested }
+
 fn planned_stay(posting: Posting) -> Stay {
   Stay {
     vessel_id: posting.vessel_id,
@@ -33,8 +36,7 @@ fn planned_stay(posting: Posting) -> Stay {
 
 pub type Career {
   pub readonly engineer: Person,
-  // Those that are pending or attested, as they were submitted.
-  pub readonly periods: List<Period>,
+  pub readonly periods: List<Period>,    // In any state, as they were submitted.
   pub readonly postings: List<Posting>,  // Those that haven't ended, as they were planned.
   histories: Map<Int, History>,
 }
@@ -42,16 +44,15 @@ pub type Career {
 // Fails with 404 unless the caller is that engineer, or is in the office.
 pub fn load(edit tx: Tx, user: MaybeStaff<Text>, engineer_id: Int, today: Date) -> Career {
   engineer = people.find_engineer(edit tx, access.visible_people(user), engineer_id)
-  periods = tx.all<Period>("""
-    select * from {access.visible_periods(user)}
-    where engineer_id = {engineer_id} and state in ('pending', 'attested') order by id
-    """)
+  periods = tx.all<Period>(
+    "select * from {access.visible_periods(user)} where engineer_id = {engineer_id} order by id"
+  )
   postings = tx.all<Posting>("""
     select * from {access.visible_postings(user)}
     where engineer_id = {engineer_id} and last_day >= {today} order by id
     """)
-  histories = load_histories(edit tx, periods.map(stay_of) + postings.map(planned_stay))
-  Career { engineer, periods, postings, histories }
+  stays = periods.filter(stands).map(stay_of) + postings.map(planned_stay)
+  Career { engineer, periods, postings, histories: load_histories(edit tx, stays) }
 }
 
 // Each history has only the stoppages that fall in one of the stays.
@@ -138,27 +139,30 @@ pub spec fn Career.days_on(
   history.due_days(rank, first.day_number(), last.day_number())
 }
 
+spec fn Career.days_if(self, state: State, period: Period) -> [DayAboard] {
+  if period.state != state { return [] }
+  @days_on(period.vessel_id, period.rank, period.first_day, period.last_day)
+}
+
 // Every day of every period that's in this state, and no other.
 pub spec fn Career.submitted(self, state: State) -> [DayAboard] {
-  @periods.flat_map(period => if period.state == state {
-    @days_on(period.vessel_id, period.rank, period.first_day, period.last_day)
-  } else {
-    []
-  })
+  @periods.flat_map(period => @days_if(state, period))
 }
 
 pub spec fn Career.attested(self) -> [DayAboard] { @submitted(:attested) }
 
-// Every day of every period, with the period that it's from.
+// Every day of every period that isn't rejected or voided, with the period that it's from.
 pub spec fn Career.served(self) -> [DayServed] {
-  @periods.flat_map(
-    period => @days_on(period.vessel_id, period.rank, period.first_day, period.last_day)
+  @periods.flat_map(period => if period.state is :rejected | :voided {
+    []
+  } else {
+    @days_on(period.vessel_id, period.rank, period.first_day, period.last_day)
       .map(aboard => DayServed {
         period_id: period.id.value,
         is_attested: period.state == :attested,
         aboard,
       })
-  )
+  })
 }
 
 fn Career.days_of(self, stay: Stay) -> List<DayAboard> {
@@ -195,6 +199,16 @@ pub fn Career.attested_days(self) -> List<DayAboard> {
   days
 }
 
+pub fn Career.pending_days(self) -> List<DayAboard> {
+  claim result == @submitted(:pending)
+
+  @periods.flat_map(period => if period.state == :pending { @days_of(stay_of(period)) } else { [] })
+}
+
+pub fn Career.has_period_on(self, day: DayNumber) -> Bool {
+  @periods.any(period => stay_of(period).span.has(day))
+}
+
 pub fn Career.planned_days(self, posting: Posting) -> List<DayAboard> {
   claim result == @days_on(posting.vessel_id, posting.rank, posting.first_day, posting.last_day)
 
@@ -205,9 +219,21 @@ pub fn Career.days_served(self) -> List<DayServed> {
   claim result == @served()
   claim stretches.attested_in(result) == @attested()
 
-  @periods.flat_map(period => @days_of(stay_of(period)).map(aboard => DayServed {
-    period_id: period.id.value,
-    is_attested: period.state == :attested,
-    aboard,
-  }))
+  var served = List<DayServed>()
+  for at, period in @periods {
+    invariant stretches.attested_in(served)
+      == @periods[..at].flat_map(done => @days_if(:attested, done))
+
+    if not stands(period) { continue }
+    days = @days_of(stay_of(period)).map(aboard => DayServed {
+      period_id: period.id.value,
+      is_attested: period.state == :attested,
+      aboard,
+    })
+
+    prove stretches.attested_in(days) == @days_if(:attested, period)
+    served.append(days)
+  }
+
+  served
 }

@@ -4,7 +4,7 @@ import time { DayNumber }
 import ./credit { Credit, DayAboard, Requirement, due_credit, points_per_day, precedence }
 
 // No date is earlier than this.
-const dawn = -719_528
+pub const dawn = -719_528
 
 // ## What the answer should be
 

@@ -331,6 +331,16 @@ fn add_chief(name: Str, vessels: [Int]) -> Engineer {
 fn Engineer.attest(self, period: Int) -> Reply { @client.post("/periods/{period}/attest", "") }
 fn Engineer.reject(self, period: Int) -> Reply { @client.post("/periods/{period}/reject", "") }
 
+// Takes a pending period to that state, with the office's help if it's to be voided.
+fn Engineer.settle(self, period: Int, fate: by_hand.Fate) {
+  if fate is :attested | :voided { expect @attest(period).status() == 200 }
+  if fate == :voided {
+    expect office().post("/periods/{period}/void", "").status() == 200
+  }
+
+  if fate == :rejected { expect @reject(period).status() == 200 }
+}
+
 test "nobody attests to their own service, not even the vessel's chief" {
   with_server(() => {
     tern = add_vessel("Tern")
@@ -792,11 +802,11 @@ test "an option adds to the confirmed postings, unless it clashes with one" {
   })
 }
 
-test "a posting's past days only count once they're attested, and today counts once" {
+test "a posting's past days count the same once they're attested, and today counts once" {
   with_server(() => {
     crew = Crew([recently])
     _ = crew.plan("2027-02-20", "2027-03-30", true)
-    expect crew.outcome() == "1 2027-03-30 2027-05-29"
+    expect crew.outcome() == "1 2027-03-21 2027-05-29"
     _ = crew.serve("2027-02-20", "2027-03-01")
     expect crew.outcome() == "1 2027-03-21 2027-05-29"
     _ = crew.serve("2027-01-01", "2027-01-31")
@@ -990,6 +1000,22 @@ test "assumed days in dock stay within the cap, and aren't shown as earned" {
   })
 }
 
+test "a posting doesn't add today if a period on another vessel covers it, in any state" {
+  (fate, is_confirmed) = (each(by_hand.Fate.all), each(true, false))
+  with_server(() => {
+    (crew, skua) = (crew_lacking_sixty(), add_vessel("Skua"))
+    posting = crew.plan(date(0), date(100), is_confirmed).int_at("id")
+    expect crew.outcome() == "{posting} {date(59)} {date(1366)}"
+    expect crew.forecast("assumed_days") == if is_confirmed { "1" } else { "0" }
+
+    // It's in too low a rank to earn anything.
+    period = crew.ann.submit(skua, date(0), date(0), "fourth").int_at("id")
+    add_chief("di", [skua]).settle(period, fate)
+    expect crew.outcome() == "{posting} {date(60)} {date(1365)}"
+    expect crew.forecast("assumed_days") == if fate == :pending { "1" } else { "0" }
+  })
+}
+
 // ## Drawn careers
 
 fn stay_json(stay: by_hand.Stay, vessels: [Int]) -> json.Writer {
@@ -1009,12 +1035,7 @@ fn enter_vessel(vessel: by_hand.Vessel) -> Int {
 fn Engineer.enter(self, career: by_hand.Career, vessels: [Int], chief: Engineer) {
   for period in career.periods {
     id = @client.post("/periods", stay_json(period.stay, vessels).finish()).int_at("id")
-    if period.fate is :attested | :voided { expect chief.attest(id).status() == 200 }
-    if period.fate == :voided {
-      expect office().post("/periods/{id}/void", "").status() == 200
-    }
-
-    if period.fate == :rejected { expect chief.reject(id).status() == 200 }
+    chief.settle(id, period.fate)
   }
 
   for posting in career.postings {

@@ -1,39 +1,56 @@
-// Tries an engineer's postings against some requirements. The past only counts once it's attested,
-// so a posting adds just the days that are still to come.
+// Tries an engineer's postings against some requirements. It assumes that service which is under
+// way, or waiting for a chief, will be attested.
 import json { Json }
 import time { Date, DayNumber }
 import ./career { Career }
 import ./credit { DayAboard, Requirement }
 import ./forecast { Comparison, Spell, is_first_spell, is_ready }
-import ./period_changes { State }
+import ./ledger
+import ./periods { Period }
 import ./postings { Posting }
 
 // ## What should be tried
 
-// The states of the periods that cover the date, on any vessel.
-spec fn states_on(career: Career, day: Int) -> [State] {
-  career.periods
-    .filter(period => period.first_day.day_number() <= day <= period.last_day.day_number())
-    .map(period => period.state)
+spec fn covers(period: Period, day: Int) -> Bool {
+  period.first_day.day_number() <= day <= period.last_day.day_number()
+}
+
+spec fn is_attested(career: Career, day: Int) -> Bool {
+  any period in career.periods { period.state == :attested and covers(period, day) }
+}
+
+// Whether no period covers the date, in any state or on any vessel.
+spec fn is_blank(career: Career, day: Int) -> Bool {
+  every period in career.periods { not covers(period, day) }
 }
 
 // The days that are waiting for a chief, apart from dates that are attested.
 spec fn awaited_days(career: Career, today: Int) -> [DayAboard] {
   career.submitted(:pending)
-    .filter(aboard => aboard.day <= today and not states_on(career, aboard.day).has(:attested))
+    .filter(aboard => aboard.day <= today and not is_attested(career, aboard.day))
 }
 
 // A posting's days to come, and those of its days so far that no period covers.
 spec fn posted_days(career: Career, posting: Posting, today: Int) -> [DayAboard] {
   career.days_on(posting.vessel_id, posting.rank, posting.first_day, posting.last_day)
-    .filter(aboard => aboard.day > today or states_on(career, aboard.day).is_empty())
+    .filter(aboard => aboard.day > today or is_blank(career, aboard.day))
+}
+
+// What they don't have attested yet, but will if they take no option.
+spec fn unattested(career: Career, today: Int) -> [DayAboard] {
+  awaited_days(career, today) + career.postings.flat_map(posting => {
+    if posting.is_confirmed { posted_days(career, posting, today) } else { [] }
+  })
 }
 
 // The record if they take no option.
 spec fn as_confirmed(career: Career, today: Int) -> [DayAboard] {
-  career.attested() + awaited_days(career, today) + career.postings.flat_map(posting => {
-    if posting.is_confirmed { posted_days(career, posting, today) } else { [] }
-  })
+  career.attested() + unattested(career, today)
+}
+
+// How many of the dates so far are in that record without being attested.
+spec fn assumed_dates(career: Career, today: Int) -> Int {
+  ledger.dates_served(unattested(career, today), ledger.dawn, today + 1)
 }
 
 spec fn with_option(career: Career, option: Posting, today: Int) -> [DayAboard] {
@@ -70,7 +87,8 @@ spec fn missed_options(career: Career, today: Int) -> [Posting] {
 pub type Plans {
   pub readonly today: DayNumber,
   confirmed: List<Posting>,
-  expected: List<DayAboard>,  // The attested days, and those of the confirmed postings.
+  expected: List<DayAboard>,  // The attested days, the pending ones and the confirmed postings'.
+  assumed_days: Int,
   option_ids: List<Int>,
   option_days: List<List<DayAboard>>,
   // Options that share a day with a confirmed posting, and so aren't tried.
@@ -80,6 +98,7 @@ pub type Plans {
 }
   claim @confirmed == @career.postings.filter(posting => posting.is_confirmed)
   claim @expected == as_confirmed(@career, @today)
+  claim @assumed_days == assumed_dates(@career, @today)
   claim @option_ids == open_options(@career, @today).map(option => option.id)
   claim @option_days
     == open_options(@career, @today).map(option => posted_days(@career, option, @today))
@@ -90,14 +109,17 @@ pub fn Plans.new(career: Career, attested: [DayAboard], today: DayNumber) -> Pla
   proved require attested == career.attested()
   claim identical(result.career, career) and result.today == today
 
-  is_today_attested = attested.any(aboard => aboard.day == today)
-  from = if is_today_attested { today + 1 } else { today }
   confirmed = career.postings.filter(posting => posting.is_confirmed)
-  var expected = copy attested, option_days = List<List<DayAboard>>()
+  var added = pending_added(career, attested, today), option_days = List<List<DayAboard>>()
   var option_ids = List<Int>(), clashing_ids = List<Int>(), missed_ids = List<Int>()
   for at, posting in career.postings {
     spec done = career.postings[..at]
     spec tried = done.filter(other => is_on_offer(other, today) and not clashes(career, other))
+
+    invariant added
+      == awaited_days(career, today) + done.flat_map(other => {
+        if other.is_confirmed { posted_days(career, other, today) } else { [] }
+      })
 
     invariant option_ids == tried.map(other => other.id)
     invariant option_days == tried.map(other => posted_days(career, other, today))
@@ -106,25 +128,24 @@ pub fn Plans.new(career: Career, attested: [DayAboard], today: DayNumber) -> Pla
         .filter(other => is_on_offer(other, today) and clashes(career, other))
         .map(other => other.id)
 
-    days = career.planned_days(posting).filter(aboard => aboard.day >= from)
-    prove days == posted_days(career, posting, today)
     prove confirmed.any(other => overlap(posting, other)) == clashes(career, posting)
     if posting.is_confirmed {
-      expected.append(days)
+      added.append(posting_added(career, posting, today))
     } else if posting.first_day.day_number() < today {
       missed_ids.push(posting.id)
     } else if confirmed.any(other => overlap(posting, other)) {
       clashing_ids.push(posting.id)
     } else {
       option_ids.push(posting.id)
-      option_days.push(days)
+      option_days.push(posting_added(career, posting, today))
     }
   }
 
   Plans {
     today,
     confirmed,
-    expected,
+    expected: attested + added,
+    assumed_days: count_dates(added, today),
     option_ids,
     option_days,
     clashing_ids,
@@ -133,12 +154,42 @@ pub fn Plans.new(career: Career, attested: [DayAboard], today: DayNumber) -> Pla
   }
 }
 
+// A pending period can't improve on a date that's attested, or displace it.
+fn pending_added(career: Career, attested: [DayAboard], today: DayNumber) -> List<DayAboard> {
+  proved require attested == career.attested()
+  claim result == awaited_days(career, today)
+
+  dates = Set.of(attested.map(aboard => aboard.day))
+  prove every day: DayNumber { dates.has(day) == is_attested(career, day) } by {
+    attested_dates(career, day)
+  }
+
+  career.pending_days().filter(aboard => aboard.day <= today and not dates.has(aboard.day))
+}
+
+// A period says more about its dates than a plan does, even if it was rejected.
+fn posting_added(career: Career, posting: Posting, today: DayNumber) -> List<DayAboard> {
+  claim result == posted_days(career, posting, today)
+
+  career.planned_days(posting)
+    .filter(aboard => aboard.day > today or not career.has_period_on(aboard.day))
+}
+
+// How many different dates they have, up to and including `last`.
+fn count_dates(days: [DayAboard], last: DayNumber) -> Int {
+  claim result == ledger.dates_served(days, ledger.dawn, last + 1)
+
+  dates = Set.of(days.map(aboard => aboard.day))
+  proof counts_each_date(days, dates.keys(), last)
+  dates.count(day => day <= last)
+}
+
 fn overlap(a: Posting, b: Posting) -> Bool {
   a.first_day <= b.last_day and b.first_day <= a.last_day
 }
 
 // `posting_id` is the option that's taken, or else the confirmed posting that covers `ready_on`.
-// It's none if attested service is enough.
+// It's none if attested service is enough today, or if no confirmed posting covers that date.
 pub data Outcome { posting_id: Int?, ready_on: Date?, ready_until: Date? }
 pub Outcome is Json { writes_null = true }
 
@@ -148,6 +199,8 @@ pub data Forecast {
   options: List<Outcome>,
   clashing_posting_ids: List<Int>,
   missed_posting_ids: List<Int>,
+  // The dates so far that are taken from pending periods or a confirmed posting.
+  assumed_days: Int,
 }
 
 // ## What the answer should be
@@ -244,6 +297,7 @@ pub spec fn Forecast.is_of(self, career: Career, requirements: [Requirement], to
     })
     and @clashing_posting_ids == clashing_options(career, today).map(posting => posting.id)
     and @missed_posting_ids == missed_options(career, today).map(posting => posting.id)
+    and @assumed_days == assumed_dates(career, today)
 }
 
 // ## The forecast
@@ -294,6 +348,7 @@ pub fn Plans.forecast(self, requirements: [Requirement], is_met: Bool) -> Foreca
     options,
     clashing_posting_ids: @clashing_ids,
     missed_posting_ids: @missed_ids,
+    assumed_days: @assumed_days,
   }
 }
 
@@ -301,4 +356,29 @@ fn Plans.confirmed_on(self, date: Date) -> Int? {
   claim is_confirmed_on(result, @career, date)
 
   @confirmed.first_where(posting => posting.first_day <= date <= posting.last_day)?.id
+}
+
+// ## Proofs
+
+proof fn counts_each_date(days: [DayAboard], dates: [DayNumber], last: Int) {
+  require dates.all_distinct(day => day)
+  require every day: DayNumber { dates.has(day) == days.any(aboard => aboard.day == day) }
+  decreases last + 1 - ledger.dawn
+  claim dates.count(day => day <= last) == ledger.dates_served(days, ledger.dawn, last + 1)
+
+  if last >= ledger.dawn {
+    counts_each_date(days, dates, last - 1)
+    prove dates.count(day => day <= last)
+      == dates.count(day => day <= last - 1) + dates.count(day => day == last)
+  }
+}
+
+proof fn attested_dates(career: Career, day: Int) {
+  claim career.attested().any(aboard => aboard.day == day) == is_attested(career, day)
+
+  if career.periods.first_where(period => period.state == :attested and covers(period, day))
+      is some(period) {
+    spec days = career.days_on(period.vessel_id, period.rank, period.first_day, period.last_day)
+    prove career.attested().has(days[day - period.first_day.day_number()])
+  }
 }

@@ -100,6 +100,36 @@ def check_full_page(path, chief, original):
     assert second["items"] and ids == list(range(chief, chief + len(ids))), ids
 
 
+def check_aboard(path, chief):
+    """All of her days are pending, the rest of her periods are long and rejected, and she's aboard."""
+    engineer, token = add_engineer("aboard")
+    sql(f"""
+        insert into period (engineer_id, vessel_id, rank, first_day, last_day)
+          select {engineer}, 1, 'third', date '1950-01-01', current_date - 1830
+          from generate_series(1, 1998);
+        update period set state = 'rejected', decided_by = {chief}, decided_at = now()
+          where state = 'pending';
+        insert into period (engineer_id, vessel_id, rank, first_day, last_day)
+          select {engineer}, 1, 'third', date '1950-01-01', date '1950-01-01' + 18299
+          from generate_series(1, 2)""")
+    joined = datetime.date.today() - datetime.timedelta(1820)
+    firsts = [joined] + [datetime.date(2094, 1, 1)] * 18 + [joined]
+    postings = [ok("POST", "/postings", {
+        "engineer_id": engineer, "vessel_id": 1, "rank": "third", "is_confirmed": at == 0,
+        "first_day": str(first), "last_day": str(first + datetime.timedelta(1829))})["id"]
+        for at, first in enumerate(firsts)]
+
+    progress = ok("GET", f"{path}/{engineer}", token=token)
+    forecast, days_aboard = progress["forecast"], datetime.date.fromisoformat(progress["today"]) - joined
+    assert progress["requirements"][8]["lacking_days"] == 19000, progress
+    assert forecast["assumed_days"] == 18300 + days_aboard.days + 1, forecast
+    assert forecast["missed_posting_ids"] == postings[-1:] and len(forecast["options"]) == 18, forecast
+    last = str(joined + datetime.timedelta(1829))
+    assert forecast["soonest"] == {"posting_id": postings[0], "ready_on": last, "ready_until": last}
+    stretches = ok("GET", f"{path}/{engineer}/stretches/9", token=token)["stretches"]
+    assert len({stretch["period_id"] for stretch in stretches}) == 2
+
+
 def check():
     chief, _ = add_engineer("chief")
     engineers = [add_engineer("long serving"), add_engineer("much traveled")]
@@ -133,6 +163,7 @@ def check():
         assert sum(stretch["counted_days"] for stretch in stretches) == served
 
     check_full_page(path, chief, engineers[0][0])
+    check_aboard(path, chief)
 
 
 server = subprocess.Popen([os.environ["PROGRAM"]], env={**os.environ, "ADMIN_TOKEN": TOKEN})
