@@ -127,6 +127,9 @@ These hold for any requirements, and for any periods, postings and vessel histor
   overlaps a confirmed posting, and is then listed as clashing.
 - Each `ready_on` is the first day from today on which every requirement is met, each in that day's
   own window. They stay met through `ready_until` and no longer. If there's no date, no day would do.
+- Adding a pending or attested period for a confirmed posting's days so far, as they were posted,
+  changes no day on which any choice makes someone ready, if no period covered those days. This takes
+  from the database that confirmed postings don't overlap.
 - Each option's dates go with its own id. No option that's tried is sooner than `soonest`, none is
   named unless it's sooner than taking none, and the first wins a tie.
 - Each day of each pending or attested period is in one stretch, with its rank, power and status, and

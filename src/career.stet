@@ -237,3 +237,26 @@ pub fn Career.days_served(self) -> List<DayServed> {
 
   served
 }
+
+// ## Proofs
+
+// Part of a stay has the whole stay's days on its own dates, and no others.
+pub proof fn part_of_stay(
+  career: Career,
+  posting: Posting,
+  first: Date,
+  last: Date,
+  aboard: DayAboard,
+) {
+  require posting.first_day <= first, last <= posting.last_day
+
+  spec whole = career.days_on(posting.vessel_id, posting.rank, posting.first_day, posting.last_day)
+  spec some_days = career.days_on(posting.vessel_id, posting.rank, first, last)
+  claim some_days.has(aboard)
+    == (whole.has(aboard) and first.day_number() <= aboard.day <= last.day_number())
+
+  if first.day_number() <= aboard.day <= last.day_number() {
+    prove some_days[aboard.day - first.day_number()]
+      == whole[aboard.day - posting.first_day.day_number()]
+  }
+}

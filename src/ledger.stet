@@ -345,3 +345,22 @@ pub proof fn settles_ashore(
     nothing_ashore(requirement, record, settled + 1, day + 1)
   }
 }
+
+// A count goes by which days are in the record, and not by their order or by how often each is.
+pub proof fn counts_alike(requirement: Requirement, a: [DayAboard], b: [DayAboard], day: Int) {
+  require every aboard: DayAboard { a.has(aboard) == b.has(aboard) }
+  claim counted(requirement, a, day) == counted(requirement, b, day)
+
+  earns_alike(requirement, a, b, window_start(requirement, day), day + 1)
+}
+
+proof fn earns_alike(requirement: Requirement, a: [DayAboard], b: [DayAboard], from: Int, to: Int) {
+  require every aboard: DayAboard { a.has(aboard) == b.has(aboard) }
+  decreases to - from
+  claim earned(requirement, a, from, to) == earned(requirement, b, from, to)
+
+  if from < to {
+    earns_alike(requirement, a, b, from, to - 1)
+    prove best_credit(requirement, a, to - 1) == best_credit(requirement, b, to - 1)
+  }
+}

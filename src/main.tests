@@ -1080,6 +1080,38 @@ test "the routes agree with counting by hand for someone who is aboard" (seed: b
   compare_with_hand(by_hand.draw_aboard(seed), by_hand.draw_aboard(seed + 100))
 }
 
+// Each outcome's dates, in the forecast and for each requirement.
+fn dates_in(progress: Reply) -> List<Text> {
+  paths = ["forecast.soonest", "forecast.as_confirmed"].map(path => copy path)
+    + List.filled_by(progress.int_at("forecast.options.size"), at => "forecast.options.{at}")
+    + List.filled_by(progress.int_at("requirements.size"), at => "requirements.{at}.soonest")
+  paths.map(path => {
+    "{path} {progress.json_at("{path}.ready_on")} {progress.json_at("{path}.ready_until")}"
+  })
+}
+
+test "submitting a posting's days so far, and having them attested, moves no date" (
+  seed: by_hand.Seed,
+) {
+  set_time_limit(5m)
+  var career = by_hand.draw_aboard(seed)
+  career.postings[0].is_confirmed = true
+  so_far = by_hand.Stay { ..career.postings[0].stay, last: 0 }
+  career.periods.retain(period => period.stay.last < so_far.first)
+  with_server(() => {
+    vessels = career.vessels.map(enter_vessel)
+    (ann, cy) = (add_engineer("ann"), add_chief("cy", vessels))
+    ann.enter(career, vessels, cy)
+    path = "/certificates/{add_certificate(career.requirements)}/progress/{ann.id}"
+    before = ann.client.get(path)
+
+    period = ann.client.post("/periods", stay_json(so_far, vessels).finish()).int_at("id")
+    expect ann.client.get(path).body == before.body
+    expect cy.attest(period).status() == 200
+    expect dates_in(ann.client.get(path)) == dates_in(before)
+  })
+}
+
 // ## Every route
 
 // An engineer and her chief, on a vessel of their own, with a row of each kind.

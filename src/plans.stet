@@ -1,11 +1,14 @@
 // Tries an engineer's postings against some requirements. It assumes that service which is under
 // way, or waiting for a chief, will be attested.
+part submitting
+
 import json { Json }
 import time { Date, DayNumber }
-import ./career { Career }
-import ./credit { DayAboard, Requirement }
+import ./career { Career, part_of_stay }
+import ./credit { DayAboard, Rank, Requirement }
 import ./forecast { Comparison, Spell, is_first_spell, is_ready }
 import ./ledger
+import ./period_changes { State }
 import ./periods { Period }
 import ./postings { Posting }
 

@@ -1,0 +1,144 @@
+// Proves that submitting a confirmed posting's days so far, and having them attested, moves none of
+// a forecast's dates.
+part of plans
+
+// Whether `after` is `before` with one more period, which is some of a confirmed posting's days so
+// far, as they were posted. No period covered those dates, and nor does another confirmed posting.
+spec fn adds_as_posted(
+  before: Career,
+  after: Career,
+  posting: Posting,
+  period: Period,
+  today: Int,
+) -> Bool {
+  after.periods == before.periods + [period]
+    and after.postings == before.postings
+    and (every vessel_id: Int, rank: Rank, first: Date, last: Date {
+      after.days_on(vessel_id, rank, first, last) == before.days_on(vessel_id, rank, first, last)
+    })
+    and before.postings.has(posting)
+    and posting.is_confirmed
+    and (every other in before.postings {
+      not other.is_confirmed or other == posting or not overlap(posting, other)
+    })
+    and period.state is :pending | :attested
+    and (period.vessel_id, period.rank) == (posting.vessel_id, posting.rank)
+    and posting.first_day <= period.first_day
+    and period.last_day <= posting.last_day
+    and period.last_day.day_number() <= today
+    and every day: Int { not covers(period, day) or is_blank(before, day) }
+}
+
+// Whether that period is pending or attested, each choice leaves them ready on just the same days.
+pub proof fn submitting_moves_no_date(
+  before: Career,
+  after: Career,
+  posting: Posting,
+  period: Period,
+  today: Int,
+  requirements: [Requirement],
+  day: Int,
+) {
+  require adds_as_posted(before, after, posting, period, today)
+  claim is_ready(requirements, as_confirmed(after, today), day)
+    == is_ready(requirements, as_confirmed(before, today), day)
+  claim open_options(after, today) == open_options(before, today)
+  claim every option in open_options(before, today) {
+    is_ready(requirements, with_option(after, option, today), day)
+      == is_ready(requirements, with_option(before, option, today), day)
+  } by {
+    prove posted_days(after, option, today) == posted_days(before, option, today)
+    ready_alike(
+      requirements,
+      with_option(after, option, today),
+      with_option(before, option, today),
+      day,
+    )
+  }
+
+  prove every aboard: DayAboard {
+    as_confirmed(after, today).has(aboard) == as_confirmed(before, today).has(aboard)
+  } by {
+    taken_alike(before, after, posting, period, today, aboard)
+  }
+
+  ready_alike(requirements, as_confirmed(after, today), as_confirmed(before, today), day)
+}
+
+proof fn ready_alike(requirements: [Requirement], a: [DayAboard], b: [DayAboard], day: Int) {
+  require every aboard: DayAboard { a.has(aboard) == b.has(aboard) }
+  claim is_ready(requirements, a, day) == is_ready(requirements, b, day)
+
+  prove every requirement in requirements {
+    ledger.counted(requirement, a, day) == ledger.counted(requirement, b, day)
+  } by {
+    ledger.counts_alike(requirement, a, b, day)
+  }
+}
+
+spec fn is_submitted(career: Career, state: State, aboard: DayAboard) -> Bool {
+  any period in career.periods {
+    period.state == state
+      and career.days_on(period.vessel_id, period.rank, period.first_day, period.last_day)
+        .has(aboard)
+  }
+}
+
+spec fn is_posted(career: Career, aboard: DayAboard) -> Bool {
+  any posting in career.postings {
+    posting.is_confirmed
+      and career.days_on(posting.vessel_id, posting.rank, posting.first_day, posting.last_day)
+        .has(aboard)
+  }
+}
+
+proof fn what_is_taken(career: Career, today: Int, aboard: DayAboard) {
+  claim as_confirmed(career, today).has(aboard)
+    == (is_submitted(career, :attested, aboard)
+      or (is_submitted(career, :pending, aboard)
+        and aboard.day <= today
+        and not is_attested(career, aboard.day))
+      or (is_posted(career, aboard) and (aboard.day > today or is_blank(career, aboard.day))))
+
+  prove career.attested().has(aboard) == is_submitted(career, :attested, aboard)
+  prove career.submitted(:pending).has(aboard) == is_submitted(career, :pending, aboard)
+  prove every posting in career.postings {
+    if posting.is_confirmed and posted_days(career, posting, today).has(aboard) {
+      unattested(career, today).has(aboard)
+    }
+  }
+
+  prove if is_posted(career, aboard) and (aboard.day > today or is_blank(career, aboard.day)) {
+    any posting in career.postings {
+      posting.is_confirmed and posted_days(career, posting, today).has(aboard)
+    }
+  }
+}
+
+proof fn taken_alike(
+  before: Career,
+  after: Career,
+  posting: Posting,
+  period: Period,
+  today: Int,
+  aboard: DayAboard,
+) {
+  require adds_as_posted(before, after, posting, period, today)
+  claim as_confirmed(after, today).has(aboard) == as_confirmed(before, today).has(aboard)
+
+  what_is_taken(before, today, aboard)
+  what_is_taken(after, today, aboard)
+  part_of_stay(before, posting, period.first_day, period.last_day, aboard)
+  spec is_new =
+    before.days_on(period.vessel_id, period.rank, period.first_day, period.last_day).has(aboard)
+  prove is_posted(after, aboard) == is_posted(before, aboard)
+  prove every state: State {
+    is_submitted(after, state, aboard)
+      == (is_submitted(before, state, aboard) or (state == period.state and is_new))
+  }
+
+  if covers(period, aboard.day) {
+    prove is_posted(before, aboard) == is_new
+    prove every state: State { not is_submitted(before, state, aboard) }
+  }
+}
