@@ -40,7 +40,10 @@ fn person_json(name: Str) -> Text {
 data Engineer { id: Int, client: TestClient }
 
 fn add_engineer(name: Str) -> Engineer {
-  id = office().post("/people", person_json(name)).int_at("id")
+  signed_in(office().post("/people", person_json(name)).int_at("id"), name)
+}
+
+fn signed_in(id: Int, name: Str) -> Engineer {
   Engineer {
     id,
     client: with_token(name, office().post("/people/{id}/token", "").text_at("token")),
@@ -367,6 +370,27 @@ test "only a current chief of the vessel sees a period and decides it" {
 
     expect office().delete("/vessels/{tern}/chiefs/{cy.id}").status() == 204
     expect cy.attest(id).status() == 404 and cy.client.get("/periods/{id}").status() == 404
+  })
+}
+
+test "a chief is told whose service it is, and nothing more about her" {
+  with_server(() => {
+    (tern, skua) = (add_vessel("Tern"), add_vessel("Skua"))
+    (cy, di) = (add_chief("cy", [tern]), add_chief("di", [skua]))
+    ann = signed_in(add_numbered("E-17").int_at("id"), "ann")
+    submitted = ann.submit(tern, "2027-01-01", "2027-01-31")
+    id = submitted.int_at("id")
+    path = "/periods/{id}"
+    expect cy.client.get("/periods").json_at("items") == "[{submitted.body}]"
+    for reply in [submitted, cy.client.get(path), cy.attest(id), office().post("{path}/void", "")] {
+      expect reply.text_at("engineer_name") == "Ann"
+      expect reply.text_at("engineer_staff_number") == "E-17"
+    }
+
+    expect cy.client.get("/people").status() == 403
+    expect cy.client.get("/certificates/{add_certificate([in_all])}/progress/{ann.id}").status()
+      == 404
+    expect di.client.get(path).status() == 404
   })
 }
 
