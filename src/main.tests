@@ -394,6 +394,74 @@ test "a chief is told whose service it is, and nothing more about her" {
   })
 }
 
+// Checks that the period at this place in a reply names its own engineer.
+fn expect_named(reply: Reply, at: Str, names: Map<Int, Text>) {
+  name = names.get(reply.int_at("{at}engineer_id")) else panic("they were all added")
+  expect reply.text_at("{at}engineer_name") == name
+  expect reply.text_at("{at}engineer_staff_number") == "no. {name}"
+}
+
+test "each period that anyone is shown names its own engineer, and they're shown no others" {
+  seed = each(0..4)
+  with_server(() => {
+    vessels = [add_vessel("Tern"), add_vessel("Skua")]
+    names: List<Text> = ["cy", "di", "ann", "bo"]  // The first two are those vessels' chiefs.
+    crew = List.filled_by(4, at => add_chief(names[at], vessels[min(at, 2)..min(at + 1, 2)]))
+    name_of = Map.of_pairs(List.filled_by(4, at => (crew[at].id, copy names[at])))
+
+    var rng = random.new(seed), visible = List.filled(4, List<Int>())
+    for _ in 0..10 {
+      (owner, vessel) = (rng.below(4), rng.below(2))
+      var replies: List<Reply> = [crew[owner].submit(vessels[vessel], "2027-01-01", "2027-01-31")]
+      id = replies[0].int_at("id")
+      for viewer in [owner, vessel] { visible[viewer].push_unique(id) }
+
+      fate = if owner == vessel { by_hand.Fate.pending } else { by_hand.Fate.all[rng.below(4)] }
+      if fate is :attested | :voided { replies.push(crew[vessel].attest(id)) }
+      if fate == :voided { replies.push(office().post("/periods/{id}/void", "")) }
+      if fate == :rejected { replies.push(crew[vessel].reject(id)) }
+      for viewer in [crew[owner].client, crew[vessel].client, office()] {
+        replies.push(viewer.get("/periods/{id}"))
+      }
+
+      for reply in replies {
+        expect reply.int_at("engineer_id") == crew[owner].id
+        expect_named(reply, "", name_of)
+      }
+    }
+
+    for at, viewer in crew { expect page_through(viewer.client, name_of) == visible[at] }
+    expect page_through(office(), name_of).size == 10
+  })
+}
+
+// Returns the id of each period that they can list, and checks its engineer's name.
+fn page_through(viewer: TestClient, names: Map<Int, Text>) -> List<Int> {
+  var ids = List<Int>(), after = ""
+  loop {
+    page = viewer.get("/periods?limit=3&after={after}")
+    for at in 0..page.int_at("items.size") {
+      expect_named(page, "items.{at}.", names)
+      ids.push(page.int_at("items.{at}.id"))
+    }
+
+    if not page.body.contains(`"next"`) { return ids }
+    after = page.text_at("next")
+  }
+}
+
+test "a period that was already on record names its engineer too" {
+  rows: Sql = """
+    insert into person (staff_number, name, role) values ('no. ann', 'ann', 'engineer');
+    insert into vessel (name) values ('Tern');
+    insert into period (engineer_id, vessel_id, rank, first_day, last_day)
+    values (2, 1, 'third', '2027-01-01', '2027-01-31')
+    """
+  with_old_rows(rows, () => {
+    expect page_through(add_chief("cy", [1]).client, Map.of_pairs([(2, copy "ann")])) == [1]
+  })
+}
+
 test "a decision is final, except that the office can void an attestation" {
   with_server(() => {
     (ann, tern) = (add_engineer("ann"), add_vessel("Tern"))
