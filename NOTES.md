@@ -1,11 +1,7 @@
 # Notes
 
 ## Open questions
-SPEC.md leaves these open. Each says what the service does until the owner decides.
-
-- **May a chief see whose service it is?** Today they can't. A period has only an `engineer_id`, and
-  only the office can look up a name, so a chief has to ask. A period could show its engineer's name
-  and staff number instead.
+There are none.
 
 ## Rules that must always hold
 1. No calendar day counts twice toward one requirement. Nor does it in a forecast, whatever periods
@@ -18,7 +14,8 @@ SPEC.md leaves these open. Each says what the service does until the owner decid
    be altered afterward.
 6. The posting that's recommended is the one that makes me ready soonest, and is never an option
    that has sailed.
-7. Another engineer can't see or change my record, except that a chief sees service on their vessels.
+7. Another engineer can't see or change my record, except that a chief sees service on their vessels,
+   with my name and staff number.
 8. If no period covers my confirmed posting's days so far, then submitting them as posted, and having
    them attested, moves none of my forecast's dates.
 

@@ -107,6 +107,8 @@ service drops out and readiness lapses, and is null if it never does.
 | `GET /certificates/:id/progress/:engineer_id/stretches/:number` | That engineer, office | The stretches for one requirement, numbered from 1, with their reasons |
 | `GET /certificates/:id/progress` | Office | Everyone's progress. An engineer gets only their own |
 
+Every reply that shows a period has its `engineer_name` and `engineer_staff_number`.
+
 A list takes `limit` and `after`, which is the last page's `next`. A write can be retried safely
 under the same `Idempotency-Key` header, except that asking for a token always gives a new one.
 
@@ -164,6 +166,7 @@ reading. It doesn't cover migrations or other programs, or one person who has tw
 - That each route passes on the right engineer, certificate and date, and the replies' JSON.
 - A stretch's `reason`, which of two equal records gets a date, and the order of the stretches.
 - That a valid submission or decision is accepted, and saved as it was sent.
+- That each period is shown with its own engineer's name and staff number.
 - That a token stops working once it's replaced or revoked.
 - Who may see what, and who may change anything but a period. One test runs with and without an
   engineer's period and posting, and compares all that outsiders are sent.

@@ -197,6 +197,13 @@ pub fn visible_periods(user: MaybeStaff<Text>) -> sql.Rows<Periods> {
   periods_seen_by(Engineer { id: person_id(user.caller.id) })
 }
 
+pub data EngineerName is Row { id: Int, name: Text, staff_number: Text }
+
+// Whoever may see a period may see whose it is. That's all that a chief learns of another person.
+pub fn engineers_of(periods: sql.Rows<Periods>) -> sql.Rows<EngineerName> {
+  People.whole().any_owner_read<EngineerName>("id in (select period.engineer_id from {periods})")
+}
+
 // ## Certificates
 // Everyone who is signed in may read these, and only the office may change them.
 

@@ -8,7 +8,7 @@ import server/verbs { Verbs }
 import ./access { Engineer }
 import ./people
 import ./period_changes { State }
-import ./periods { Period }
+import ./periods { ShownPeriod }
 import ./vessels
 
 pub fn add_routes(edit router: http.Router<Text>) {
@@ -34,17 +34,17 @@ fn relieve_chief(office: Staff<Text>, edit tx: Tx, vessel_id: Int, person_id: In
   tx.must_change("delete from {chiefs} where vessel_id = {vessel_id} and chief_id = {person_id}")
 }
 
-fn attest(chief: Engineer, edit tx: Tx, period_id: Int) -> Period {
+fn attest(chief: Engineer, edit tx: Tx, period_id: Int) -> ShownPeriod {
   decide(edit tx, chief, period_id, :attested)
 }
 
-fn reject(chief: Engineer, edit tx: Tx, period_id: Int) -> Period {
+fn reject(chief: Engineer, edit tx: Tx, period_id: Int) -> ShownPeriod {
   decide(edit tx, chief, period_id, :rejected)
 }
 
 type Decision = State where it is :attested | :rejected
 
-fn decide(edit tx: Tx, chief: Engineer, period_id: Int, decision: Decision) -> Period {
+fn decide(edit tx: Tx, chief: Engineer, period_id: Int, decision: Decision) -> ShownPeriod {
   now = Clock.now()
   actor = access.as_chief(edit tx, chief)
   period_changes.update(edit tx, period_id, actor, (slot, who) => {
@@ -60,11 +60,11 @@ fn decide(edit tx: Tx, chief: Engineer, period_id: Int, decision: Decision) -> P
     period.decided_at = now
   })
 
-  row.required(tx.find<Period>(access.periods_seen_by(chief), period_id))
+  row.required(periods.find(edit tx, access.periods_seen_by(chief), period_id))
 }
 
 // This is how a mistaken attestation is undone. The period stays on record, but no longer counts.
-fn void(office: Staff<Text>, edit tx: Tx, period_id: Int) -> Period {
+fn void(office: Staff<Text>, edit tx: Tx, period_id: Int) -> ShownPeriod {
   now = Clock.now()
   period_changes.update(edit tx, period_id, access.as_office(office), (slot, who) => {
     if who.role != :office { fail error.forbidden() }  // The proof doesn't see the route's check.
@@ -78,5 +78,5 @@ fn void(office: Staff<Text>, edit tx: Tx, period_id: Int) -> Period {
     period.voided_at = now
   })
 
-  row.required(tx.find<Period>(access.periods_for_office(office), period_id))
+  row.required(periods.find(edit tx, access.periods_for_office(office), period_id))
 }

@@ -1,6 +1,7 @@
 // Engineers submit their periods aboard. A period is never edited, so that what a chief has read is
 // what they attest to.
 import error
+import format { Flat }
 import json { Json }
 import sql { Row }
 import time { Date }
@@ -9,7 +10,7 @@ import server/http { Created, MaybeStaff }
 import server/row
 import server/row_ids { Id }
 import server/verbs { Verbs }
-import ./access { Engineer, Periods }
+import ./access { Engineer, EngineerName, Periods }
 import ./credit { Rank }
 import ./fields { CalendarDate, Paging }
 import ./history { Span }
@@ -21,8 +22,8 @@ const max_days = 36_600
 
 pub fn add_routes(edit router: http.Router<Text>) {
   router.change("POST /periods", submit)
-  router.read("GET /periods", list_periods)
-  router.read("GET /periods/:period_id", show_period)
+  router.query("GET /periods", list_periods)
+  router.query("GET /periods/:period_id", show_period)
   router.change("DELETE /periods/:period_id", withdraw)
 }
 
@@ -40,6 +41,34 @@ pub data Period is Json, Row {
   voided_at: Moment?,
 }
 
+// A period as a reply has it.
+pub data ShownPeriod is Json {
+  period: Flat<Period>,
+  engineer_name: Text,
+  engineer_staff_number: Text,
+}
+
+// The names are read apart from the periods, since a page of a join couldn't use their indexes.
+fn with_names(edit tx: Tx, among: sql.Rows<Periods>, periods: [Period]) -> List<ShownPeriod> {
+  ids = periods.map(period => period.id.value)
+  engineers =
+    tx.all<EngineerName>("select * from {access.engineers_of(among.where("id = any({ids})"))}")
+  periods.map(period => {
+    engineer = engineers.first_where(each => each.id == period.engineer_id)
+      else panic("these periods are among those")
+    ShownPeriod {
+      period: Flat(period),
+      engineer_name: engineer.name,
+      engineer_staff_number: engineer.staff_number,
+    }
+  })
+}
+
+pub fn find(edit tx: Tx, among: sql.Rows<Periods>, period_id: Int) -> ShownPeriod? {
+  period = try tx.find<Period>(among, period_id)
+  with_names(edit tx, among, [period])[0]
+}
+
 data NewPeriod is Json {
   vessel_id: Int,
   rank: Rank,
@@ -48,7 +77,7 @@ data NewPeriod is Json {
 } where first_day <= last_day, "ends before it begins"
 
 // Periods may overlap, as on a day when someone leaves one vessel and joins another.
-fn submit(engineer: Engineer, edit tx: Tx, new: NewPeriod) -> Created<Period> {
+fn submit(engineer: Engineer, edit tx: Tx, new: NewPeriod) -> Created<ShownPeriod> {
   if new.last_day > fields.today() {
     fail error.bad_request("A period can't include days that are still to come.", code: "in_future")
   }
@@ -64,7 +93,7 @@ fn submit(engineer: Engineer, edit tx: Tx, new: NewPeriod) -> Created<Period> {
     }
   })
 
-  Created(row.required(tx.find<Period>(access.own_periods(engineer), period_id)))
+  Created(row.required(find(edit tx, access.own_periods(engineer), period_id)))
 }
 
 data Usage is Row { periods: Int, days: Int }
@@ -83,16 +112,22 @@ fn check_quota(edit tx: Tx, engineer: Engineer, new: Span) {
 
 data Filter is http.Query { engineer_id: Int? = none, vessel_id: Int? = none, state: State? = none }
 
-fn list_periods(user: MaybeStaff<Text>, filter: Filter, paging: Paging) -> Page<Period> {
+fn list_periods(
+  user: MaybeStaff<Text>,
+  edit tx: Tx,
+  filter: Filter,
+  paging: Paging,
+) -> Page<ShownPeriod> {
   var rows = access.visible_periods(user)
   if filter.engineer_id is some(id) { rows = rows.where("engineer_id = {id}") }
   if filter.vessel_id is some(id) { rows = rows.where("vessel_id = {id}") }
   if filter.state is some(state) { rows = rows.where("state = {state}") }
-  db.page<Period>(rows, "id", paging.page())
+  page = tx.page<Period>(rows, "id", paging.page())
+  Page { items: with_names(edit tx, rows, page.items), next: page.next }
 }
 
-fn show_period(user: MaybeStaff<Text>, period_id: Int) -> Period {
-  error.found(db.find<Period>(access.visible_periods(user), period_id))
+fn show_period(user: MaybeStaff<Text>, edit tx: Tx, period_id: Int) -> ShownPeriod {
+  error.found(find(edit tx, access.visible_periods(user), period_id))
 }
 
 pub fn must_be_pending(period: Record) {
