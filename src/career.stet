@@ -254,9 +254,4 @@ pub proof fn part_of_stay(
   spec some_days = career.days_on(posting.vessel_id, posting.rank, first, last)
   claim some_days.has(aboard)
     == (whole.has(aboard) and first.day_number() <= aboard.day <= last.day_number())
-
-  if first.day_number() <= aboard.day <= last.day_number() {
-    prove some_days[aboard.day - first.day_number()]
-      == whole[aboard.day - posting.first_day.day_number()]
-  }
 }

@@ -369,11 +369,7 @@ proof fn counts_each_date(days: [DayAboard], dates: [DayNumber], last: Int) {
   decreases last + 1 - ledger.dawn
   claim dates.count(day => day <= last) == ledger.dates_served(days, ledger.dawn, last + 1)
 
-  if last >= ledger.dawn {
-    counts_each_date(days, dates, last - 1)
-    prove dates.count(day => day <= last)
-      == dates.count(day => day <= last - 1) + dates.count(day => day == last)
-  }
+  if last >= ledger.dawn { counts_each_date(days, dates, last - 1) }
 }
 
 proof fn attested_dates(career: Career, day: Int) {

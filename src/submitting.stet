@@ -47,7 +47,6 @@ pub proof fn submitting_moves_no_date(
     is_ready(requirements, with_option(after, option, today), day)
       == is_ready(requirements, with_option(before, option, today), day)
   } by {
-    prove posted_days(after, option, today) == posted_days(before, option, today)
     ready_alike(
       requirements,
       with_option(after, option, today),
@@ -76,6 +75,8 @@ proof fn ready_alike(requirements: [Requirement], a: [DayAboard], b: [DayAboard]
   }
 }
 
+// ## The record has the same days before and after
+
 spec fn is_submitted(career: Career, state: State, aboard: DayAboard) -> Bool {
   any period in career.periods {
     period.state == state
@@ -92,6 +93,7 @@ spec fn is_posted(career: Career, aboard: DayAboard) -> Bool {
   }
 }
 
+// Says which days are in the record, leaving out their order.
 proof fn what_is_taken(career: Career, today: Int, aboard: DayAboard) {
   claim as_confirmed(career, today).has(aboard)
     == (is_submitted(career, :attested, aboard)
@@ -131,14 +133,8 @@ proof fn taken_alike(
   part_of_stay(before, posting, period.first_day, period.last_day, aboard)
   spec is_new =
     before.days_on(period.vessel_id, period.rank, period.first_day, period.last_day).has(aboard)
-  prove is_posted(after, aboard) == is_posted(before, aboard)
   prove every state: State {
     is_submitted(after, state, aboard)
       == (is_submitted(before, state, aboard) or (state == period.state and is_new))
-  }
-
-  if covers(period, aboard.day) {
-    prove is_posted(before, aboard) == is_new
-    prove every state: State { not is_submitted(before, state, aboard) }
   }
 }
