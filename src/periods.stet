@@ -48,7 +48,7 @@ pub data ShownPeriod is Json {
   engineer_staff_number: Text,
 }
 
-// The names are read apart from the periods, since a page of a join couldn't use their indexes.
+// The names are read afterward, since a page of a join would lose `where_any`'s separate searches.
 fn with_names(edit tx: Tx, among: sql.Rows<Periods>, periods: [Period]) -> List<ShownPeriod> {
   ids = periods.map(period => period.id.value)
   engineers =
