@@ -18,6 +18,11 @@ There are none.
    with my name and staff number.
 8. If no period covers my confirmed posting's days so far, then submitting them as posted, and having
    them attested, moves none of my forecast's dates.
+9. My rotation never overlaps itself or cuts into my leave, and no other that keeps to that would make
+   me ready sooner.
+10. If the office confirms my rotation, `as_confirmed` then has the same `ready_on` and `ready_until`.
+    Asking for a rotation changes nothing.
+11. A confirmation takes effect for all of its postings or for none, even when several are sent at once.
 
 ## Other rules
 - A day begins at midnight UTC. Dates are in the years 1950 to 2099.
@@ -51,6 +56,11 @@ There are none.
   `clashing_posting_ids`, and isn't tried. Of options that tie, the one planned first is named.
 - Without an option, a forecast's `posting_id` is null if attested service is enough today. Otherwise
   it's the confirmed posting that covers `ready_on`, or null if none does.
+- Leave is only kept around a rotation's own options. So with `leave_days` of 0 nothing is too close,
+  and two confirmed postings may be any distance apart.
+- Leave may fall in a rejected or voided period, or in an option that isn't taken. Two options may
+  share the same days of leave between them.
+- A `leave_days` that's empty or out of range gets 400 whoever asks, even if they'd otherwise get 404.
 - A page of everyone's progress ends early after two seconds, so follow `next` until there's none.
 - An engineer can have 2,000 periods, whose pending and attested days total up to 36,600, and 20
   postings that haven't ended, of up to 1,830 days each. A vessel can have 100 power ratings and 1,000
