@@ -102,6 +102,7 @@ service drops out and readiness lapses, and is null if it never does.
 | `POST /periods/:id/attest`, `/reject` | A chief of the vessel | Decides someone else's pending period |
 | `POST /periods/:id/void` | Office | Stops an attested period from counting |
 | `POST /postings`, and `PUT`, `DELETE /postings/:id` | Office | A period's fields, `engineer_id` and `is_confirmed` |
+| `POST /postings/confirm` | Office | Confirms all of 1 to 20 `posting_ids`, or none. They must be one engineer's, and can't have sailed or overlap. Leave isn't checked |
 | `GET /postings` | Its engineer, office | Filter by `engineer_id` |
 | `GET /certificates/:id/progress/:engineer_id` | That engineer, office | What counts, what's lacking, and the forecast |
 | `GET /certificates/:id/progress/:engineer_id/stretches/:number` | That engineer, office | The stretches for one requirement, numbered from 1, with their reasons |

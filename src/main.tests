@@ -1108,6 +1108,119 @@ test "a posting doesn't add today if a period on another vessel covers it, in an
   })
 }
 
+// ## Confirming several postings
+
+const a_year = Requirement { ..in_all, days: 360, dock_cap_days: 30, window_days: 1826 }
+
+// She has no service yet, and her vessel has 4,500 kW.
+fn new_crew() -> Crew {
+  crew = Crew([a_year])
+  expect set_power(crew.vessel, "2000-01-01", 4500).status() == 204
+  crew
+}
+
+fn ids_json(ids: [Int]) -> Text { json.object().put("posting_ids", ids).finish() }
+fn confirm_all(ids: [Int]) -> Reply { office().post("/postings/confirm", ids_json(ids)) }
+
+fn refusal(reply: Reply) -> Text { "{reply.status()} {reply.text_at("code")}" }
+
+fn confirmed_ids() -> List<Int> {
+  listed = office().get("/postings")
+  List
+    .filled_by(listed.int_at("items.size"), at => "items.{at}")
+    .filter(path => listed.json_at("{path}.is_confirmed") == "true")
+    .map(path => listed.int_at("{path}.id"))
+}
+
+test "the office confirms all of the postings that it sends, or none" {
+  with_server(() => {
+    crew = new_crew()
+    (a, b, c) = (crew.offer(10, 129), crew.offer(200, 319), crew.offer(390, 509))
+    (d, m) = (crew.offer(100, 150), crew.offer(-1, 5))
+    expect refusal(confirm_all([a, b, d])) == "409 overlap"
+    expect refusal(confirm_all([a, m])) == "409 sailed"
+    expect confirmed_ids().is_empty()
+
+    for _ in 0..2 {
+      reply = confirm_all([c, a, b])
+      shown = [2, 0, 1].map(at => office().get("/postings").json_at("items.{at}"))
+      expect reply.status() == 200 and reply.body == "\{\"postings\":[{shown.join(",")}]}"
+      expect confirmed_ids() == [a, b, c]
+    }
+
+    expect crew.outcome("forecast.as_confirmed") == "{c} {date(509)} {date(1835)}"
+    expect crew.forecast("clashing_posting_ids") == "[{d}]"
+  })
+}
+
+test "a confirmation is refused for the first reason that applies" {
+  with_server(() => {
+    crew = new_crew()
+    (a, sailed, ended) = (crew.offer(10, 129), crew.offer(-1, 10), crew.offer(-9, -5))
+    his = Crew { ..copy crew, ann: add_engineer("bo") }.offer(10, 129)
+    for body in [ids_json([a]), ids_json([])] {
+      expect crew.ann.client.post("/postings/confirm", body).status() == 403
+    }
+
+    expect confirm_all([]).status() == 400 and confirm_all([a, a]).status() == 400
+    expect confirm_all([99, 99]).status() == 400
+    expect confirm_all(List.filled_by(21, at => at + 1)).status() == 400
+    expect confirm_all(List.filled_by(20, at => at + 1)).status() == 404
+    expect confirm_all([a, 99]).status() == 404
+    expect refusal(confirm_all([a, his])) == "400 other_engineer"
+    expect refusal(confirm_all([sailed, a, his])) == "400 other_engineer"
+    expect refusal(confirm_all([a, sailed])) == "409 sailed"
+    expect refusal(confirm_all([ended])) == "409 sailed"
+    expect confirmed_ids().is_empty()
+  })
+}
+
+test "a confirmation may have postings that are confirmed already, but can't overlap one" {
+  with_server(() => {
+    crew = new_crew()
+    (ended, begun) = (crew.confirm(-9, -5), crew.offer(-1, 0))
+    expect office().put("/postings/{begun}", crew.plan_json(date(-1), date(0), true)).status()
+      == 200
+    (touching, next, last) = (crew.offer(0, 0), crew.offer(1, 9), crew.offer(10, 19))
+    expect refusal(confirm_all([last, touching])) == "409 overlap"
+    expect confirm_all([ended, begun, next, last]).status() == 200
+    expect confirmed_ids() == [ended, begun, next, last]
+
+    // Her days are no obstacle to his, and an option that begins today hasn't sailed.
+    his = Crew { ..copy crew, ann: add_engineer("bo") }.offer(0, 9)
+    expect confirm_all([his]).status() == 200
+  })
+}
+
+test "of confirmations that are sent at once, each takes effect whole or not at all" {
+  set_time_limit(5m)
+  with_server(() => {
+    crew = new_crew()
+    (a, b, c) = (crew.offer(10, 19), crew.offer(30, 39), crew.offer(50, 59))
+    (d, e, f) = (crew.offer(39, 45), crew.offer(70, 79), crew.offer(90, 99))
+
+    // B overlaps D, and the posting that's added meanwhile overlaps E.
+    sent: List<List<Int>> = [[a, b], [c, d], [f, a], [e, f]]
+    replies = simulate(only: [], () => tasks.map_index(5, i => {
+      if i < 4 { confirm_all(sent[i]) } else { crew.plan(date(79), date(85), true) }
+    }))
+
+    var expected = Set<Int>()
+    for at, ids in sent {
+      if replies[at].status() == 200 {
+        expected.extend(ids)
+      } else {
+        expect refusal(replies[at]) == "409 overlap"
+      }
+    }
+
+    if replies[4].status() == 201 { expected.add(replies[4].int_at("id")) }
+    expect Set.of(confirmed_ids()) == expected
+    is_done = replies.map(reply => reply.status() < 300)
+    expect is_done[0] != is_done[1] and is_done[2] and is_done[3] != is_done[4]
+  })
+}
+
 // ## Drawn careers
 
 fn stay_json(stay: by_hand.Stay, vessels: [Int]) -> json.Writer {
@@ -1219,8 +1332,9 @@ fn set_up_crew(name: Str) -> Customer {
   )
   _ = ann.client.delete("/periods/{ann.submit(vessel, "2027-02-03", "2027-02-04").int_at("id")}")
   _ = ann.submit(vessel, "2027-02-05", "2027-02-28")
-  _ = crew.plan("2027-05-01", "2027-08-31")
-  _ = crew.plan("2027-04-01", "2027-04-30", true)
+  as_chief = aboard(vessel, "2027-05-01", "2027-08-31", "chief").put("engineer_id", ann.id)
+  _ = office().post("/postings", as_chief.finish())
+  _ = confirm_all([crew.plan("2027-04-01", "2027-04-30", true).int_at("id")])
   _ = crew.progress()
   _ = crew.stretches()
   for list in ["/periods", "/postings"] {

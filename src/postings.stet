@@ -19,6 +19,7 @@ const max_days = 1830
 
 pub fn add_routes(edit router: http.Router<Text>) {
   router.change("POST /postings", add_posting)
+  router.change("POST /postings/confirm", confirm_postings)
   router.read("GET /postings", list_postings)
   router.change("PUT /postings/:posting_id", replace_posting)
   router.change("DELETE /postings/:posting_id", remove_posting)
@@ -82,15 +83,55 @@ fn check_plan(office: Staff<Text>, edit tx: Tx, plan: Plan, replaced_id: Int?) {
     select id from {others}
     where is_confirmed and first_day <= {plan.last_day} and last_day >= {plan.first_day} limit 1
     """)
-  if plan.is_confirmed and clash is not none {
-    fail error.conflict("They have another confirmed posting on those days.", code: "overlap")
-  }
+  if plan.is_confirmed and clash is not none { fail overlapping() }
 
   today = fields.today()
   unfinished = row.required(tx.one<Int>("select count(*) from {others} where last_day >= {today}"))
   if plan.last_day >= today and unfinished >= max_unfinished {
     fail fields.over_quota("An engineer can have 20 postings that haven't ended.")
   }
+}
+
+fn overlapping() -> error.Error {
+  error.conflict("They have another confirmed posting on those days.", code: "overlap")
+}
+
+type PostingIds = List<Int>
+  where 1 <= it.size <= max_unfinished, "must have 1 to 20 ids",
+    Set.of(it).size == it.size, "repeats an id"
+
+data Confirmation is Json { posting_ids: PostingIds }
+data Confirmed is Json { postings: List<Posting> }
+
+// It's one transaction, so it takes effect for all of them or for none.
+fn confirm_postings(office: Staff<Text>, edit tx: Tx, confirmation: Confirmation) -> Confirmed {
+  (postings, ids) = (access.postings_for_office(office), confirmation.posting_ids)
+  found = tx.all<Posting>("select * from {postings} where id = any({ids})")
+  sent = ids.map(id => error.found(found.first_where(posting => posting.id == id)))
+  engineer_id = sent[0].engineer_id
+  if sent.any(posting => posting.engineer_id != engineer_id) {
+    fail error.bad_request("The postings must all be one engineer's.", code: "other_engineer")
+  }
+
+  today = fields.today()
+  if sent.any(posting => not posting.is_confirmed and posting.first_day < today) {
+    fail error.conflict("One of those options began before today.", code: "sailed")
+  }
+
+  // Confirmations for one engineer take turns, or they could deadlock in the constraint.
+  _ = tx.all<Int>("""
+    select id from {postings} where engineer_id = {engineer_id} and last_day >= {today}
+    order by id for update
+    """)
+
+  // Overlaps are left to the constraint, since it also sees what others are confirming just now.
+  _ = tx.try_execute(
+    "update {postings} set is_confirmed = true where id = any({ids}) and not is_confirmed"
+  ) catch e {
+    fail if e.cause is :duplicate("one_confirmed_a_day") { overlapping() } else { e }
+  }
+
+  Confirmed { postings: sent.map(posting => Posting { ..posting, is_confirmed: true }) }
 }
 
 fn remove_posting(office: Staff<Text>, edit tx: Tx, posting_id: Int) {

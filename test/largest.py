@@ -1,5 +1,6 @@
 #!/usr/bin/env python3
 """Fills every quota for one engineer, and checks the built server's answers and its limits."""
+import concurrent.futures
 import datetime
 import json
 import os
@@ -130,6 +131,33 @@ def check_aboard(path, chief):
     assert len({stretch["period_id"] for stretch in stretches}) == 2
 
 
+def plan(engineer, first, last, vessel=1):
+    return ok("POST", "/postings", {
+        "engineer_id": engineer, "vessel_id": vessel, "rank": "third",
+        "first_day": str(first), "last_day": str(last)})["id"]
+
+
+def confirm(ids):
+    status, reply = call("POST", "/postings/confirm", {"posting_ids": ids})
+    return status, reply.get("code")
+
+
+def check_confirming(name):
+    """Clerks confirm 19 options for the same days at once, and some send a later one with theirs."""
+    engineer, _ = add_engineer(name)
+    rivals = [plan(engineer, "2090-01-01", "2090-03-31") for _ in range(19)]
+    later = plan(engineer, "2091-01-01", "2091-03-31")
+    assert confirm(rivals + [later]) == (409, "overlap")
+    sent = [[rival, later] if at % 2 else [rival] for at, rival in enumerate(rivals)]
+    with concurrent.futures.ThreadPoolExecutor(19) as clerks:
+        replies = list(clerks.map(confirm, sent))
+
+    assert sorted(replies) == [(200, None)] + [(409, "overlap")] * 18, replies
+    listed = call("GET", f"/postings?engineer_id={engineer}")[1]["items"]
+    confirmed = [posting["id"] for posting in listed if posting["is_confirmed"]]
+    assert confirmed == sent[replies.index((200, None))], confirmed
+
+
 def check():
     chief, _ = add_engineer("chief")
     engineers = [add_engineer("long serving"), add_engineer("much traveled")]
@@ -164,6 +192,8 @@ def check():
 
     check_full_page(path, chief, engineers[0][0])
     check_aboard(path, chief)
+    for at in range(40):
+        check_confirming(f"confirmed {at}")
 
 
 server = subprocess.Popen([os.environ["PROGRAM"]], env={**os.environ, "ADMIN_TOKEN": TOKEN})
