@@ -77,6 +77,26 @@ one (`clashing_posting_ids`). An option that begins today adds that date only if
 before today, and is null if the plan never gets there. `ready_until` is the last day before old
 service drops out and readiness lapses, and is null if it never does.
 
+## The rotation
+A rotation is a set, perhaps empty, of the options that the forecast tries, of which no two share a
+day. They're counted with all that `as_confirmed` counts. She needs leave on the `leave_days` days
+before and after each, and none of those may be in another of its options, a pending or attested
+period, or a confirmed posting, even one that has ended. Of all rotations, and all days from today
+on, the service chooses by:
+
+1. The least that she'd lack on that day, added up over the requirements.
+2. The earliest day.
+3. The fewest options.
+4. The first-planned option that isn't in both.
+
+| The reply's field | What it means |
+|-|-|
+| `today`, `leave_days` | What it was planned for |
+| `posting_ids` | The chosen options, in order of date. The office can send them to `POST /postings/confirm` |
+| `closest_on`, `lacking_days` | The chosen day, and what she'd lack on it for each requirement |
+| `ready_on`, `ready_until` | As in a forecast, with just those options. Both are null if she'd still lack something |
+| `too_close_posting_ids` | The options whose leave would fall in such a period or confirmed posting, in the order planned |
+
 ## Limits
 - Any chief whom the office has named for a vessel may attest to any of its dates. The service doesn't
   check that they were aboard at the time. So one who was named today can attest to service from
@@ -106,6 +126,7 @@ service drops out and readiness lapses, and is null if it never does.
 | `GET /postings` | Its engineer, office | Filter by `engineer_id` |
 | `GET /certificates/:id/progress/:engineer_id` | That engineer, office | What counts, what's lacking, and the forecast |
 | `GET /certificates/:id/progress/:engineer_id/stretches/:number` | That engineer, office | The stretches for one requirement, numbered from 1, with their reasons |
+| `GET /certificates/:id/progress/:engineer_id/rotation` | That engineer, office | The best rotation, with `leave_days` from 0 (if left out) to 365 |
 | `GET /certificates/:id/progress` | Office | Everyone's progress. An engineer gets only their own |
 
 Every reply that shows a period has its `engineer_name` and `engineer_staff_number`.

@@ -374,6 +374,29 @@ pub fn Stretch.json(self) -> Text {
     .finish()
 }
 
+// `lacking` is in hundredths of a day.
+pub data Rotation {
+  posting_ids: List<Int>,
+  closest_on: Int,
+  lacking: List<Int>,
+  ready_on: Int? = none,
+  ready_until: Int? = none,
+  too_close: List<Int> = [],
+}
+
+pub fn Rotation.json(self, leave_days: Int) -> Text {
+  json.object()
+    .put("today", date(0))
+    .put("leave_days", leave_days)
+    .put("posting_ids", @posting_ids)
+    .put("closest_on", date(@closest_on))
+    .raw("lacking_days", "[{@lacking.map(days).join(",")}]")
+    .put("ready_on", @ready_on.map(date))
+    .put("ready_until", @ready_until.map(date))
+    .put("too_close_posting_ids", @too_close)
+    .finish()
+}
+
 // The seeds that go through the routes.
 pub type Seed = u8 where it < 128
 

@@ -55,6 +55,21 @@ pub fn load(edit tx: Tx, user: MaybeStaff<Text>, engineer_id: Int, today: Date) 
   Career { engineer, periods, postings, histories: load_histories(edit tx, stays) }
 }
 
+// Their confirmed postings that have ended, but no more than `days` days ago.
+pub fn Career.load_ended(
+  self,
+  edit tx: Tx,
+  user: MaybeStaff<Text>,
+  today: Date,
+  days: Int,
+) -> List<Posting> {
+  tx.all<Posting>("""
+    select * from {access.visible_postings(user)}
+    where engineer_id = {@engineer.id} and is_confirmed
+      and last_day < {today} and last_day >= {today}::date - {days}::int
+    """)
+}
+
 // Each history has only the stoppages that fall in one of the stays.
 fn load_histories(edit tx: Tx, stays: [Stay]) -> Map<Int, History> {
   vessel_ids = stays.map(stay => stay.vessel_id)

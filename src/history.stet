@@ -12,6 +12,9 @@ pub fn Span.new(first: Date, last: Date) -> Span {
 pub fn Span.size(self) -> Int { @last - @first + 1 }
 pub fn Span.has(self, day: Int) -> Bool { @first <= day <= @last }
 
+// Whether it has any of the days in `first..=last`.
+pub fn Span.meets(self, first: Int, last: Int) -> Bool { max(@first, first) <= min(@last, last) }
+
 // A rating holds from its day until the next rating.
 pub data Rating { from: DayNumber, kw: Kilowatts }
 

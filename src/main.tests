@@ -12,7 +12,7 @@ import server/request_search
 import server/scenarios { Reply, TestClient, anonymous, as_user, day, kill, start, wait }
 import server/test_db
 import server/two_worlds
-import ./by_hand { date }
+import ./by_hand { Rotation, date }
 import ./credit { Requirement }
 
 with scenarios
@@ -1150,6 +1150,7 @@ test "the office confirms all of the postings that it sends, or none" {
 
     expect crew.outcome("forecast.as_confirmed") == "{c} {date(509)} {date(1835)}"
     expect crew.forecast("clashing_posting_ids") == "[{d}]"
+    expect crew.rotation() == ready([], 509, 1835).json(0)
   })
 }
 
@@ -1218,6 +1219,153 @@ test "of confirmations that are sent at once, each takes effect whole or not at 
     expect Set.of(confirmed_ids()) == expected
     is_done = replies.map(reply => reply.status() < 300)
     expect is_done[0] != is_done[1] and is_done[2] and is_done[3] != is_done[4]
+  })
+}
+
+// ## Rotations
+
+fn Crew.ask(self, query: Str = "") -> Reply { @ann.client.get("{@path()}/rotation{query}") }
+
+fn Crew.rotation(self, leave_days: Int = 0) -> Text {
+  @ask(if leave_days == 0 { copy "" } else { "?leave_days={leave_days}" }).body
+}
+
+// The reply for a rotation that makes her ready, and has one requirement.
+fn ready(ids: [Int], first: Int, last: Int) -> Rotation {
+  Rotation { posting_ids: ids, closest_on: first, lacking: [0], ready_on: first, ready_until: last }
+}
+
+fn short(ids: [Int], closest_on: Int, lacking_days: [Int]) -> Rotation {
+  Rotation { posting_ids: ids, closest_on, lacking: lacking_days.map(days => days * 100) }
+}
+
+test "a rotation combines postings where no one of them would do" {
+  with_server(() => {
+    crew = new_crew()
+    (a, b, c) = (crew.offer(10, 129), crew.offer(200, 319), crew.offer(390, 509))
+    expect crew.outcome() == "null null null"
+    for leave in [0, 70] {
+      expect crew.rotation(leave) == ready([a, b, c], 509, 1835).json(leave)
+    }
+
+    expect crew.rotation(71) == short([a, c], 509, [120]).json(71)
+    expect office().get("{crew.path()}/rotation").body == crew.rotation()
+  })
+}
+
+test "two postings can be sooner than the soonest one, unless she needs leave between them" {
+  with_server(() => {
+    (crew, small) = (new_crew(), add_vessel("Skua", 1000))
+    _ = crew.serve(date(-500), date(-301))
+    _ = crew.plan(date(5), date(104), vessel: small)
+    (b, _, d) = (crew.offer(30, 129), crew.offer(105, 204), crew.offer(130, 229))
+    e = crew.offer(40, 299)
+    expect crew.outcome() == "{e} {date(199)} {date(1425)}"
+    expect crew.rotation() == ready([b, d], 189, 1365).json(0)
+    expect crew.rotation(1) == ready([e], 199, 1425).json(1)
+  })
+}
+
+test "of rotations that are ready on the same day, the fewest options and first planned win" {
+  with_server(() => {
+    crew = new_crew()
+    _ = crew.serve(date(-500), date(-201))
+    (a, b) = (crew.offer(10, 39), crew.offer(40, 69))
+    (c, d) = (crew.offer(10, 100), crew.offer(10, 200))
+    expect crew.rotation() == ready([c], 69, 1356).json(0)
+
+    for id in [c, d] { expect office().delete("/postings/{id}").status() == 204 }
+    expect crew.rotation() == ready([a, b], 69, 1325).json(0)
+
+    _ = crew.serve(date(-200), date(-141))
+    expect crew.rotation() == ready([], 0, 1325).json(0)
+  })
+}
+
+test "a rotation allows for old service dropping out, and is empty if she's closest today" {
+  with_server(() => {
+    crew = new_crew()
+    _ = crew.serve(date(-1820), date(-1471))
+    (a, b, c) = (crew.offer(20, 139), crew.offer(200, 319), crew.offer(380, 499))
+    expect crew.lacking() == "10.00"
+    expect crew.rotation() == ready([a, b, c], 499, 1845).json(0)
+
+    expect office().delete("/postings/{c}").status() == 204
+    expect crew.rotation() == short([], 0, [10]).json(0)
+  })
+}
+
+test "a rotation's options share one dock cap, and are chosen for all the requirements together" {
+  with_server(() => {
+    (crew, skua) = (new_crew(), add_vessel("Skua", 4500))
+    _ = crew.serve(date(-500), date(-201))
+    (a, b) = (crew.offer(10, 49), crew.offer(100, 159))
+    _ = (stop(crew.vessel, date(10), date(39)), stop(crew.vessel, date(100), date(129)))
+    expect crew.rotation() == ready([a, b], 149, 1335).json(0)
+
+    as_second = Requirement {
+      days: 20,
+      min_rank: :second,
+      full_power_kw: 3000,
+      dock_percent: 0,
+      dock_cap_days: 0,
+    }
+
+    _ = office().put("/certificates/{crew.certificate}", certificate_json([a_year, as_second]))
+    expect crew.rotation() == short([a, b], 149, [0, 20]).json(0)
+
+    plan = aboard(skua, date(140), date(199), "second").put("engineer_id", crew.ann.id)
+    c = office().post("/postings", plan.finish()).int_at("id")
+    expect crew.rotation() == Rotation { ..ready([a, c], 159, 1365), lacking: [0, 0] }.json(0)
+  })
+}
+
+test "an option is too close if its leave falls in a confirmed posting, even one that has ended" {
+  with_server(() => {
+    crew = new_crew()
+    _ = (crew.serve(date(-500), date(-301)), crew.submit(-200, -151))
+    _ = (crew.confirm(-40, -11), crew.confirm(100, 129))
+    (a, b, c) = (crew.offer(19, 60), crew.offer(20, 49), crew.offer(50, 70))
+    (d, _, _) = (crew.offer(160, 260), crew.offer(-1, 18), crew.offer(120, 150))
+    expect crew.rotation(30) == Rotation { ..ready([b, d], 209, 1376), too_close: [a, c] }.json(30)
+    expect crew.rotation() == ready([b, c, d], 188, 1397).json(0)
+  })
+}
+
+test "leave may fall in a period only if that was rejected or voided" {
+  fate = each(by_hand.Fate.all)
+  with_server(() => {
+    crew = new_crew()
+    crew.chief.settle(crew.submit(-366, -365), fate)
+    (now, _) = (crew.offer(0, 9), crew.offer(1, 9))
+    too_close = crew.ask("?leave_days=365").json_at("too_close_posting_ids")
+    expect too_close == if fate is :rejected | :voided { copy "[]" } else { "[{now}]" }
+  })
+}
+
+test "an option that begins today needs leave up to yesterday, and today counts once" {
+  with_server(() => {
+    crew = new_crew()
+    _ = (crew.serve(date(0), date(0)), crew.confirm(-9, -4))
+    (now, next) = (crew.offer(0, 9), crew.offer(1, 9))
+    expect crew.rotation(3) == Rotation { ..short([now], 9, [350]), too_close: [next] }.json(3)
+    expect crew.rotation(4) == Rotation { ..short([], 0, [359]), too_close: [now, next] }.json(4)
+  })
+}
+
+test "only the engineer and the office see her rotation, for leave of up to a year" {
+  with_server(() => {
+    crew = new_crew()
+    _ = (crew.serve(date(-9), date(-1)), crew.offer(10, 129))
+    for outsider in [add_engineer("bo"), crew.chief] {
+      expect outsider.client.get("{crew.path()}/rotation").status() == 404
+    }
+
+    expect office().get("/certificates/99/progress/{crew.ann.id}/rotation").status() == 404
+    expect crew.ask("?leave_days=0").body == crew.rotation()
+    for bad in ["-1", "366", "x", "1.5", "", "1&leave_days=2"] {
+      expect crew.ask("?leave_days={bad}").status() == 400
+    }
   })
 }
 
@@ -1337,6 +1485,7 @@ fn set_up_crew(name: Str) -> Customer {
   _ = confirm_all([crew.plan("2027-04-01", "2027-04-30", true).int_at("id")])
   _ = crew.progress()
   _ = crew.stretches()
+  _ = crew.rotation(10)
   for list in ["/periods", "/postings"] {
     _ = ann.client.get("{list}?after={ann.client.get("{list}?limit=1").text_at("next")}")
   }
@@ -1399,6 +1548,7 @@ test "no reply tells an outsider about her service or her postings" {
       "/postings?limit=1",
       crew.path(),
       "{crew.path()}/stretches/1",
+      "{crew.path()}/rotation?leave_days=10",
     ])
   })
 }

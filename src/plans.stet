@@ -1,16 +1,19 @@
 // Tries an engineer's postings against some requirements. It assumes that service which is under
 // way, or waiting for a chief, will be attested.
-part submitting
+part rotation, submitting
 
 import json { Json }
 import time { Date, DayNumber }
 import ./career { Career, part_of_stay }
 import ./credit { DayAboard, Rank, Requirement }
+import ./fields { Days }
 import ./forecast { Comparison, Spell, is_first_spell, is_ready }
+import ./history { Span }
 import ./ledger
 import ./period_changes { State }
 import ./periods { Period }
 import ./postings { Posting }
+import ./search { LeaveDays, Offer, Search }
 
 // ## What should be tried
 
@@ -92,7 +95,7 @@ pub type Plans {
   confirmed: List<Posting>,
   expected: List<DayAboard>,  // The attested days, the pending ones and the confirmed postings'.
   assumed_days: Int,
-  option_ids: List<Int>,
+  options: List<Posting>,  // Those that are tried.
   option_days: List<List<DayAboard>>,
   // Options that share a day with a confirmed posting, and so aren't tried.
   clashing_ids: List<Int>,
@@ -102,7 +105,7 @@ pub type Plans {
   claim @confirmed == @career.postings.filter(posting => posting.is_confirmed)
   claim @expected == as_confirmed(@career, @today)
   claim @assumed_days == assumed_dates(@career, @today)
-  claim @option_ids == open_options(@career, @today).map(option => option.id)
+  claim @options == open_options(@career, @today)
   claim @option_days
     == open_options(@career, @today).map(option => posted_days(@career, option, @today))
   claim @clashing_ids == clashing_options(@career, @today).map(option => option.id)
@@ -114,7 +117,7 @@ pub fn Plans.new(career: Career, attested: [DayAboard], today: DayNumber) -> Pla
 
   confirmed = career.postings.filter(posting => posting.is_confirmed)
   var added = pending_added(career, attested, today), option_days = List<List<DayAboard>>()
-  var option_ids = List<Int>(), clashing_ids = List<Int>(), missed_ids = List<Int>()
+  var options = List<Posting>(), clashing_ids = List<Int>(), missed_ids = List<Int>()
   for at, posting in career.postings {
     spec done = career.postings[..at]
     spec tried = done.filter(other => is_on_offer(other, today) and not clashes(career, other))
@@ -124,7 +127,7 @@ pub fn Plans.new(career: Career, attested: [DayAboard], today: DayNumber) -> Pla
         if other.is_confirmed { posted_days(career, other, today) } else { [] }
       })
 
-    invariant option_ids == tried.map(other => other.id)
+    invariant options == tried
     invariant option_days == tried.map(other => posted_days(career, other, today))
     invariant clashing_ids
       == done
@@ -139,7 +142,7 @@ pub fn Plans.new(career: Career, attested: [DayAboard], today: DayNumber) -> Pla
     } else if confirmed.any(other => overlap(posting, other)) {
       clashing_ids.push(posting.id)
     } else {
-      option_ids.push(posting.id)
+      options.push(posting)
       option_days.push(posting_added(career, posting, today))
     }
   }
@@ -149,7 +152,7 @@ pub fn Plans.new(career: Career, attested: [DayAboard], today: DayNumber) -> Pla
     confirmed,
     expected: attested + added,
     assumed_days: count_dates(added, today),
-    option_ids,
+    options,
     option_days,
     clashing_ids,
     missed_ids,
@@ -331,8 +334,7 @@ pub fn Plans.forecast(self, requirements: [Requirement], is_met: Bool) -> Foreca
   compared = forecast.compare(requirements, @expected, @option_days, @today)
   var planned = outcome(none, compared.planned)
   if not is_met and planned.ready_on is some(date) { planned.posting_id = @confirmed_on(date) }
-  options =
-    List.filled_by(@option_ids.size, at => outcome(@option_ids[at], compared.with_option[at]))
+  options = List.filled_by(@options.size, at => outcome(@options[at].id, compared.with_option[at]))
   soonest = if compared.best is some(at) { options[at] } else { planned }
 
   spec tried = open_options(@career, @today)

@@ -12,7 +12,8 @@ import ./credit { Kilowatts, Rank, Requirement, Status }
 import ./fields { Days, Paging }
 import ./forecast
 import ./ledger
-import ./plans { Forecast, Outcome, Plans }
+import ./plans { Forecast, Outcome, Plans, Rotation }
+import ./search { LeaveDays }
 import ./stretches { Counts, Reason, Stretch }
 
 pub fn add_routes(edit router: http.Router<Text>) {
@@ -22,6 +23,7 @@ pub fn add_routes(edit router: http.Router<Text>) {
     "GET /certificates/:certificate_id/progress/:engineer_id/stretches/:number",
     show_stretches,
   )
+  router.read("GET /certificates/:certificate_id/progress/:engineer_id/rotation", show_rotation)
 }
 
 data Progress is Json {
@@ -140,6 +142,32 @@ fn progress_of(career: Career, certificate: Certificate, today: Date) -> Progres
     requirements: standings,
     forecast: plans.forecast(certificate.requirements, is_ready),
   }
+}
+
+// ## Rotations
+
+data Leave is http.Query { leave_days: LeaveDays = 0 }
+
+fn show_rotation(
+  user: MaybeStaff<Text>,
+  request: http.Request,
+  certificate_id: Int,
+  engineer_id: Int,
+  leave: Leave,
+) -> Rotation {
+  today = fields.today()
+  (certificate, loaded, ended) = db.snapshot(tx => {
+    wanted = certificates.find(edit tx, certificate_id)
+    theirs = career.load(edit tx, user, engineer_id, today)
+
+    // No option that's tried begins before today, so no leave reaches further back than this.
+    recent = theirs.load_ended(edit tx, user, today, leave.leave_days)
+    (wanted, theirs, recent)
+  })
+
+  request.compute(
+    () => plans.rotation(loaded, ended, certificate.requirements, leave.leave_days, today)
+  )
 }
 
 // ## Stretches
