@@ -124,6 +124,34 @@ pub fn draw_aboard(seed: u8) -> Career {
   career
 }
 
+// A career that needs several short postings, and has a confirmed one that ended lately.
+pub fn draw_rotating(seed: u8) -> Career {
+  var rng = random.new(2000 + Int(seed)), career = draw(seed)
+  career.postings.clear()
+  for at in 0..10 {
+    first = if at == 0 { -4 - rng.below(3) } else { max(rng.below(26) - 3, -rng.below(2)) }
+    stay = Stay { ..draw_stay(edit rng, 0), first, last: first + rng.below(4) }
+    career.postings.push(Posting {
+      id: at + 1,
+      stay,
+      is_confirmed: at == 0 or (at == 1 and first > 0),
+    })
+  }
+
+  // She's a few days short, and her oldest service drops out while the options run.
+  stays = career.all_taken(career.confirmed())
+  career.requirements = career.requirements.map(drawn => {
+    rule = Requirement { ..drawn, window_days: drawn.window_days.map(_ => 28 + rng.below(6)) }
+    count = career.count(rule, stays, 0)
+    Requirement { ..rule, days: min((count.sea + count.dock) / 100 + rng.below(6) + 1, 28) }
+  })
+
+  career
+}
+
+// How much leave goes with a drawn career.
+pub fn drawn_leave(seed: u8) -> Int { Int(seed) % 4 }
+
 // ## Counting
 
 fn Career.power(self, stay: Stay, day: Int) -> Int? {
@@ -239,13 +267,19 @@ fn Career.assumed_days(self) -> Int {
     .count(day => not @fates(day).has(:attested) and not @taken(@confirmed(), day).is_empty())
 }
 
-fn Career.outcome(self, rules: [Requirement], option: Posting?) -> Outcome {
-  var postings = @confirmed(), stays = List<Stay>()
-  if option is some(taken) { postings.push(taken) }
+fn Career.all_taken(self, postings: [Posting]) -> List<Stay> {
+  var stays = List<Stay>()
   for day in long_ago..far_ahead {
     stays.append(@taken(postings, day).map(stay => Stay { ..stay, first: day, last: day }))
   }
 
+  stays
+}
+
+fn Career.outcome(self, rules: [Requirement], option: Posting?) -> Outcome {
+  var postings = @confirmed()
+  if option is some(taken) { postings.push(taken) }
+  stays = @all_taken(postings)
   ready = List.filled_by(far_ahead, day => @is_ready(rules, stays, day))
   first = ready.find(true) else return Outcome { posting_id: option?.id, first: none, last: none }
   last = ready[first..].find(false).map(size => first + size - 1)
@@ -267,6 +301,66 @@ fn Career.outcomes(self, rules: [Requirement]) -> List<Outcome> {
 
 fn soonest(outcomes: [Outcome]) -> Outcome {
   outcomes.min_by(outcome => outcome.first else far_ahead) else panic("she can take no option")
+}
+
+// ## The rotation
+
+fn Stay.leave(self, leave_days: Int) -> List<Int> {
+  List.filled_by(leave_days, i => @first - 1 - i) + List.filled_by(leave_days, i => @last + 1 + i)
+}
+
+fn Career.is_too_close(self, option: Posting, leave_days: Int) -> Bool {
+  option.stay.leave(leave_days).any(day => {
+    @fates(day).any(fate => fate is :pending | :attested)
+      or @postings.any(other => other.is_confirmed and other.stay.has(day))
+  })
+}
+
+// Each has its options in the order planned.
+fn Career.rotations(self, leave_days: Int) -> List<List<Posting>> {
+  var rotations: List<List<Posting>> = [[]]
+  for option in @options(false).filter(option => not @is_too_close(option, leave_days)) {
+    with_room = rotations.filter(others => others.all(other => {
+      not other.stay.meets(option.stay)
+        and not option.stay.leave(leave_days).any(day => other.stay.has(day))
+        and not other.stay.leave(leave_days).any(day => option.stay.has(day))
+    }))
+
+    rotations.append(with_room.map(others => others + [option]))
+  }
+
+  rotations
+}
+
+// The best that she can do with just these options.
+fn Career.rotation_of(self, options: [Posting]) -> Rotation {
+  stays = @all_taken(@confirmed() + options)
+  lacking =
+    List.filled_by(far_ahead, day => @requirements.map(rule => @count(rule, stays, day).lacking))
+  totals = lacking.map(each => each.sum())
+  closest_on = totals.find_min_by(total => total) else panic("there are days")
+  ready_on = totals.find(0)
+  Rotation {
+    posting_ids: options.sorted_by(option => option.stay.first).map(option => option.id),
+    closest_on,
+    lacking: lacking[closest_on],
+    ready_on,
+    ready_until: if ready_on is some(first) {
+      totals[first..].find_where(total => total > 0).map(size => first + size - 1)
+    } else {
+      none
+    },
+  }
+}
+
+pub fn Career.rotation(self, leave_days: Int) -> Rotation {
+  all = @rotations(leave_days).map(options => @rotation_of(options))
+  best = all.min_by(each => {
+    (each.lacking.sum(), each.closest_on, each.posting_ids.size, each.posting_ids.sorted())
+  }) else panic("she can take no option")
+
+  too_close = @options(false).filter(option => @is_too_close(option, leave_days))
+  Rotation { ..copy best, too_close: too_close.map(option => option.id) }
 }
 
 // ## The replies
@@ -445,4 +539,22 @@ test "the careers that are drawn aboard reach each way of taking a date" {
     .map(career => career.outcome(career.requirements, none))
   expect planned.any(outcome => outcome.first == 0 and outcome.posting_id is none)
   expect planned.any(outcome => outcome.first == 0 and outcome.posting_id is not none)
+}
+
+test "the careers that are drawn for rotations reach the cases that matter" {
+  set_time_limit(5m)
+  careers = List.filled_by(128, seed => (draw_rotating(u8(seed)), drawn_leave(u8(seed))))
+  best = careers.map(((career, leave_days)) => career.rotation(leave_days))
+  for is_ready in [true, false] {
+    expect best.any(each => (each.ready_on is not none) == is_ready and each.posting_ids.size >= 3)
+    expect best.any(each => (each.ready_on is not none) == is_ready and each.posting_ids.is_empty())
+  }
+
+  expect best.any(each => not each.posting_ids.is_sorted())
+  expect best.any(each => each.lacking.sum() % 100 != 0)
+  expect careers.any(((career, leave_days)) => career.options(false).any(option => {
+    career.postings[0].stay.last < 0
+      and career.is_too_close(option, leave_days)
+      and not Career { ..career, postings: career.postings[1..] }.is_too_close(option, leave_days)
+  }))
 }

@@ -1465,6 +1465,35 @@ test "submitting a posting's days so far, and having them attested, moves no dat
   })
 }
 
+test "a rotation agrees with one by hand, changes nothing, and keeps its dates once confirmed" (
+  seed: by_hand.Seed,
+) {
+  set_time_limit(5m)
+  (career, leave_days) = (by_hand.draw_rotating(seed), by_hand.drawn_leave(seed))
+  expected = career.rotation(leave_days)
+  with_server(() => {
+    vessels = career.vessels.map(enter_vessel)
+    (ann, bo) = (add_chief("ann", vessels), add_chief("bo", vessels))
+    ann.enter(career, vessels, bo)
+    bo.enter(by_hand.draw_rotating(seed + 100), vessels, ann)
+    path = "/certificates/{add_certificate(career.requirements)}/progress/{ann.id}"
+
+    before = [office().get(path).body, office().get("/postings").body]
+    shown = ann.client.get("{path}/rotation?leave_days={leave_days}")
+    expect shown.body == expected.json(leave_days)
+    expect office().get("{path}/rotation?leave_days={leave_days}").body == shown.body
+    expect [office().get(path).body, office().get("/postings").body] == before
+
+    if not expected.posting_ids.is_empty() {
+      expect confirm_all(expected.posting_ids).status() == 200
+    }
+
+    for field in ["ready_on", "ready_until"] {
+      expect office().get(path).json_at("forecast.as_confirmed.{field}") == shown.json_at(field)
+    }
+  })
+}
+
 // ## Every route
 
 // An engineer and her chief, on a vessel of their own, with a row of each kind.

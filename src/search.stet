@@ -78,22 +78,27 @@ fn Search.try_day(
   edit best: Choice,
 ) {
   gains = Gains { day, of_offer: offer_ledgers.map(each => earned_on(each, day)) }
-  @explore(gains, [], earned_on(ledgers, day), ledger.dawn, tries_all, edit best)
+  var taken = List<Size>()
+  @explore(gains, edit taken, earned_on(ledgers, day), ledger.dawn, tries_all, edit best)
 }
 
 // Tries `taken`, and the rotations that go on from it with options that begin on `from` or later.
 // Unless it `tries_all`, it leaves out those with a gap that has room for another option.
+// allow(may-not-terminate): each call takes an offer that's later than the one before.
 fn Search.explore(
   self,
   gains: Gains,
-  take taken: List<Size>,
+  edit taken: List<Size>,
   earned: [Earned],
   from: Int,
   tries_all: Bool,
   edit best: Choice,
 ) {
-  here = Choice { taken, day: gains.day, lacking: @lacking(earned) }
-  if here.beats(best) { best = here }
+  lacking = @lacking(earned)
+  if lacking <= best.lacking {
+    here = Choice { taken, day: gains.day, lacking }
+    if here.beats(best) { best = here }
+  }
 
   filler = @first_to_end(from) else return
   until = if tries_all {
@@ -105,14 +110,9 @@ fn Search.explore(
   for at, offer in @offers {
     if from <= offer.span.first <= until {
       more = added(earned, gains.of_offer[at])
-      @explore(
-        gains,
-        here.taken + [at],
-        more,
-        offer.span.last + @leave_days + 1,
-        tries_all,
-        edit best,
-      )
+      taken.push(at)
+      @explore(gains, edit taken, more, offer.span.last + @leave_days + 1, tries_all, edit best)
+      _ = taken.pop()
     }
   }
 }

@@ -129,6 +129,8 @@ def check_aboard(path, chief):
     assert forecast["soonest"] == {"posting_id": postings[0], "ready_on": last, "ready_until": last}
     stretches = ok("GET", f"{path}/{engineer}/stretches/9", token=token)["stretches"]
     assert len({stretch["period_id"] for stretch in stretches}) == 2
+    found = rotation(path, engineer, 365)
+    assert (found["posting_ids"], found["ready_on"]) == ([], last), found
 
 
 def plan(engineer, first, last, vessel=1):
@@ -156,6 +158,50 @@ def check_confirming(name):
     listed = call("GET", f"/postings?engineer_id={engineer}")[1]["items"]
     confirmed = [posting["id"] for posting in listed if posting["is_confirmed"]]
     assert confirmed == sent[replies.index((200, None))], confirmed
+
+
+def rotation(path, engineer, leave_days=0):
+    return ok("GET", f"{path}/{engineer}/rotation?leave_days={leave_days}")
+
+
+def replan(engineer, spans):
+    """Replaces her postings. Each span has its first day, counted from 2035, and its length."""
+    sql(f"delete from posting where engineer_id = {engineer}")
+    return [plan(engineer, later(first), later(first + size - 1)) for first, size in spans]
+
+
+def later(days):
+    return str(datetime.date(2035, 1, 1) + datetime.timedelta(days))
+
+
+def check_rotations(rule, long_serving):
+    """These options have the most rotations in all, and the most that have no room for another."""
+    def add_certificate(requirements):
+        added = ok("POST", "/certificates", {"name": "Out of reach", "requirements": requirements})
+        return f"/certificates/{added['id']}/progress"
+
+    def apart(size):
+        return [(at * size, size) for at in range(20)]
+
+    def in_threes(size, step):
+        return [(at // 3 * (size + 2 * step) + at % 3 * step, size) for at in range(20)]
+
+    # She has 17,400 days, and every day of every option brings her closer.
+    path = add_certificate([{**rule, "days": 36600}] * 9 + [{**rule, "days": 36600, "window_days": 36600}])
+    ids = replan(long_serving, apart(900))
+    found = rotation(path, long_serving)
+    assert (found["posting_ids"], found["lacking_days"][0]) == (ids, 36600 - 17400 - 18000), found
+    ids = replan(long_serving, in_threes(1830, 750))
+    found = rotation(path, long_serving)
+    assert (found["posting_ids"], found["closest_on"]) == (ids[::3], later(6 * 3330 + 1829)), found
+
+    # The ticket asks for under a second here.
+    engineer, _ = add_engineer("rotating")
+    path = add_certificate([{**rule, "days": days, "window_days": 3660} for days in [360, 720, 1080]])
+    for spans, step in [(apart(120), 1), (in_threes(160, 50), 3)]:
+        ids = replan(engineer, spans)
+        found = rotation(path, engineer)
+        assert found["posting_ids"] == ids[::step][:9] and found["lacking_days"] == [0, 0, 0], found
 
 
 def check():
@@ -189,9 +235,12 @@ def check():
             "posting_id": posting["id"], "ready_on": str(last), "ready_until": str(last)}, progress
         stretches = ok("GET", f"{path}/{engineer}/stretches/9", token=token)["stretches"]
         assert sum(stretch["counted_days"] for stretch in stretches) == served
+        found = rotation(path, engineer, 365)
+        assert (found["posting_ids"], found["ready_on"]) == ([posting["id"]], str(last)), found
 
     check_full_page(path, chief, engineers[0][0])
     check_aboard(path, chief)
+    check_rotations(rule, engineers[0][0])
     for at in range(40):
         check_confirming(f"confirmed {at}")
 
