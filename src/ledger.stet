@@ -220,7 +220,7 @@ proof fn earned_splits(
   if cut < to { earned_splits(requirement, record, from, cut, to - 1) }
 }
 
-proof fn nothing_ashore(requirement: Requirement, record: [DayAboard], from: Int, to: Int) {
+pub proof fn nothing_ashore(requirement: Requirement, record: [DayAboard], from: Int, to: Int) {
   require every aboard in record { not (from <= aboard.day < to) }
   decreases to - from
   claim earned(requirement, record, from, to) == Points { sea: 0, dock: 0 }
@@ -326,6 +326,16 @@ pub proof fn never_grows_ashore(
   earned_splits(requirement, record, was, now, day + 1)
   earned_splits(requirement, record, was, last + 1, day + 1)
   nothing_ashore(requirement, record, last + 1, day + 1)
+}
+
+// That's so of sea time and of dock time, on any one day that has no record.
+pub proof fn one_day_ashore(requirement: Requirement, record: [DayAboard], day: Int) {
+  require day > dawn, every aboard in record { aboard.day != day }
+  claim in_window(requirement, record, day).sea <= in_window(requirement, record, day - 1).sea
+  claim in_window(requirement, record, day).dock <= in_window(requirement, record, day - 1).dock
+
+  (was, now) = (window_start(requirement, day - 1), window_start(requirement, day))
+  earned_splits(requirement, record, was, now, day + 1)
 }
 
 // Once the window has passed the last day aboard, the total no longer changes.

@@ -4,15 +4,17 @@
 // Twenty options have up to a million rotations, which is too many to try on every day. But taking
 // another option never makes anyone lack more. So the day is found among the rotations that have no
 // room for another, of which there are at most 1,458, and all the rest are only tried on that day.
+part search_proofs
+
 import time { DayNumber }
 import ./credit { DayAboard, Requirement, points_per_day }
 import ./history { Span }
-import ./ledger { Ledger }
+import ./ledger { Ledger, in_window }
 
 pub type LeaveDays = Int where 0 <= it <= 365
 
 // `days` are those that it would add to the record.
-pub data Offer { span: Span, days: List<DayAboard> }
+pub data Offer { span: Span, days: List<DayAboard> } where days.all(aboard => span.has(aboard.day))
 
 pub data Search {
   requirements: List<Requirement>,
@@ -26,6 +28,71 @@ pub data Search {
 // points, added up over the requirements.
 pub data Choice { taken: List<Size>, day: DayNumber, lacking: Int }
 
+// ## What the answer should be
+
+// Whether these are offers, each of which ends, and has its leave, before the later ones begin.
+pub spec fn Search.is_rotation(self, taken: [Size]) -> Bool {
+  (every at in taken { at < @offers.size }) and every j in 0..taken.size {
+    every i in 0..j {
+      @offers[taken[i]].span.last + @leave_days < @offers[taken[j]].span.first
+    }
+  }
+}
+
+pub spec fn Search.days_of(self, at: Int) -> [DayAboard] {
+  if 0 <= at < @offers.size { @offers[at].days } else { [] }
+}
+
+// The points that one requirement's window has if these offers are taken, before the dock cap.
+pub spec fn Search.sea(self, requirement: Requirement, taken: [Size], day: Int) -> Int {
+  in_window(requirement, @record, day).sea
+    + taken.sum(at => in_window(requirement, @days_of(at), day).sea)
+}
+
+pub spec fn Search.dock(self, requirement: Requirement, taken: [Size], day: Int) -> Int {
+  in_window(requirement, @record, day).dock
+    + taken.sum(at => in_window(requirement, @days_of(at), day).dock)
+}
+
+pub spec fn Search.short_of(self, requirement: Requirement, taken: [Size], day: Int) -> Int {
+  dock = min(@dock(requirement, taken, day), requirement.dock_cap_days * points_per_day)
+  max(requirement.days * points_per_day - @sea(requirement, taken, day) - dock, 0)
+}
+
+pub spec fn Search.lacks(self, taken: [Size], day: Int) -> Int {
+  @requirements.sum(requirement => @short_of(requirement, taken, day))
+}
+
+pub spec fn takes(taken: [Size], at: Int) -> Bool {
+  any each in taken { each == at }
+}
+
+// Whether `a` has the first of the positions before `end` that isn't in both, if there is one.
+pub spec fn is_planned_first(a: [Size], b: [Size], end: Int) -> Bool {
+  every at in 0..end {
+    if takes(b, at) and not takes(a, at) {
+      any earlier in 0..at { takes(a, earlier) and not takes(b, earlier) }
+    }
+  }
+}
+
+// Whether it's a rotation and a day that she could choose, with what she would then lack.
+pub spec fn Search.allows(self, choice: Choice) -> Bool {
+  @is_rotation(choice.taken)
+    and choice.day >= @today
+    and choice.lacking == @lacks(choice.taken, choice.day)
+}
+
+// Whether `best` comes before that other rotation and day, or is the same.
+pub spec fn Search.is_no_worse(self, best: Choice, other: [Size], day: Int) -> Bool {
+  if best.lacking != @lacks(other, day) { return best.lacking < @lacks(other, day) }
+  if best.day != day { return best.day < day }
+  if best.taken.size != other.size { return best.taken.size < other.size }
+  is_planned_first(best.taken, other, @offers.size)
+}
+
+// ## The search
+
 // The points in one requirement's window, before the dock cap.
 data Earned { sea: Int, dock: Int }
 
@@ -33,26 +100,71 @@ data Earned { sea: Int, dock: Int }
 data Gains { day: DayNumber, of_offer: List<List<Earned>> }
 
 pub fn Search.best(self) -> Choice {
+  claim @allows(result)
+  claim every other: [Size], day: Int {
+    if @is_rotation(other) and day >= @today { @is_no_worse(result, other, day) }
+  }
+
   ledgers = @ledgers_of(@record)
   offer_ledgers = @offers.map(offer => @ledgers_of(offer.days))
-  var best = Choice { taken: [], day: @today, lacking: @lacking(earned_on(ledgers, @today)) }
-  for day in @days_to_try() { @try_day(ledgers, offer_ledgers, day, false, edit best) }
+  var best = Choice { taken: [], day: @today, lacking: @lacking(@earned_on(ledgers, @today)) }
+  proof lacking_is_right(self, @earned_on(ledgers, @today), [], @today)
 
+  days = @days_to_try()
+  for at, day in days {
+    invariant @allows(best)
+    invariant every done in days[..at] { @has_tried(best, [], ledger.dawn, done, false) }
+
+    spec before = best
+    @try_day(ledgers, offer_ledgers, day, false, edit best)
+    prove every done in days[..at] { @has_tried(best, [], ledger.dawn, done, false) } by {
+      stays_tried(self, before, best, [], ledger.dawn, done, false)
+    }
+  }
+
+  spec found = best
   @try_day(ledgers, offer_ledgers, best.day, true, edit best)
+  prove every other: [Size], day: Int {
+    if @is_rotation(other) and day >= @today { @is_no_worse(best, other, day) }
+  } by {
+    no_day_is_missed(self, found, days, other, day)
+    settles_ties(self, found, best, other, day)
+  }
+
   best
 }
 
 // After today, only a day aboard can leave her closer than the day before did.
 fn Search.days_to_try(self) -> List<DayNumber> {
+  claim @are_enough(result)
+  claim every day in result { day >= @today }
+
   aboard = @record + @offers.flat_map(offer => offer.days)
+  prove every offer in @offers {
+    every each in offer.days { aboard.has(each) }
+  }
+
   Set.of([@today] + aboard.map(each => each.day).filter(day => day > @today)).keys()
 }
 
 fn Search.ledgers_of(self, days: [DayAboard]) -> List<Ledger> {
+  claim @are_ledgers(result, days)
+
   @requirements.map(requirement => Ledger(requirement, days))
 }
 
-fn earned_on(ledgers: [Ledger], day: DayNumber) -> List<Earned> {
+fn Search.earned_on(self, ledgers: [Ledger], day: DayNumber) -> List<Earned> {
+  claim every days: [DayAboard] {
+    if @are_ledgers(ledgers, days) { @is_earned_by(result, days, day) }
+  } by {
+    prove every i in 0..ledgers.size {
+      result[i].sea == in_window(@requirements[i], days, day).sea
+        and result[i].dock == in_window(@requirements[i], days, day).dock
+    } by {
+      ledger.tally_is_right(ledgers[i], @requirements[i], days, day)
+    }
+  }
+
   ledgers.map(each => {
     tally = each.tally(day)
     Earned { sea: tally.sea, dock: tally.dock + tally.dock_over_cap }
@@ -60,8 +172,12 @@ fn earned_on(ledgers: [Ledger], day: DayNumber) -> List<Earned> {
 }
 
 fn Search.lacking(self, earned: [Earned]) -> Int {
+  claim result == @lacking_from(earned, @requirements.size)
+
   var total = 0
   for at, requirement in @requirements {
+    invariant total == @lacking_from(earned, at)
+
     dock = min(earned[at].dock, requirement.dock_cap_days * points_per_day)
     total += max(requirement.days * points_per_day - earned[at].sea - dock, 0)
   }
@@ -77,9 +193,15 @@ fn Search.try_day(
   tries_all: Bool,
   edit best: Choice,
 ) {
-  gains = Gains { day, of_offer: offer_ledgers.map(each => earned_on(each, day)) }
+  proved require @allows(best) and day >= @today and @are_ledgers(ledgers, @record)
+  proved require offer_ledgers.size == @offers.size
+    and every at in 0..@offers.size { @are_ledgers(offer_ledgers[at], @offers[at].days) }
+  claim @allows(best) and @is_at_least(best, old best)
+  claim @has_tried(best, [], ledger.dawn, day, tries_all)
+
+  gains = Gains { day, of_offer: offer_ledgers.map(each => @earned_on(each, day)) }
   var taken = List<Size>()
-  @explore(gains, edit taken, earned_on(ledgers, day), ledger.dawn, tries_all, edit best)
+  @explore(gains, edit taken, @earned_on(ledgers, day), ledger.dawn, tries_all, edit best)
 }
 
 // Tries `taken`, and the rotations that go on from it with options that begin on `from` or later.
@@ -94,50 +216,70 @@ fn Search.explore(
   tries_all: Bool,
   edit best: Choice,
 ) {
+  proved require @allows(best) and gains.day >= @today and @are_gains(gains)
+  proved require @is_free_from(taken, from) and @is_earned_with(earned, taken, gains.day)
+  claim taken == old taken and @allows(best) and @is_at_least(best, old best)
+  claim @has_tried(best, taken, from, gains.day, tries_all)
+
+  spec start = taken
+  spec given = best
   lacking = @lacking(earned)
+  proof lacking_is_right(self, earned, taken, gains.day)
   if lacking <= best.lacking {
     here = Choice { taken, day: gains.day, lacking }
-    if here.beats(best) { best = here }
+    if @beats(here, best) { best = here }
   }
 
-  filler = @first_to_end(from) else return
-  until = if tries_all {
-    gains.day
-  } else {
-    min(gains.day, @offers[filler].span.last + @leave_days)
-  }
-
+  until = if tries_all { gains.day } else { min(gains.day, @first_free(from) else gains.day) }
   for at, offer in @offers {
+    invariant taken == start and @allows(best) and @is_at_least(best, given)
+    invariant @covers(best, taken, gains.day, true)
+    invariant @has_tried_next(best, taken, from, until, at, gains.day, tries_all)
+
+    spec before = best
     if from <= offer.span.first <= until {
       more = added(earned, gains.of_offer[at])
+      proof takes_one_more(self, gains, taken, from, at, earned, more)
       taken.push(at)
       @explore(gains, edit taken, more, offer.span.last + @leave_days + 1, tries_all, edit best)
       _ = taken.pop()
     }
+
+    proof next_stay_tried(self, before, best, start, from, until, at, gains.day, tries_all)
   }
+
+  proof has_tried_the_rest(self, best, taken, from, until, gains.day, tries_all)
 }
 
-// Of the offers that begin on `from` or later, the one that ends first.
-fn Search.first_to_end(self, from: Int) -> Size? {
-  var found: Size? = none, end = 0
-  for at, offer in @offers {
-    if offer.span.first >= from and (found is none or offer.span.last < end) {
-      found = at
-      end = offer.span.last
-    }
+// The soonest that she could finish an offer that begins on `from` or later, and its leave.
+fn Search.first_free(self, from: Int) -> Int? {
+  claim if result is some(day) { @fits_by(from, day) }
+
+  var soonest: Int? = none
+  for offer in @offers {
+    end = offer.span.last + @leave_days
+    if offer.span.first >= from { soonest = min(end, soonest else end) }
   }
 
-  found
+  soonest
 }
 
 fn added(a: [Earned], b: [Earned]) -> List<Earned> {
   List.filled_by(a.size, at => Earned { sea: a[at].sea + b[at].sea, dock: a[at].dock + b[at].dock })
 }
 
-fn Choice.beats(self, other: Choice) -> Bool {
-  if @lacking != other.lacking { return @lacking < other.lacking }
-  if @day != other.day { return @day < other.day }
-  if @taken.size != other.taken.size { return @taken.size < other.taken.size }
-  first = @taken.filter(at => not other.taken.has(at)).min() else return false
-  other.taken.all(at => at > first or @taken.has(at))
+fn Search.beats(self, a: Choice, b: Choice) -> Bool {
+  claim result == not @is_at_least(b, a)
+
+  if a.lacking != b.lacking { return a.lacking < b.lacking }
+  if a.day != b.day { return a.day < b.day }
+  if a.taken.size != b.taken.size { return a.taken.size < b.taken.size }
+  proof weight_is_order(b.taken, a.taken, @offers.size)
+  for at in 0..@offers.size {
+    invariant every earlier in 0..at { a.taken.has(earlier) == b.taken.has(earlier) }
+
+    if a.taken.has(at) != b.taken.has(at) { return a.taken.has(at) }
+  }
+
+  false
 }

@@ -1,0 +1,359 @@
+// Proves that the search misses no rotation and no day, though it tries few of them.
+part of search
+
+// ## What the search keeps
+
+spec fn Search.are_ledgers(self, ledgers: [Ledger], days: [DayAboard]) -> Bool {
+  ledgers.size == @requirements.size
+    and every i in 0..ledgers.size { ledgers[i].is_of(@requirements[i], days) }
+}
+
+spec fn Search.is_earned_by(self, earned: [Earned], days: [DayAboard], day: Int) -> Bool {
+  earned.size == @requirements.size and every i in 0..earned.size {
+    earned[i].sea == in_window(@requirements[i], days, day).sea
+      and earned[i].dock == in_window(@requirements[i], days, day).dock
+  }
+}
+
+spec fn Search.are_gains(self, gains: Gains) -> Bool {
+  gains.of_offer.size == @offers.size and every at in 0..@offers.size {
+    @is_earned_by(gains.of_offer[at], @offers[at].days, gains.day)
+  }
+}
+
+spec fn Search.is_earned_with(self, earned: [Earned], taken: [Size], day: Int) -> Bool {
+  earned.size == @requirements.size and every i in 0..earned.size {
+    earned[i].sea == @sea(@requirements[i], taken, day)
+      and earned[i].dock == @dock(@requirements[i], taken, day)
+  }
+}
+
+// What's lacking toward the first `count` requirements.
+spec fn Search.lacking_from(self, earned: [Earned], count: Int) -> Int {
+  decreases count
+
+  requirement = @requirements.get(count - 1) else return 0
+  last = earned.get(count - 1) else return 0
+  dock = min(last.dock, requirement.dock_cap_days * points_per_day)
+  @lacking_from(earned, count - 1) + max(requirement.days * points_per_day - last.sea - dock, 0)
+}
+
+// Whether it's a rotation that's over, with its leave, before `from`.
+spec fn Search.is_free_from(self, taken: [Size], from: Int) -> Bool {
+  @is_rotation(taken) and every at in taken { @offers[at].span.last + @leave_days < from }
+}
+
+proof fn lacking_is_right(search: Search, earned: [Earned], taken: [Size], day: Int) {
+  require search.is_earned_with(earned, taken, day)
+  claim search.lacking_from(earned, search.requirements.size) == search.lacks(taken, day)
+
+  lacking_so_far(search, earned, taken, day, search.requirements.size)
+}
+
+proof fn lacking_so_far(search: Search, earned: [Earned], taken: [Size], day: Int, count: Int) {
+  require search.is_earned_with(earned, taken, day), 0 <= count <= search.requirements.size
+  decreases count
+  claim search.lacking_from(earned, count)
+    == search.requirements[..count].sum(requirement => search.short_of(requirement, taken, day))
+
+  if count > 0 { lacking_so_far(search, earned, taken, day, count - 1) }
+}
+
+proof fn takes_one_more(
+  search: Search,
+  gains: Gains,
+  taken: [Size],
+  from: Int,
+  at: Size,
+  earned: [Earned],
+  more: [Earned],
+) {
+  require search.are_gains(gains), at < search.offers.size, from <= search.offers[at].span.first
+  require search.is_free_from(taken, from), search.is_earned_with(earned, taken, gains.day)
+  require more.size == earned.size and every i in 0..more.size {
+    more[i].sea == earned[i].sea + gains.of_offer[at][i].sea
+      and more[i].dock == earned[i].dock + gains.of_offer[at][i].dock
+  }
+
+  claim search.is_free_from(taken + [at], search.offers[at].span.last + search.leave_days + 1)
+  claim search.is_earned_with(more, taken + [at], gains.day)
+}
+
+// ## The order of choices
+
+// A number with a bit for each position before `end`, of which the first is the highest.
+spec fn weight(taken: [Size], end: Int) -> Int {
+  decreases end
+
+  if end <= 0 {
+    0
+  } else {
+    2 * weight(taken, end - 1) + if takes(taken, end - 1) { 1 } else { 0 }
+  }
+}
+
+proof fn weight_is_order(a: [Size], b: [Size], end: Int) {
+  decreases end
+  claim (weight(a, end) == weight(b, end)) == every at in 0..end { takes(a, at) == takes(b, at) }
+  claim (weight(a, end) >= weight(b, end)) == is_planned_first(a, b, end)
+  claim if weight(a, end) > weight(b, end) {
+    any at in 0..end { takes(a, at) and not takes(b, at) }
+  }
+
+  if end > 0 { weight_is_order(a, b, end - 1) }
+}
+
+spec fn Search.is_at_least(self, a: Choice, b: Choice) -> Bool {
+  if a.lacking != b.lacking { return a.lacking < b.lacking }
+  if a.day != b.day { return a.day < b.day }
+  if a.taken.size != b.taken.size { return a.taken.size < b.taken.size }
+  weight(a.taken, @offers.size) >= weight(b.taken, @offers.size)
+}
+
+// Whether `best` is as close as that rotation is on that day, and as soon. With `breaks_ties`, it
+// has to win a tie too.
+spec fn Search.covers(self, best: Choice, other: [Size], day: Int, breaks_ties: Bool) -> Bool {
+  if best.lacking != @lacks(other, day) { return best.lacking < @lacks(other, day) }
+  if best.day != day or not breaks_ties { return best.day <= day }
+  if best.taken.size != other.size { return best.taken.size < other.size }
+  weight(best.taken, @offers.size) >= weight(other, @offers.size)
+}
+
+// ## No rotation is missed
+
+spec fn Search.begins_from(self, rest: [Size], from: Int) -> Bool {
+  @is_rotation(rest) and every at in rest { from <= @offers[at].span.first }
+}
+
+// Whether `best` covers every way of going on from `taken`.
+spec fn Search.has_tried(
+  self,
+  best: Choice,
+  taken: [Size],
+  from: Int,
+  day: Int,
+  all: Bool,
+) -> Bool {
+  every rest: [Size] {
+    if @begins_from(rest, from) { @covers(best, taken + rest, day, all) }
+  }
+}
+
+// The same, for the ways whose next offer is before position `end`, and begins by `until`.
+spec fn Search.has_tried_next(
+  self,
+  best: Choice,
+  taken: [Size],
+  from: Int,
+  until: Int,
+  end: Int,
+  day: Int,
+  all: Bool,
+) -> Bool {
+  every at: Size {
+    if at < min(end, @offers.size) and from <= @offers[at].span.first <= until {
+      @has_tried(best, taken + [at], @offers[at].span.last + @leave_days + 1, day, all)
+    }
+  }
+}
+
+// Whether some offer fits in `from..=until`, with the leave after it.
+spec fn Search.fits_by(self, from: Int, until: Int) -> Bool {
+  any offer in @offers {
+    from <= offer.span.first and offer.span.last + @leave_days <= until
+  }
+}
+
+proof fn stays_tried(
+  search: Search,
+  before: Choice,
+  best: Choice,
+  taken: [Size],
+  from: Int,
+  day: Int,
+  all: Bool,
+) {
+  require search.has_tried(before, taken, from, day, all), search.is_at_least(best, before)
+  claim search.has_tried(best, taken, from, day, all)
+}
+
+proof fn next_stay_tried(
+  search: Search,
+  before: Choice,
+  best: Choice,
+  taken: [Size],
+  from: Int,
+  until: Int,
+  end: Int,
+  day: Int,
+  all: Bool,
+) {
+  require search.has_tried_next(before, taken, from, until, end, day, all)
+  require search.is_at_least(best, before)
+  claim search.has_tried_next(best, taken, from, until, end, day, all)
+}
+
+proof fn has_tried_the_rest(
+  search: Search,
+  best: Choice,
+  taken: [Size],
+  from: Int,
+  until: Int,
+  day: Int,
+  all: Bool,
+) {
+  require search.covers(best, taken, day, true)
+  require search.has_tried_next(best, taken, from, until, search.offers.size, day, all)
+  require until == day or (not all and search.fits_by(from, until))
+  claim search.has_tried(best, taken, from, day, all)
+
+  prove every rest: [Size] {
+    if search.begins_from(rest, from) { search.covers(best, taken + rest, day, all) }
+  } by {
+    has_tried_one(search, best, taken, from, until, day, all, rest)
+  }
+}
+
+proof fn has_tried_one(
+  search: Search,
+  best: Choice,
+  taken: [Size],
+  from: Int,
+  until: Int,
+  day: Int,
+  all: Bool,
+  rest: [Size],
+) {
+  require search.covers(best, taken, day, true), search.begins_from(rest, from)
+  require search.has_tried_next(best, taken, from, until, search.offers.size, day, all)
+  require until == day or (not all and search.fits_by(from, until))
+  claim search.covers(best, taken + rest, day, all)
+
+  if rest.is_empty() {
+    prove taken + rest == taken
+  } else if search.offers[rest[0]].span.first <= until {
+    // Its next offer was tried.
+    spec free = search.offers[rest[0]].span.last + search.leave_days + 1
+    prove search.has_tried(best, taken + [rest[0]], free, day, all)
+    prove search.begins_from(rest[1..], free)
+    prove search.covers(best, taken + [rest[0]] + rest[1..], day, all)
+    prove taken + [rest[0]] + rest[1..] == taken + rest
+  } else if until == day {
+    // None of the rest has begun by that day.
+    prove search.begins_from(rest, day + 1)
+    later_offers_add_nothing(search, taken, rest, day)
+  } else if search.offers.find_where(
+    offer => from <= offer.span.first and offer.span.last + search.leave_days <= until
+  ) is some(filler) {
+    // There's room for another offer first, and that was tried with the same rest.
+    spec free = search.offers[filler].span.last + search.leave_days + 1
+    prove search.has_tried(best, taken + [filler], free, day, all)
+    prove search.begins_from(rest, free)
+    prove search.covers(best, taken + [filler] + rest, day, all)
+    more_never_hurts(search, taken, filler, rest, day)
+  }
+}
+
+proof fn later_offers_add_nothing(search: Search, taken: [Size], rest: [Size], day: Int) {
+  require search.begins_from(rest, day + 1)
+  claim search.lacks(taken + rest, day) == search.lacks(taken, day)
+
+  prove every requirement in search.requirements {
+    search.short_of(requirement, taken + rest, day) == search.short_of(requirement, taken, day)
+  } by {
+    prove every at in rest {
+      in_window(requirement, search.days_of(at), day) == ledger.Points { sea: 0, dock: 0 }
+    } by {
+      ledger.nothing_ashore(
+        requirement,
+        search.days_of(at),
+        ledger.window_start(requirement, day),
+        day + 1,
+      )
+    }
+  }
+}
+
+proof fn more_never_hurts(search: Search, taken: [Size], at: Size, rest: [Size], day: Int) {
+  claim search.lacks(taken + [at] + rest, day) <= search.lacks(taken + rest, day)
+
+  prove every requirement in search.requirements {
+    search.short_of(requirement, taken + [at] + rest, day)
+      <= search.short_of(requirement, taken + rest, day)
+  }
+}
+
+// ## No day is missed
+
+// Whether they have today, and every later day that she might be aboard.
+spec fn Search.are_enough(self, days: [DayNumber]) -> Bool {
+  days.has(@today)
+    and (every aboard in @record { aboard.day <= @today or days.has(aboard.day) })
+    and every offer in @offers {
+      every aboard in offer.days { aboard.day <= @today or days.has(aboard.day) }
+    }
+}
+
+proof fn no_day_is_missed(
+  search: Search,
+  best: Choice,
+  days: [DayNumber],
+  other: [Size],
+  day: Int,
+) {
+  require search.are_enough(days), search.is_rotation(other), day >= search.today
+  require every tried in days { search.has_tried(best, [], ledger.dawn, tried, false) }
+  decreases day - search.today
+  claim search.covers(best, other, day, false)
+
+  if days.any(tried => tried == day) {
+    prove search.begins_from(other, ledger.dawn)
+    spec nothing: [Size] = []
+    prove search.has_tried(best, nothing, ledger.dawn, day, false)
+    prove nothing + other == other
+  } else {
+    no_day_is_missed(search, best, days, other, day - 1)
+    no_closer_ashore(search, other, day)
+  }
+}
+
+proof fn no_closer_ashore(search: Search, taken: [Size], day: Int) {
+  require day > ledger.dawn, every aboard in search.record { aboard.day != day }
+  require every offer in search.offers {
+    every aboard in offer.days { aboard.day != day }
+  }
+
+  claim search.lacks(taken, day - 1) <= search.lacks(taken, day)
+
+  prove every requirement in search.requirements {
+    search.short_of(requirement, taken, day - 1) <= search.short_of(requirement, taken, day)
+  } by {
+    ledger.one_day_ashore(requirement, search.record, day)
+    prove every at in taken {
+      in_window(requirement, search.days_of(at), day).sea
+          <= in_window(requirement, search.days_of(at), day - 1).sea
+        and in_window(requirement, search.days_of(at), day).dock
+          <= in_window(requirement, search.days_of(at), day - 1).dock
+    } by {
+      ledger.one_day_ashore(requirement, search.days_of(at), day)
+    }
+
+    prove search.sea(requirement, taken, day) <= search.sea(requirement, taken, day - 1)
+    prove search.dock(requirement, taken, day) <= search.dock(requirement, taken, day - 1)
+  }
+}
+
+// A rotation can only tie with `found` on its day, when all of them are tried.
+proof fn settles_ties(search: Search, found: Choice, best: Choice, other: [Size], day: Int) {
+  require search.is_rotation(other), search.covers(found, other, day, false)
+  require search.is_at_least(best, found), search.has_tried(best, [], ledger.dawn, found.day, true)
+  claim search.is_no_worse(best, other, day)
+
+  prove search.begins_from(other, ledger.dawn)
+
+  spec nothing: [Size] = []
+  prove nothing + other == other
+  prove search.covers(best, other, found.day, true)
+
+  weight_is_order(best.taken, other, search.offers.size)
+}
