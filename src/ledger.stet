@@ -56,6 +56,14 @@ pub spec fn counted(requirement: Requirement, record: [DayAboard], day: Int) -> 
   points.sea + min(points.dock, requirement.dock_cap_days * points_per_day)
 }
 
+pub spec fn lacks(requirement: Requirement, record: [DayAboard], day: Int) -> Int {
+  max(requirement.days * points_per_day - counted(requirement, record, day), 0)
+}
+
+pub spec fn lacks_in_all(requirements: [Requirement], record: [DayAboard], day: Int) -> Int {
+  requirements.sum(requirement => lacks(requirement, record, day))
+}
+
 // What one date adds to the count on `today`. The dock cap goes to the oldest days.
 pub spec fn due_share(
   requirement: Requirement,
@@ -353,6 +361,36 @@ pub proof fn settles_ashore(
   if requirement.window_days is none {
     earned_splits(requirement, record, dawn, settled + 1, day + 1)
     nothing_ashore(requirement, record, settled + 1, day + 1)
+  }
+}
+
+// Records that have no date in common earn the sum of what each does.
+pub proof fn earned_adds_up(
+  requirement: Requirement,
+  a: [DayAboard],
+  b: [DayAboard],
+  from: Int,
+  to: Int,
+) {
+  require every one in a {
+    every other in b { one.day != other.day }
+  }
+
+  decreases to - from
+  claim earned(requirement, a + b, from, to).sea
+    == earned(requirement, a, from, to).sea + earned(requirement, b, from, to).sea
+  claim earned(requirement, a + b, from, to).dock
+    == earned(requirement, a, from, to).dock + earned(requirement, b, from, to).dock
+
+  if from < to {
+    earned_adds_up(requirement, a, b, from, to - 1)
+    if b.any(aboard => aboard.day == to - 1) {
+      prove best_credit(requirement, a, to - 1) == Credit {}
+      prove best_credit(requirement, a + b, to - 1) == best_credit(requirement, b, to - 1)
+    } else {
+      prove best_credit(requirement, b, to - 1) == Credit {}
+      prove best_credit(requirement, a + b, to - 1) == best_credit(requirement, a, to - 1)
+    }
   }
 }
 

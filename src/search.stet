@@ -76,6 +76,10 @@ pub spec fn is_planned_first(a: [Size], b: [Size], end: Int) -> Bool {
   }
 }
 
+pub spec fn Search.record_with(self, taken: [Size]) -> [DayAboard] {
+  @record + taken.flat_map(at => @days_of(at))
+}
+
 // Whether it's a rotation and a day that she could choose, with what she would then lack.
 pub spec fn Search.allows(self, choice: Choice) -> Bool {
   @is_rotation(choice.taken)
@@ -91,6 +95,12 @@ pub spec fn Search.is_no_worse(self, best: Choice, other: [Size], day: Int) -> B
   is_planned_first(best.taken, other, @offers.size)
 }
 
+pub spec fn Search.is_best(self, best: Choice) -> Bool {
+  @allows(best) and every other: [Size], day: Int {
+    if @is_rotation(other) and day >= @today { @is_no_worse(best, other, day) }
+  }
+}
+
 // ## The search
 
 // The points in one requirement's window, before the dock cap.
@@ -100,10 +110,7 @@ data Earned { sea: Int, dock: Int }
 data Gains { day: DayNumber, of_offer: List<List<Earned>> }
 
 pub fn Search.best(self) -> Choice {
-  claim @allows(result)
-  claim every other: [Size], day: Int {
-    if @is_rotation(other) and day >= @today { @is_no_worse(result, other, day) }
-  }
+  claim @is_best(result)
 
   ledgers = @ledgers_of(@record)
   offer_ledgers = @offers.map(offer => @ledgers_of(offer.days))
@@ -132,6 +139,12 @@ pub fn Search.best(self) -> Choice {
   }
 
   best
+}
+
+pub fn Search.days_with(self, taken: [Size]) -> List<DayAboard> {
+  claim result == @record_with(taken)
+
+  @record + taken.flat_map(at => @offers[at].days)
 }
 
 // After today, only a day aboard can leave her closer than the day before did.

@@ -357,3 +357,61 @@ proof fn settles_ties(search: Search, found: Choice, best: Choice, other: [Size]
 
   weight_is_order(best.taken, other, search.offers.size)
 }
+
+// ## Adding up the offers is counting the whole record
+
+// If no offer adds a date that the record has, then what's said to be lacking really is.
+pub proof fn lacks_is_counted(search: Search, taken: [Size], day: Int) {
+  require search.is_rotation(taken)
+  require every offer in search.offers {
+    every added in offer.days {
+      every aboard in search.record { aboard.day != added.day }
+    }
+  }
+
+  claim search.lacks(taken, day)
+    == ledger.lacks_in_all(search.requirements, search.record_with(taken), day)
+
+  prove every requirement in search.requirements {
+    search.short_of(requirement, taken, day)
+      == ledger.lacks(requirement, search.record_with(taken), day)
+  } by {
+    offers_add_up(search, requirement, taken, day)
+  }
+}
+
+proof fn offers_add_up(search: Search, requirement: Requirement, taken: [Size], day: Int) {
+  require search.is_rotation(taken)
+  require every offer in search.offers {
+    every added in offer.days {
+      every aboard in search.record { aboard.day != added.day }
+    }
+  }
+
+  decreases taken.size
+  claim search.sea(requirement, taken, day)
+    == in_window(requirement, search.record_with(taken), day).sea
+  claim search.dock(requirement, taken, day)
+    == in_window(requirement, search.record_with(taken), day).dock
+
+  if taken.last() is some(last) {
+    spec earlier = taken[..taken.size - 1]
+    offers_add_up(search, requirement, earlier, day)
+    prove taken == earlier + [last]
+    prove search.record_with(taken) == search.record_with(earlier) + search.days_of(last)
+    prove every at in earlier { search.offers[at].span.last < search.offers[last].span.first }
+    prove every aboard in earlier.flat_map(at => search.days_of(at)) {
+      aboard.day < search.offers[last].span.first
+    }
+
+    ledger.earned_adds_up(
+      requirement,
+      search.record_with(earlier),
+      search.days_of(last),
+      ledger.window_start(requirement, day),
+      day + 1,
+    )
+  } else {
+    prove search.record_with(taken) == search.record
+  }
+}
