@@ -2,7 +2,8 @@
 
 An HTTP service on Postgres that counts ship engineers' qualifying sea time. Engineers submit
 periods aboard, chiefs attest to them, and the office records vessels, certificates and planned
-postings. The service shows what each person lacks, and which posting would make them ready soonest.
+postings. The service shows what each person lacks, and which posting, or rotation of several, would
+make them ready soonest.
 
 ## Running it
 It needs Postgres 14 or later, in UTF-8. `stet build` writes the program to tmp/main.
@@ -159,9 +160,17 @@ These hold for any requirements, and for any periods, postings and vessel histor
 - Each day of each pending or attested period is in one stretch, with its rank, power and status, and
   no other day is. At most one stretch counts for a date, and only an attested period's. They add up
   to the days shown as progress, and the dock cap goes to the oldest days.
+- The rotation that's shown has only options that the forecast tries, in order of date. None shares a
+  day with another or with its leave, and none is too close. Those listed as too close are just the
+  ones that are. Its `lacking_days` and its dates are those of her record with just its options taken.
+- No other rotation, on any day from today on, comes before it in the order above. So none makes her
+  ready sooner. It has dates just when it lacks nothing, and `ready_on` is then `closest_on`. These
+  take it that no attested period ends after today, which the routes refuse and only tests check.
+- If just its options become confirmed, she's ready on the same days `as_confirmed` as with the
+  rotation, so that has its `ready_on` and `ready_until`.
 
-These proofs begin with the rows that `career.load` hands on, and end with the record that's sent as
-JSON. They don't say that a request finishes without a panic or within its limits.
+These proofs begin with the rows that `career.load` and `load_ended` hand on, and end with the record
+that's sent as JSON. They don't say that a request finishes without a panic or within its limits.
 
 ### Proved of every route that writes a period
 - Nobody attests to their own service. Only a chief of the vessel decides a period, in their own name.
@@ -184,7 +193,10 @@ reading. It doesn't cover migrations or other programs, or one person who has tw
 
 ### Only tested
 - Which rows the queries load and in what order, and that all of them are handed on to the count. It's
-  a query that leaves out the postings that have ended.
+  a query that leaves out the postings that have ended, and another that finds those of them that a
+  rotation's leave could reach.
+- That a confirmation takes effect for just its postings, and for all or none, even when several are
+  sent at once, and why one is refused. The database's constraint is what finds an overlap.
 - That each route passes on the right engineer, certificate and date, and the replies' JSON.
 - A stretch's `reason`, which of two equal records gets a date, and the order of the stretches.
 - That a valid submission or decision is accepted, and saved as it was sent.
@@ -193,5 +205,7 @@ reading. It doesn't cover migrations or other programs, or one person who has tw
 - Who may see what, and who may change anything but a period. One test runs with and without an
   engineer's period and posting, and compares all that outsiders are sent.
 
-Drawn careers also go through the routes, and their progress and stretches are compared with a count
-by hand (src/by_hand.tests). test/largest.py runs the built server with its quotas full.
+Drawn careers also go through the routes, and their progress, stretches and rotations are compared with
+a count by hand (src/by_hand.tests). That test also checks that asking for a rotation changes nothing,
+which the compiler sees to for every route that only reads. test/largest.py runs the built server with
+its quotas full, and with the options that give a rotation's search the most work.
