@@ -385,10 +385,8 @@ pub proof fn earned_adds_up(
   if from < to {
     earned_adds_up(requirement, a, b, from, to - 1)
     if b.any(aboard => aboard.day == to - 1) {
-      prove best_credit(requirement, a, to - 1) == Credit {}
       prove best_credit(requirement, a + b, to - 1) == best_credit(requirement, b, to - 1)
     } else {
-      prove best_credit(requirement, b, to - 1) == Credit {}
       prove best_credit(requirement, a + b, to - 1) == best_credit(requirement, a, to - 1)
     }
   }

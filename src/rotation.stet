@@ -267,7 +267,6 @@ proof fn beats_every_other(
     }
   } by {
     is_same_rotation(problem, career, options, other)
-    prove problem.is_no_worse(best, other, day)
     lacks_the_same(problem, career, options, other, day)
     lacks_the_same(problem, career, options, best.taken, best.day)
   }
@@ -327,10 +326,6 @@ proof fn adds_new_dates(career: Career, option: Posting, today: Int) {
   require is_attested_by(career, today), not clashes(career, option)
   claim every added in posted_days(career, option, today) {
     every aboard in as_confirmed(career, today) { aboard.day != added.day }
-  }
-
-  prove every added in posted_days(career, option, today) {
-    is_aboard(option, added.day) and (added.day > today or is_blank(career, added.day))
   }
 
   prove every aboard in as_confirmed(career, today) {

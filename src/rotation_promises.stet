@@ -20,7 +20,6 @@ pub proof fn no_rotation_is_sooner(
 
   claim shown.ready_on is some(date) and date.day_number() <= day
 
-  prove shown.is_no_worse(taken, other, day, career, ended, requirements)
   lacks_nothing(requirements, with_options(career, options, other, today), day)
   lacks_nothing(
     requirements,
@@ -47,12 +46,7 @@ pub proof fn is_ready_when_closest(
   spec record = with_options(career, shown.options(career, ended), taken, today)
   spec closest = shown.closest_on.day_number()
   lacks_nothing(requirements, record, closest)
-  prove is_ready(requirements, record, closest)
-    == every days in shown.lacking_days { days.units == 0 }
-  if shown.ready_on is some(date) {
-    lacks_nothing(requirements, record, date.day_number())
-    prove shown.is_no_worse(taken, taken, date.day_number(), career, ended, requirements)
-  }
+  if shown.ready_on is some(date) { lacks_nothing(requirements, record, date.day_number()) }
 }
 
 proof fn lacks_nothing(requirements: [Requirement], record: [DayAboard], day: Int) {
@@ -92,7 +86,6 @@ pub proof fn confirming_keeps_its_dates(
   claim shown.dates().has_dates_of(requirements, as_confirmed(after, today), today)
 
   spec record = with_options(before, options, taken, today)
-  prove every option in options { before.postings.has(option) }
   prove every aboard: DayAboard {
     as_confirmed(after, today).has(aboard) == record.has(aboard)
   } by {

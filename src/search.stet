@@ -118,16 +118,7 @@ pub fn Search.best(self) -> Choice {
   proof lacking_is_right(self, @earned_on(ledgers, @today), [], @today)
 
   days = @days_to_try()
-  for at, day in days {
-    invariant @allows(best)
-    invariant every done in days[..at] { @has_tried(best, [], ledger.dawn, done, false) }
-
-    spec before = best
-    @try_day(ledgers, offer_ledgers, day, false, edit best)
-    prove every done in days[..at] { @has_tried(best, [], ledger.dawn, done, false) } by {
-      stays_tried(self, before, best, [], ledger.dawn, done, false)
-    }
-  }
+  for day in days { @try_day(ledgers, offer_ledgers, day, false, edit best) }
 
   spec found = best
   @try_day(ledgers, offer_ledgers, best.day, true, edit best)
@@ -189,8 +180,6 @@ fn Search.lacking(self, earned: [Earned]) -> Int {
 
   var total = 0
   for at, requirement in @requirements {
-    invariant total == @lacking_from(earned, at)
-
     dock = min(earned[at].dock, requirement.dock_cap_days * points_per_day)
     total += max(requirement.days * points_per_day - earned[at].sea - dock, 0)
   }
@@ -246,7 +235,8 @@ fn Search.explore(
   until = if tries_all { gains.day } else { min(gains.day, @first_free(from) else gains.day) }
   for at, offer in @offers {
     invariant taken == start and @allows(best) and @is_at_least(best, given)
-    invariant @covers(best, taken, gains.day, true)
+
+    // All that goes on with one of the offers so far has been tried.
     invariant @has_tried_next(best, taken, from, until, at, gains.day, tries_all)
 
     spec before = best

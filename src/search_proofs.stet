@@ -46,17 +46,6 @@ spec fn Search.is_free_from(self, taken: [Size], from: Int) -> Bool {
 proof fn lacking_is_right(search: Search, earned: [Earned], taken: [Size], day: Int) {
   require search.is_earned_with(earned, taken, day)
   claim search.lacking_from(earned, search.requirements.size) == search.lacks(taken, day)
-
-  lacking_so_far(search, earned, taken, day, search.requirements.size)
-}
-
-proof fn lacking_so_far(search: Search, earned: [Earned], taken: [Size], day: Int, count: Int) {
-  require search.is_earned_with(earned, taken, day), 0 <= count <= search.requirements.size
-  decreases count
-  claim search.lacking_from(earned, count)
-    == search.requirements[..count].sum(requirement => search.short_of(requirement, taken, day))
-
-  if count > 0 { lacking_so_far(search, earned, taken, day, count - 1) }
 }
 
 proof fn takes_one_more(
@@ -164,19 +153,6 @@ spec fn Search.fits_by(self, from: Int, until: Int) -> Bool {
   }
 }
 
-proof fn stays_tried(
-  search: Search,
-  before: Choice,
-  best: Choice,
-  taken: [Size],
-  from: Int,
-  day: Int,
-  all: Bool,
-) {
-  require search.has_tried(before, taken, from, day, all), search.is_at_least(best, before)
-  claim search.has_tried(best, taken, from, day, all)
-}
-
 proof fn next_stay_tried(
   search: Search,
   before: Choice,
@@ -230,14 +206,12 @@ proof fn has_tried_one(
   claim search.covers(best, taken + rest, day, all)
 
   if rest.is_empty() {
+    // It's the rotation itself.
     prove taken + rest == taken
   } else if search.offers[rest[0]].span.first <= until {
     // Its next offer was tried.
     spec free = search.offers[rest[0]].span.last + search.leave_days + 1
-    prove search.has_tried(best, taken + [rest[0]], free, day, all)
     prove search.begins_from(rest[1..], free)
-    prove search.covers(best, taken + [rest[0]] + rest[1..], day, all)
-    prove taken + [rest[0]] + rest[1..] == taken + rest
   } else if until == day {
     // None of the rest has begun by that day.
     prove search.begins_from(rest, day + 1)
@@ -246,9 +220,6 @@ proof fn has_tried_one(
     offer => from <= offer.span.first and offer.span.last + search.leave_days <= until
   ) is some(filler) {
     // There's room for another offer first, and that was tried with the same rest.
-    spec free = search.offers[filler].span.last + search.leave_days + 1
-    prove search.has_tried(best, taken + [filler], free, day, all)
-    prove search.begins_from(rest, free)
     prove search.covers(best, taken + [filler] + rest, day, all)
     more_never_hurts(search, taken, filler, rest, day)
   }
@@ -306,12 +277,7 @@ proof fn no_day_is_missed(
   decreases day - search.today
   claim search.covers(best, other, day, false)
 
-  if days.any(tried => tried == day) {
-    prove search.begins_from(other, ledger.dawn)
-    spec nothing: [Size] = []
-    prove search.has_tried(best, nothing, ledger.dawn, day, false)
-    prove nothing + other == other
-  } else {
+  if not days.any(tried => tried == day) {
     no_day_is_missed(search, best, days, other, day - 1)
     no_closer_ashore(search, other, day)
   }
@@ -337,9 +303,6 @@ proof fn no_closer_ashore(search: Search, taken: [Size], day: Int) {
     } by {
       ledger.one_day_ashore(requirement, search.days_of(at), day)
     }
-
-    prove search.sea(requirement, taken, day) <= search.sea(requirement, taken, day - 1)
-    prove search.dock(requirement, taken, day) <= search.dock(requirement, taken, day - 1)
   }
 }
 
@@ -348,12 +311,6 @@ proof fn settles_ties(search: Search, found: Choice, best: Choice, other: [Size]
   require search.is_rotation(other), search.covers(found, other, day, false)
   require search.is_at_least(best, found), search.has_tried(best, [], ledger.dawn, found.day, true)
   claim search.is_no_worse(best, other, day)
-
-  prove search.begins_from(other, ledger.dawn)
-
-  spec nothing: [Size] = []
-  prove nothing + other == other
-  prove search.covers(best, other, found.day, true)
 
   weight_is_order(best.taken, other, search.offers.size)
 }
@@ -397,7 +354,6 @@ proof fn offers_add_up(search: Search, requirement: Requirement, taken: [Size], 
   if taken.last() is some(last) {
     spec earlier = taken[..taken.size - 1]
     offers_add_up(search, requirement, earlier, day)
-    prove taken == earlier + [last]
     prove search.record_with(taken) == search.record_with(earlier) + search.days_of(last)
     prove every at in earlier { search.offers[at].span.last < search.offers[last].span.first }
     prove every aboard in earlier.flat_map(at => search.days_of(at)) {
