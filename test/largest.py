@@ -6,6 +6,7 @@ import json
 import os
 import subprocess
 import time
+import timeit
 import urllib.error
 import urllib.request
 
@@ -195,13 +196,14 @@ def check_rotations(rule, long_serving):
     found = rotation(path, long_serving)
     assert (found["posting_ids"], found["closest_on"]) == (ids[::3], later(6 * 3330 + 1829)), found
 
-    # The ticket asks for under a second here.
+    # Options of a few months take under a second. The best of three tries allows for a busy machine.
     engineer, _ = add_engineer("rotating")
     path = add_certificate([{**rule, "days": days, "window_days": 3660} for days in [360, 720, 1080]])
     for spans, step in [(apart(120), 1), (in_threes(160, 50), 3)]:
         ids = replan(engineer, spans)
         found = rotation(path, engineer)
         assert found["posting_ids"] == ids[::step][:9] and found["lacking_days"] == [0, 0, 0], found
+        assert min(timeit.repeat(lambda: rotation(path, engineer), number=1, repeat=3)) < 1
 
 
 def check():
