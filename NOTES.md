@@ -60,7 +60,7 @@ There are none.
   and two confirmed postings may be any distance apart.
 - Leave may fall in a rejected or voided period, or in an option that isn't taken. Two options may
   share the same days of leave between them.
-- A `leave_days` that's empty or out of range gets 400 whoever asks, even if they'd otherwise get 404.
+- A `leave_days` that's empty or out of range gets 400, even for someone who'd otherwise get 404.
 - A page of everyone's progress ends early after two seconds, so follow `next` until there's none.
 - An engineer can have 2,000 periods, whose pending and attested days total up to 36,600, and 20
   postings that haven't ended, of up to 1,830 days each. A vessel can have 100 power ratings and 1,000
