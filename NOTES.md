@@ -1,12 +1,14 @@
 # Notes
 
 ## Open questions
-There are none.
+- Is it right that a sign-off passes over the chief's own periods? The ticket has it attest to all of
+  the vessel's pending periods up to `up_to_id`, but rule 2 comes first. So they stay pending for another
+  chief, and the rest are attested. They count in `still_pending`, which that chief alone can't bring to 0.
 
 ## Rules that must always hold
 1. No calendar day counts twice toward one requirement. Nor does it in a forecast, whatever periods
    and postings cover it.
-2. Nobody attests to their own service.
+2. Nobody attests to their own service, not even by signing off their vessel.
 3. Dock time never contributes more than its cap, even if it's only assumed.
 4. A forecast allows for old service dropping out of the window: on the date that it gives, every
    requirement is met, and on no earlier one from today on.
@@ -23,6 +25,10 @@ There are none.
 10. If the office confirms my rotation, `as_confirmed` then has the same `ready_on` and `ready_until`.
     Asking for a rotation changes nothing.
 11. A confirmation takes effect for all of its postings or for none, even when several are sent at once.
+12. A sign-off changes no period of another vessel, none with an id above `up_to_id`, and none that's
+    already decided.
+13. A sign-off's reply lists just the periods that it attested, even when another chief signs at the same
+    moment.
 
 ## Other rules
 - A day begins at midnight UTC. Dates are in the years 1950 to 2099.
@@ -32,8 +38,11 @@ There are none.
 - Any chief whom the office has named for a vessel may attest to any of its dates.
 - A chief's decision is final. Rejected and voided periods stay on record, but have no stretches.
 - Relieving a chief, or revoking their token, leaves their attestations standing.
-- For a day, a chief who repeats a decision under the same `Idempotency-Key` gets the first reply
-  again, even if they've since been relieved.
+- For a day, a chief who repeats a decision or a sign-off under the same `Idempotency-Key` gets the
+  first reply again, even if they've since been relieved. So signing off the next 100 takes a new key.
+- A chief's own periods don't use up any of a sign-off's 100.
+- A sign-off is refused for the first of these: the office (403), a bad `up_to_id` (400), an unknown
+  vessel (404), and `not_chief` (403). An `up_to_id` that doesn't fit in 64 bits is a bad one.
 - The office neither submits nor attests, but it issues every token, so it's trusted not to use them.
 - Staff numbers are unique, so that nobody has a second account to attest from. Two are the same if
   they differ only in case, extra spaces, common invisible characters or how an accent is typed.
