@@ -47,7 +47,7 @@ type Decision = State where it is :attested | :rejected
 fn decide(edit tx: Tx, chief: Engineer, period_id: Int, decision: Decision) -> ShownPeriod {
   now = Clock.now()
   actor = access.as_chief(edit tx, chief)
-  period_changes.update(edit tx, period_id, actor, (slot, who) => {
+  period_changes.update(edit tx, [period_id], actor, (slot, who) => {
     edit period = slot.period else fail error.not_found()
     if period.service.engineer_id == who.id {
       fail error.forbidden("Nobody attests to their own service.", code: "own_service")
@@ -66,7 +66,7 @@ fn decide(edit tx: Tx, chief: Engineer, period_id: Int, decision: Decision) -> S
 // This is how a mistaken attestation is undone. The period stays on record, but no longer counts.
 fn void(office: Staff<Text>, edit tx: Tx, period_id: Int) -> ShownPeriod {
   now = Clock.now()
-  period_changes.update(edit tx, period_id, access.as_office(office), (slot, who) => {
+  period_changes.update(edit tx, [period_id], access.as_office(office), (slot, who) => {
     if who.role != :office { fail error.forbidden() }  // The proof doesn't see the route's check.
     edit period = slot.period else fail error.not_found()
     if period.state != :attested {

@@ -85,21 +85,21 @@ fn keep_rules(edit slot: Slot, who: Actor, change: pure fn(edit Slot, Actor) fai
   change(edit slot, who)
 }
 
-// Locks the period, and saves what `change` does to it. It can reach anyone's, so `change` has to
-// fail with 404 on one that `who` may not know of.
+// Locks the periods, and saves what `change` does to each. It can reach anyone's, so `change` has
+// to fail with 404 on one that `who` may not know of. Pass all of a request's periods in one call:
+// unrelated ones can share a lock, so locking them one at a time can deadlock.
 pub fn update(
   edit tx: Tx,
-  period_id: Int,
+  period_ids: [Int],
   who: Actor,
   change: pure fn(edit Slot, Actor) fails error.Error,
 ) {
-  _ = db_group.update(
+  _ = db_group.update_each(
     edit tx,
-    key_of(period_id),
+    period_ids,
     Slot {},
-    Slot.tables,
-    _ => true,
-    slot => { keep_rules(edit slot, who, change) },
+    (slot, groups, id) => groups.add(key_of(id), edit slot, Slot.tables, _ => true),
+    (slot, _) => { keep_rules(edit slot, who, change) },
   )
 }
 
