@@ -121,6 +121,7 @@ on, the service chooses by:
 | `DELETE /periods/:id` | Its engineer | Withdraws a pending period |
 | `GET /periods`, `/periods/:id` | Its engineer, the vessel's chiefs, office | Filter by `engineer_id`, `vessel_id` or `state` |
 | `POST /periods/:id/attest`, `/reject` | A chief of the vessel | Decides someone else's pending period |
+| `POST /vessels/:id/attest` | A chief of the vessel | Signs off its pending periods with ids up to `up_to_id`, apart from the chief's own: 100 at most, lowest first. The reply has those `periods`, and how many of the vessel's are `still_pending` |
 | `POST /periods/:id/void` | Office | Stops an attested period from counting |
 | `POST /postings`, and `PUT`, `DELETE /postings/:id` | Office | A period's fields, `engineer_id` and `is_confirmed` |
 | `POST /postings/confirm` | Office | Confirms all of 1 to 20 `posting_ids`, or none. They must be one engineer's, and can't have sailed or overlap. Leave isn't checked |

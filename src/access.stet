@@ -72,6 +72,15 @@ pub fn as_chief(edit tx: Tx, chief: Engineer) -> Actor {
   Actor { id: chief.id, role: :engineer, chief_of }
 }
 
+// A chief who is acting for this vessel alone, whatever others they have.
+pub fn as_chief_of(edit tx: Tx, chief: Engineer, vessel_id: Int) -> Actor {
+  if not as_chief(edit tx, chief).chief_of.has(vessel_id) {
+    fail error.forbidden("Only a chief of the vessel can do that.", code: "not_chief")
+  }
+
+  Actor { id: chief.id, role: :engineer, chief_of: [vessel_id] }
+}
+
 // ## People
 
 pub type People {}

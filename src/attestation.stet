@@ -1,15 +1,18 @@
 // The office names each vessel's chiefs, and they attest to the periods served on it or reject
 // them. src/period_changes.stet has the rules, which no other route can break either.
 import error
+import json { Json }
 import server/db { Tx }
 import server/http { Staff }
 import server/row
 import server/verbs { Verbs }
-import ./access { Engineer }
+import ./access { Actor, Engineer }
 import ./people
 import ./period_changes { State }
 import ./periods { ShownPeriod }
 import ./vessels
+
+const max_signed_off = 100
 
 pub fn add_routes(edit router: http.Router<Text>) {
   router.change("PUT /vessels/:vessel_id/chiefs/:person_id", appoint_chief)
@@ -17,6 +20,7 @@ pub fn add_routes(edit router: http.Router<Text>) {
   router.change("POST /periods/:period_id/attest", attest)
   router.change("POST /periods/:period_id/reject", reject)
   router.change("POST /periods/:period_id/void", void)
+  router.change("POST /vessels/:vessel_id/attest", sign_off)
 }
 
 fn appoint_chief(office: Staff<Text>, edit tx: Tx, vessel_id: Int, person_id: Int) {
@@ -45,9 +49,14 @@ fn reject(chief: Engineer, edit tx: Tx, period_id: Int) -> ShownPeriod {
 type Decision = State where it is :attested | :rejected
 
 fn decide(edit tx: Tx, chief: Engineer, period_id: Int, decision: Decision) -> ShownPeriod {
-  now = Clock.now()
   actor = access.as_chief(edit tx, chief)
-  period_changes.update(edit tx, [period_id], actor, (slot, who) => {
+  record_decision(edit tx, actor, [period_id], decision)
+  row.required(periods.find(edit tx, access.periods_seen_by(chief), period_id))
+}
+
+fn record_decision(edit tx: Tx, actor: Actor, period_ids: [Int], decision: Decision) {
+  now = Clock.now()
+  period_changes.update(edit tx, period_ids, actor, (slot, who) => {
     edit period = slot.period else fail error.not_found()
     if period.service.engineer_id == who.id {
       fail error.forbidden("Nobody attests to their own service.", code: "own_service")
@@ -59,8 +68,31 @@ fn decide(edit tx: Tx, chief: Engineer, period_id: Int, decision: Decision) -> S
     period.decided_by = who.id
     period.decided_at = now
   })
+}
 
-  row.required(periods.find(edit tx, access.periods_seen_by(chief), period_id))
+type LastReadId = Int where it >= 0
+
+data SignOff is Json { up_to_id: LastReadId }
+data SignedOff is Json { periods: List<ShownPeriod>, still_pending: Int }
+
+// If someone else withdraws or decides one of the chosen periods meanwhile, the transaction
+// conflicts and is run again, and then doesn't choose it.
+fn sign_off(chief: Engineer, edit tx: Tx, vessel_id: Int, sent: SignOff) -> SignedOff {
+  _ = vessels.find(edit tx, vessel_id)
+  actor = access.as_chief_of(edit tx, chief, vessel_id)
+  on_vessel = access.periods_seen_by(chief).where("vessel_id = {vessel_id}")
+  pending = on_vessel.where("state = 'pending'")
+
+  // The chief's own service waits for another chief, and doesn't hold up anyone else's.
+  ids = tx.all<Int>("""
+    select id from {pending} where id <= {sent.up_to_id} and engineer_id <> {chief.id}
+    order by id limit {max_signed_off}
+    """)
+  record_decision(edit tx, actor, ids, :attested)
+  SignedOff {
+    periods: periods.find_all(edit tx, on_vessel, ids),
+    still_pending: row.required(tx.one<Int>("select count(*) from {pending}")),
+  }
 }
 
 // This is how a mistaken attestation is undone. The period stays on record, but no longer counts.

@@ -1369,6 +1369,158 @@ test "only the engineer and the office see her rotation, for leave of up to a ye
   })
 }
 
+// ## Signing off a vessel
+
+fn Engineer.sign_off(self, vessel: Int, up_to_id: Int) -> Reply {
+  @client.post("/vessels/{vessel}/attest", json.object().put("up_to_id", up_to_id).finish())
+}
+
+fn Engineer.submit_days(self, vessel: Int, first: Int, last: Int) -> Int {
+  @submit(vessel, date(first), date(last)).int_at("id")
+}
+
+fn ids_in(reply: Reply, list: Str) -> List<Int> {
+  List.filled_by(reply.int_at("{list}.size"), at => reply.int_at("{list}.{at}.id"))
+}
+
+// The periods that a sign-off attested, and how many are still pending.
+fn signed(reply: Reply) -> (List<Int>, Int) {
+  expect reply.status() == 200
+  (ids_in(reply, "periods"), reply.int_at("still_pending"))
+}
+
+fn pending_ids() -> List<Int> { ids_in(office().get("/periods?state=pending"), "items") }
+fn shown_period(id: Int) -> Reply { office().get("/periods/{id}") }
+
+// Two vessels with four pending periods, of which P2 is Bo's and P3 is on the Gull.
+data CrewChange {
+  tern: Int,
+  gull: Int,
+  ann: Engineer,
+  bo: Engineer,
+  cy: Engineer,
+  di: Engineer,
+  ed: Engineer,
+  p1: Int,
+  p2: Int,
+  p3: Int,
+  p4: Int,
+}
+
+fn with_crew_change(scene: fn(CrewChange)) {
+  with_server(() => {
+    (tern, gull) = (add_vessel("Tern", 4500), add_vessel("Gull", 4500))
+    (ann, bo) = (add_engineer("ann"), add_engineer("bo"))
+    (cy, di, ed) = (add_chief("cy", [tern, gull]), add_chief("di", [tern]), add_chief("ed", [gull]))
+    (p1, p2) = (ann.submit_days(tern, -100, -71), bo.submit_days(tern, -90, -61))
+    (p3, p4) = (ann.submit_days(gull, -70, -61), ann.submit_days(tern, -60, -41))
+    scene(CrewChange { tern, gull, ann, bo, cy, di, ed, p1, p2, p3, p4 })
+  })
+}
+
+test "a chief signs off one vessel's pending periods, and their days then count" {
+  with_crew_change(change => {
+    CrewChange { tern, ann, cy, p1, p2, p3, p4, .. } = change
+    reply = cy.sign_off(tern, p4)
+    expect signed(reply) == ([p1, p2, p4], 0) and pending_ids() == [p3]
+    for at, name in ["ann", "bo", "ann"] {
+      shown = cy.client.get("/periods/{reply.int_at("periods.{at}.id")}")
+      expect reply.json_at("periods.{at}") == shown.body
+      expect shown.text_at("state") == "attested" and shown.int_at("decided_by") == cy.id
+      expect shown.text_at("decided_at").starts_with(date(0))
+      expect shown.text_at("engineer_name") == name
+      expect shown.text_at("engineer_staff_number") == "no. {name}"
+    }
+
+    progress = ann.client.get("/certificates/{add_certificate([a_year])}/progress/{ann.id}")
+    expect progress.json_at("requirements.0.sea_days") == "50.00"
+    expect progress.json_at("requirements.0.lacking_days") == "310.00"
+    expect cy.sign_off(tern, p4).body == `{"periods":[],"still_pending":0}`
+  })
+}
+
+test "a sign-off stops at up_to_id, which needn't be one of the vessel's periods" {
+  with_crew_change(change => {
+    CrewChange { tern, gull, cy, p1, p2, p3, p4, .. } = change
+    expect signed(cy.sign_off(tern, 0)) == ([], 3)
+    expect signed(cy.sign_off(tern, p3)) == ([p1, p2], 1)
+    expect signed(cy.sign_off(tern, p4 + 1000)) == ([p4], 0)
+    expect signed(cy.sign_off(gull, Int.max_value())) == ([p3], 0)
+  })
+}
+
+test "a sign-off leaves alone what's been decided or withdrawn" {
+  with_crew_change(change => {
+    CrewChange { tern, bo, cy, di, p1, p2, p4, .. } = change
+    (p5, p6) = (bo.submit_days(tern, -30, -21), bo.submit_days(tern, -20, -11))
+    di.settle(p1, :rejected)
+    di.settle(p2, :attested)
+    di.settle(p5, :voided)
+    expect bo.client.delete("/periods/{p6}").status() == 204
+
+    before = [p1, p2, p5].map(id => shown_period(id).body)
+    wait(1m)
+    expect signed(cy.sign_off(tern, p6)) == ([p4], 0)
+    expect [p1, p2, p5].map(id => shown_period(id).body) == before
+    for id in [p1, p2, p5] { expect shown_period(id).int_at("decided_by") == di.id }
+  })
+}
+
+test "a sign-off attests to 100 at most, lowest ids first" {
+  with_crew_change(change => {
+    CrewChange { tern, bo, cy, p1, p2, p4, .. } = change
+    more = List.filled_by(102, at => bo.submit_days(tern, -101 - at, -101 - at))
+    expect signed(cy.sign_off(tern, more[101])) == ([p1, p2, p4] + more[..97], 5)
+    expect signed(cy.sign_off(tern, more[101])) == (copy more[97..], 0)
+  })
+}
+
+test "a sign-off passes over the chief's own periods, however many, and another chief's takes them" {
+  with_crew_change(change => {
+    CrewChange { tern, bo, cy, di, p1, p2, p4, .. } = change
+    own = List.filled_by(100, at => cy.submit_days(tern, -at, -at))
+    last = bo.submit_days(tern, -9, 0)
+    expect signed(cy.sign_off(tern, last)) == ([p1, p2, p4, last], 100)
+    expect signed(cy.sign_off(tern, last)) == ([], 100)
+    expect signed(di.sign_off(tern, last)) == (own, 0)
+  })
+}
+
+test "a sign-off that's repeated under its key gets the same reply, even once he's relieved" {
+  with_crew_change(change => {
+    CrewChange { tern, cy, p1, p2, p4, .. } = change
+    retrying = Engineer { id: cy.id, client: cy.client.with_header("idempotency-key", "k") }
+    first = retrying.sign_off(tern, p4)
+    expect signed(first) == ([p1, p2, p4], 0)
+    expect retrying.sign_off(tern, p4).body == first.body
+    expect office().delete("/vessels/{tern}/chiefs/{cy.id}").status() == 204
+    expect retrying.sign_off(tern, p4).body == first.body
+  })
+}
+
+test "only a chief of the vessel signs it off, and a refusal changes nothing" {
+  with_crew_change(change => {
+    CrewChange { tern, ann, cy, di, ed, p1, p2, p3, p4, .. } = change
+    path = "/vessels/{tern}/attest"
+    for body in ["\{\"up_to_id\":{p4}}", "\{}"] { expect office().post(path, body).status() == 403 }
+    expect office().delete("/vessels/{tern}/chiefs/{di.id}").status() == 204
+    for other in [ed, di, ann] {
+      for up_to_id in [0, p4] {
+        expect refusal(other.sign_off(tern, up_to_id)) == "403 not_chief"
+      }
+    }
+
+    expect cy.sign_off(99, p4).status() == 404
+    expect cy.client.post(path, `{}`).status() == 400
+    for bad in ["-1", `"x"`, `"4"`, "1.5", "null", "9223372036854775808"] {
+      expect cy.client.post(path, "\{\"up_to_id\":{bad}}").status() == 400
+    }
+
+    expect cy.sign_off(99, -1).status() == 400 and ed.sign_off(tern, -1).status() == 400
+    expect pending_ids() == [p1, p2, p3, p4]
+  })
+}
+
 // ## Drawn careers
 
 fn stay_json(stay: by_hand.Stay, vessels: [Int]) -> json.Writer {
@@ -1501,13 +1653,15 @@ fn set_up_crew(name: Str) -> Customer {
   vessel = add_vessel("Tern")
   (ann, chief) = (add_engineer(name), add_chief("{name} chief", [vessel]))
   crew = Crew { ann, chief, vessel, certificate: add_certificate([in_all, recently]) }
-  _ = stop(vessel, "2027-01-10", "2027-01-20")
+  stoppage = stop(vessel, "2027-01-10", "2027-01-19").int_at("id")
+  _ = office().put("/stoppages/{stoppage}", stoppage_json("2027-01-10", "2027-01-20"))
   _ = crew.serve("2027-01-01", "2027-01-31")
   _ = chief.client.post(
     "/periods/{ann.submit(vessel, "2027-02-01", "2027-02-02").int_at("id")}/reject",
     "",
   )
   _ = ann.client.delete("/periods/{ann.submit(vessel, "2027-02-03", "2027-02-04").int_at("id")}")
+  _ = chief.sign_off(vessel, ann.submit(vessel, "2026-12-01", "2026-12-31").int_at("id"))
   _ = ann.submit(vessel, "2027-02-05", "2027-02-28")
   as_chief = aboard(vessel, "2027-05-01", "2027-08-31", "chief").put("engineer_id", ann.id)
   _ = office().post("/postings", as_chief.finish())
@@ -1524,7 +1678,7 @@ fn set_up_crew(name: Str) -> Customer {
     staff: [office()],
     staff_only: [
       "/people/*",
-      "POST PUT DELETE /vessels/*",
+      "POST PUT DELETE /vessels/* except /vessels/:vessel_id/attest",
       "/stoppages/*",
       "POST PUT DELETE /certificates/*",
       "POST PUT DELETE /postings/*",

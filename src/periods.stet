@@ -69,6 +69,12 @@ pub fn find(edit tx: Tx, among: sql.Rows<Periods>, period_id: Int) -> ShownPerio
   with_names(edit tx, among, [period])[0]
 }
 
+// They're in order of id.
+pub fn find_all(edit tx: Tx, among: sql.Rows<Periods>, period_ids: [Int]) -> List<ShownPeriod> {
+  found = tx.all<Period>("select * from {among} where id = any({period_ids}) order by id")
+  with_names(edit tx, among, found)
+}
+
 data NewPeriod is Json {
   vessel_id: Int,
   rank: Rank,
