@@ -29,6 +29,8 @@
     already decided.
 13. A sign-off's reply lists just the periods that it attested, even when another chief signs at the same
     moment.
+14. A vessel's periods appear in order of id, so signing off up to the last that I've read never attests
+    to one that was saved after I read it.
 
 ## Other rules
 - A day begins at midnight UTC. Dates are in the years 1950 to 2099.

@@ -1521,6 +1521,79 @@ test "only a chief of the vessel signs it off, and a refusal changes nothing" {
   })
 }
 
+test "when two chiefs sign off at once and a period is withdrawn, each reply has just its own" {
+  set_time_limit(5m)
+  with_crew_change(change => {
+    CrewChange { tern, bo, cy, di, p1, p2, p3, p4, .. } = change
+    chiefs = [cy, di]
+    replies = simulate(only: [], () => tasks.map_index(3, i => {
+      if i < 2 { chiefs[i].sign_off(tern, p4) } else { bo.client.delete("/periods/{p2}") }
+    }))
+
+    var listed = List<Int>()
+    for at, chief in chiefs {
+      (ids, still_pending) = signed(replies[at])
+      expect still_pending == 0
+      for id in ids { expect shown_period(id).int_at("decided_by") == chief.id }
+      listed.append(ids)
+    }
+
+    if replies[2].status() == 204 {
+      expect listed.sorted() == [p1, p4] and shown_period(p2).status() == 404
+    } else {
+      expect listed.sorted() == [p1, p2, p4] and refusal(replies[2]) == "409 decided"
+    }
+
+    expect pending_ids() == [p3]
+  })
+}
+
+// Holds the locks that this statement takes for a second, and then commits.
+fn hold_locks(statement: sql.Statement) {
+  with db.Pool = db.new_pool(), db.Db = test_db.of_scene() {
+    db.transaction_no_retry(tx => {
+      _ = tx.execute_and_count(statement)
+      wait(1s)
+    })
+  }
+}
+
+test "a period that's withdrawn or decided during a sign-off is left out, and the rest are attested" {
+  fate = each("withdrawn", "attested", "rejected")
+  with_crew_change(change => {
+    CrewChange { tern, cy, di, p1, p2, p4, .. } = change
+    tasks.map_index(2, i => if i == 1 {
+      wait(100ms)
+      expect signed(cy.sign_off(tern, p4)) == ([p1, p4], 0)
+    } else if fate == "withdrawn" {
+      hold_locks("delete from period where id = {p2}")
+    } else {
+      hold_locks("update period set state = {fate}, decided_by = {di.id} where id = {p2}")
+    })
+  })
+}
+
+test "a period that's still being saved when a chief reads the list isn't signed unseen" {
+  with_crew_change(change => {
+    CrewChange { tern, ann, bo, cy, .. } = change
+
+    // Ann's period has its id, but can't be saved yet. Bo submits his, and then Cy reads the list.
+    seen = tasks.map_index(4, i => {
+      wait(100ms * i)
+      match i {
+        0 => hold_locks("select id from person where id = {ann.id} for update")
+        1 => _ = ann.submit_days(tern, -9, 0)
+        2 => _ = bo.submit_days(tern, -9, 0)
+        else => return ids_in(cy.client.get("/periods?vessel_id={tern}&state=pending"), "items")
+      }
+
+      []
+    })[3]
+
+    expect signed(cy.sign_off(tern, seen[seen.size - 1])) == (copy seen, 5 - seen.size)
+  })
+}
+
 // ## Drawn careers
 
 fn stay_json(stay: by_hand.Stay, vessels: [Int]) -> json.Writer {

@@ -103,7 +103,15 @@ pub fn update(
   )
 }
 
-pub fn new_id(edit tx: Tx) -> Int { db_group.next_id(edit tx, "period (id)") }
+// Submissions for one vessel take turns from here to their commit, so its periods appear in order
+// of id. Otherwise one could turn up behind the last that a chief has read, and be signed off
+// unseen.
+pub fn new_id(edit tx: Tx, vessel_id: Int) -> Int {
+  _ = tx.one<Int>("""
+    select 1 from pg_advisory_xact_lock(hashtextextended(current_schema() || '.period', {vessel_id}))
+    """)
+  db_group.next_id(edit tx, "period (id)")
+}
 
 // A period has no one owner, so its key is the program's one use of `db.unchecked`.
 fn key_of(period_id: Int) -> db_group.Key { db_group.key(["{period_id}"]) }

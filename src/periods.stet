@@ -90,7 +90,7 @@ fn submit(engineer: Engineer, edit tx: Tx, new: NewPeriod) -> Created<ShownPerio
 
   _ = vessels.find(edit tx, new.vessel_id)
   check_quota(edit tx, engineer, Span(new.first_day, new.last_day))
-  period_id = period_changes.new_id(edit tx)
+  period_id = period_changes.new_id(edit tx, new.vessel_id)
   period_changes.update(edit tx, [period_id], access.as_engineer(engineer), (slot, who) => {
     if slot.period is not none { panic("the id is new") }
     NewPeriod { vessel_id, rank, first_day, last_day } = new
