@@ -131,6 +131,9 @@ on, the service chooses by:
 | `GET /certificates/:id/progress/:engineer_id/rotation` | That engineer, office | The best rotation, with `leave_days` from 0 (if left out) to 365 |
 | `GET /certificates/:id/progress` | Office | Everyone's progress. An engineer gets only their own |
 
+To sign off a vessel, a chief reads `GET /periods?vessel_id=1&state=pending`, and sends the last id that
+they read as `up_to_id`. Whatever is submitted there later has a higher id.
+
 Every reply that shows a period has its `engineer_name` and `engineer_staff_number`.
 
 A list takes `limit` and `after`, which is the last page's `next`. A write can be retried safely
@@ -201,6 +204,10 @@ reading. It doesn't cover migrations or other programs, or one person who has tw
 - That each route passes on the right engineer, certificate and date, and the replies' JSON.
 - A stretch's `reason`, which of two equal records gets a date, and the order of the stretches.
 - That a valid submission or decision is accepted, and saved as it was sent.
+- That a sign-off takes just that vessel's periods up to `up_to_id`, 100 at most, and that its reply lists
+  just those, even when others sign, decide or withdraw at once. That it never attests to the chief's own
+  period, or changes a decided one, is proved above.
+- That a vessel's periods appear in order of id, so that none is signed off unseen.
 - That each period is shown with its own engineer's name and staff number.
 - That a token stops working once it's replaced or revoked.
 - Who may see what, and who may change anything but a period. One test runs with and without an
@@ -209,4 +216,5 @@ reading. It doesn't cover migrations or other programs, or one person who has tw
 Drawn careers also go through the routes, and their progress, stretches and rotations are compared with
 a count by hand (src/by_hand.tests). That test also checks that asking for a rotation changes nothing,
 which the compiler sees to for every route that only reads. test/largest.py runs the built server with
-its quotas full, and with the options that give a rotation's search the most work.
+its quotas full, with the options that give a rotation's search the most work, and with full sign-offs
+racing each other.

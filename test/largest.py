@@ -206,6 +206,46 @@ def check_rotations(rule, long_serving):
         assert min(timeit.repeat(lambda: rotation(path, engineer), number=1, repeat=3)) < 1
 
 
+def sign_off_all(chief, vessel):
+    """Sends it again until nothing's left, and returns the ids that were attested."""
+    signed = []
+    while True:
+        reply = ok("POST", f"/vessels/{vessel}/attest", {"up_to_id": 2**63 - 1}, chief[1])
+        assert len(reply["periods"]) == 100 or reply["still_pending"] == 0, reply
+        for period in reply["periods"]:
+            assert (period["vessel_id"], period["decided_by"]) == (vessel, chief[0]), period
+            signed.append(period["id"])
+        if reply["still_pending"] == 0:
+            return signed
+
+
+def check_signing_off():
+    """Two chiefs sign off four vessels at once, with 500 periods on each, while she withdraws some."""
+    engineer, token = add_engineer("signed off")
+    chiefs = [add_engineer("first to sign"), add_engineer("second to sign")]
+    vessels = [1, 2, 3, 4]
+    sql(f"""
+        insert into chief select id, unnest(array{[id for id, _ in chiefs]}) from vessel where id <= 4;
+        update period set state = 'rejected', decided_by = {chiefs[0][0]}, decided_at = now()
+          where state = 'pending';
+        insert into period (engineer_id, vessel_id, rank, first_day, last_day)
+          select {engineer}, 1 + n % 4, 'third', date '2020-01-01' + n, date '2020-01-01' + n
+          from generate_series(0, 1999) n""")
+    first = ok("GET", "/periods?limit=1", token=token)["items"][0]["id"]
+    ids = range(first, first + 2000)
+
+    def withdraw(id):
+        status, reply = call("DELETE", f"/periods/{id}", token=token)
+        assert status == 204 or (status, reply["code"]) == (409, "decided"), (status, reply)
+        return [id] if status == 204 else []
+
+    with concurrent.futures.ThreadPoolExecutor(12) as callers:
+        calls = [callers.submit(sign_off_all, chief, vessel) for chief in chiefs for vessel in vessels]
+        calls += [callers.submit(withdraw, id) for id in ids[::9]]
+
+    assert sorted(id for each in calls for id in each.result()) == list(ids)
+
+
 def check():
     chief, _ = add_engineer("chief")
     engineers = [add_engineer("long serving"), add_engineer("much traveled")]
@@ -245,6 +285,7 @@ def check():
     check_rotations(rule, engineers[0][0])
     for at in range(40):
         check_confirming(f"confirmed {at}")
+    check_signing_off()
 
 
 server = subprocess.Popen([os.environ["PROGRAM"]], env={**os.environ, "ADMIN_TOKEN": TOKEN})
