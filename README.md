@@ -141,7 +141,9 @@ under the same `Idempotency-Key` header, except that asking for a token always g
 
 ## What's proved, and what's only tested
 ### Proved of the counting
-These hold for any requirements, and for any periods, postings and vessel histories that are loaded.
+These hold for any requirements, periods, postings and vessel histories, once they're loaded. Loading
+the right rows, and writing the answer as JSON, are only tested. The proofs don't say that a request
+finishes without a panic or within its limits.
 - A day earns exactly what the table above says. Of two records of a date, time at sea that earns
   anything counts before time in dock, and then the higher rate.
 - Every day of every attested period goes into the count, and no other. Each has its own vessel's latest
@@ -150,31 +152,29 @@ These hold for any requirements, and for any periods, postings and vessel histor
   window, so no date counts twice. Dock time never contributes more than its cap.
 - `is_ready` and those days come from attested service alone.
 - A forecast takes each date so far by the four steps above, and `assumed_days` counts those that it
-  took under 2 or 4. It tries them with the confirmed postings' days to come, and then with each
-  option's too. It counts them as it does attested days, so each date once, and within the dock cap.
-- An option is left out just when it began before today, and is then listed as missed, or else
-  overlaps a confirmed posting, and is then listed as clashing.
+  took under 2 or 4. It adds the confirmed postings' days to come, and then tries each option by
+  itself. Here too each date counts once, and dock time stays within its cap.
+- An option that began before today is listed as missed. Any other that overlaps a confirmed posting
+  is listed as clashing. All the rest are tried.
 - Each `ready_on` is the first day from today on which every requirement is met, each in that day's
   own window. They stay met through `ready_until` and no longer. If there's no date, no day would do.
-- Adding a pending or attested period for a confirmed posting's days so far, as they were posted,
-  changes no day on which any choice makes someone ready, if no period covered those days. This takes
-  from the database that confirmed postings don't overlap.
-- Each option's dates go with its own id. No option that's tried is sooner than `soonest`, none is
-  named unless it's sooner than taking none, and the first wins a tie.
+- If no period covers a confirmed posting's days so far, then submitting them as posted, and having
+  them attested, moves none of a forecast's dates. This relies on the database's check that confirmed
+  postings don't overlap, and isn't proved of a rotation's dates.
+- Each option's dates go with its own id. No option that's tried is sooner than `soonest`. An option is
+  only recommended if it's sooner than taking none, and the one planned first wins a tie.
 - Each day of each pending or attested period is in one stretch, with its rank, power and status, and
   no other day is. At most one stretch counts for a date, and only an attested period's. They add up
   to the days shown as progress, and the dock cap goes to the oldest days.
-- The rotation that's shown has only options that the forecast tries, in order of date. None shares a
-  day with another or with its leave, and none is too close. Those listed as too close are just the
-  ones that are. Its `lacking_days` and its dates are those of her record with just its options taken.
-- No other rotation, on any day from today on, comes before it in the order above. So none makes her
-  ready sooner. It has dates just when it lacks nothing, and `ready_on` is then `closest_on`. These
-  take it that no attested period ends after today, which the routes refuse and only tests check.
-- If just its options become confirmed, she's ready on the same days `as_confirmed` as with the
-  rotation, so that has its `ready_on` and `ready_until`.
-
-These proofs begin with the rows that `career.load` and `load_ended` hand on, and end with the record
-that's sent as JSON. They don't say that a request finishes without a panic or within its limits.
+- A rotation has only options that the forecast tries, in order of date. They don't overlap, and each
+  has its leave. `too_close_posting_ids` lists exactly the options whose leave would fall in a pending
+  or attested period, or in a confirmed posting.
+- A rotation's `lacking_days` and dates are what she'd have if she took its options and no others.
+- The rotation that's shown is the best by the four steps under "The rotation", so no other makes her
+  ready sooner. If it leaves her lacking nothing, `ready_on` is `closest_on`, and otherwise it's null.
+  Both of these assume that no attested period ends after today. Refusing such a period is only tested.
+- If the rotation's options are confirmed, and nothing else changes, the forecast's `as_confirmed` has
+  the rotation's `ready_on` and `ready_until`.
 
 ### Proved of every route that writes a period
 - Nobody attests to their own service. Only a chief of the vessel decides a period, in their own name.
@@ -182,17 +182,21 @@ that's sent as JSON. They don't say that a request finishes without a panic or w
   and dates never change.
 - A decision is final, except that the office can void an attestation.
 
-This trusts sign-in to say who is calling, and one query to say on which vessels they're a chief.
-It trusts `period_changes.update` to put each change through the rules and add none of its own, and
-the library (server/db_group, which is experimental) to lock, load and save the row. The compiler
-keeps other statements from writing the table, as long as src/access.stet only gives it out for
-reading. It doesn't cover migrations or other programs, or one person who has two accounts.
+These are proved of accounts, so someone with two can attest from one to the other's service. They
+don't cover migrations or other programs. And they rely on code that isn't proved:
+- src/access.stet says who is calling, whether they're in the office, and of which vessels they're a
+  chief. That includes a sign-off's check for `not_chief`.
+- `period_changes.update` puts each change through the rules, and the library (server/db_group, which
+  is experimental) locks, loads and saves the row. The compiler keeps other statements from writing
+  the table, as long as src/access.stet only gives it out for reading.
 
 ### Checked by the database, on every write from any program
-- Nobody is recorded as deciding their own period, and whoever is recorded is a chief of the vessel.
+- Nobody is recorded as deciding their own period. Whoever is recorded was a chief of the vessel when
+  they decided it.
 - A period begins as pending, is never edited, and is kept once it's decided.
 - A vessel's stoppages don't overlap, and nor do a person's confirmed postings.
-- A new account can't repeat a staff number. NOTES.md says which spellings are the same.
+- A new account can't repeat a staff number, unless another program marks it `is_second_account`.
+  NOTES.md says which spellings are the same, but some invisible characters get past this (REVIEWS.md).
 - The admin has no token but ADMIN_TOKEN.
 
 ### Only tested
