@@ -54,3 +54,53 @@ All of it was on the built server, with Postgres 15.
 - Odd numbers, dates, names and query strings, and repeating a sign-off whose reply was 100 KB.
 - Six hard layouts of 20 postings, with 36,600 days served, 1,000 stoppages and 10 requirements. The
   slowest rotation took 1.1 s.
+
+## 2027-01-07, of 3bcbe7d
+A second look at the same code, where the review above didn't go. I found no new bug. Its two are still
+open, and I didn't try them again.
+
+### For the owner to decide
+I saw each of these happen. The first four can give credit or an attestation that nobody meant to.
+- A requirement with `part_power_percent` 50, and `part_power_kw` left out, gives half credit on any engine.
+  60 days on a vessel of 0 kW made someone ready for 30 days at 3,000 kW.
+- A docking that overruns its expected end counts as sea time until the office corrects it. With just the
+  first 30 of her 90 days in dock recorded, someone was ready for 90 days, under a dock cap of 30.
+- Staff numbers that look the same can be two accounts. Beside `E-3`, one with a non-breaking hyphen
+  (U+2011), an en dash or a Cyrillic `Е` got 201, and the first of those attested to `E-3`'s service. And
+  `οδος1` got 201 beside `ΟΔΟΣ1`. `GET /people` doesn't show which old accounts are `is_second_account`.
+- Rule 14 only holds if the chief reads one vessel's list, as README.md says to. Cy, a chief of Tern and Gull,
+  read `GET /periods?state=pending` while Ann's period 2, on Tern, was still being saved (I held it up with a
+  lock). He saw only period 3, on Gull. Signing off Tern up to 3 attested to hers unseen.
+- `PUT /postings/:id` without `is_confirmed` unconfirms a posting. Extending one for someone who was aboard
+  made it missed, and took away her date. `POST /postings/confirm` then refused it as `sailed`.
+- The office can't clear a pending period, and the forecast assumes it however old it is. One from ten years
+  ago, on a vessel with no chief, gave `ready_on` today and an empty rotation to someone with no attested day.
+  The rotation's reply has no `assumed_days` to warn of that.
+- Someone who submits day by day is shut out for good after 2,000 periods, or five and a half years aboard.
+  Decided periods can't be removed, and voiding one makes no room.
+- A misspelled name in a query is ignored, though one in a body gets 400. `rotation?leave_day=30` planned two
+  postings back to back. The reply does say that `leave_days` is 0.
+- `GET /certificates/:id/progress` can get 500, "needs more CPU time", if three or more are running at once over
+  careers of 2,000 periods. On one core, with each period on its own vessel of 100 ratings, that hit 15 of 19
+  rounds of three calls. On four cores it was 3 calls in over 3,000, and with 200 periods each it was none.
+  I take it to be the library's limit on heavy callers, so I don't count it as a bug.
+- `/healthz` answers 200 while the database is unreachable, and `GET /me` gets 503.
+
+### What I tried
+All of it was on the built server, with Postgres 15. I didn't try a request that spans midnight.
+- 500 drawn careers, some in 1950, across 1970 and across a leap day, with ratings, stoppages and certificates
+  corrected along the way. Each day's `reason`, share and period, and the order of the stretches, agreed with
+  a separate count in Python. So did which stoppages were refused as overlapping.
+- Cutting the database's connections 1,464 times while eight engineers submitted and withdrew, and two chiefs
+  signed off, with retries under the same key. Nothing was lost or doubled, and each reply had just its own.
+- A distant database. With 30 submissions for one vessel at once, the last took 1 s at 2 ms a round trip, and 7 s
+  at 20 ms. At 80 ms, 24 of 60 got 503.
+- Up to 60 callers at once on writes that don't clash, on one certificate, rating or key, and on the quota of
+  postings. Eight on the quota of days. A sign-off racing a relief, a rejection and a void, and a confirmation
+  racing an edit or a removal. Each answer was one that some order of the calls would give.
+- Upgrading a database from the first build (630b55d), with that still running and three new copies starting at
+  once. Then a dump and restore, and a new ADMIN_TOKEN. And a server whose time zone was already in tomorrow.
+- A fleet of 20,000 engineers, 500 vessels and a million periods. Once the tables were analyzed, no call took
+  half a second, and paging through everyone's progress gave each once, in 56 s. A reply of 35,679 stretches
+  took 0.2 s.
+- README.md's example, which gives the figures that it says.
