@@ -71,6 +71,33 @@ test "a staff number that's typed again in another way gives no second account t
   })
 }
 
+test "a staff number that's pasted with invisible marks or another dash gives no second account" {
+  with_server(() => {
+    for number in ["E-3", "E-17é"] { expect add_numbered(number).status() == 201 }
+    for again in [
+      "\u{202a}E-3\u{202c}",
+      "\u{202d}E-3\u{202c}",
+      "\u{2066}E-3\u{2069}",
+      "E-3\u{fe0f}",
+      "E-3\u{3164}",
+      "E\u{2011}3",
+      "e\u{2013}3",
+      "E\u{2212}3",
+      "E-17e\u{200b}\u{301}",
+    ] {
+      expect refusal(add_numbered(again)) == "409 staff_number_taken"
+    }
+
+    // U+0415 is a Cyrillic letter that looks like E.
+    for other in ["E3", "E-03", "E-17e", "\u{415}-3", "E\u{2013}4"] {
+      added = add_numbered(other)
+      expect added.status() == 201 and added.text_at("staff_number") == other
+    }
+
+    expect refusal(add_numbered("E-4")) == "409 staff_number_taken"
+  })
+}
+
 // No two of these are the same, however they're typed.
 const staff_numbers: List<Text> = ["E-17", "E-1 7", "E-170", "É-17", "Ø-17", "Ж-17", "1-23", "12-3"]
 
@@ -133,6 +160,28 @@ test "second accounts from before staff numbers had keys are kept and marked" {
     expect office().get("/people").int_at("items.size") == 4
     expect test_db.rows("select staff_number from person where is_second_account") == [["e-17 "]]
     for again in ["e-17", "e-17 ", "e-3"] { expect add_numbered(again).status() == 409 }
+  })
+}
+
+test "accounts that already repeat a number with other dashes or invisible marks still work" {
+  people: Sql = """
+    insert into person (staff_number, name, role) values ('E-3', 'Cy', 'engineer'),
+      (U&'E\\20113', 'Cy', 'engineer'), (U&'\\202aE-3\\202c', 'Cy', 'engineer'),
+      ('E-17', '   ', 'engineer');
+    update person set token_hash = sha256(('the token of person ' || id)::bytea) where id > 1
+    """
+  test_db.run(main, database.Migrations.steps[..14], inserts: [people], () => {
+    listed = office().get("/people")
+    for at, number in ["E-3", "E\u{2011}3", "\u{202a}E-3\u{202c}", "E-17"] {
+      expect listed.text_at("items.{at + 1}.staff_number") == number
+      me = with_token("holder", "the token of person {at + 2}").get("/me")
+      expect me.body == listed.json_at("items.{at + 1}")
+    }
+
+    expect listed.text_at("items.4.name") == "   "
+    expect refusal(add_numbered("E\u{2013}3")) == "409 staff_number_taken"
+    expect test_db.rows("select id from person where is_second_account order by id")
+      == [["3"], ["4"]]
   })
 }
 
