@@ -114,10 +114,34 @@ const unseen: List<Text> = [
   "\u{feff}",
 ]
 
+// These come from Unicode's tables, and not from the lists in the database's `staff_key`.
+fn chars_with(property: Str) -> List<Char> {
+  ranges = unicode.property_ranges(property) else panic("Unicode has that property")
+  var chars = List<Char>()
+  for at in 0..ranges.size by 2 {
+    for code in ranges[at]..=ranges[at + 1] { chars.push(char_at(code)) }
+  }
+
+  chars
+}
+
+fn char_at(code: Int) -> Char { Char.of(u32(code)) else panic("it isn't a surrogate") }
+
+const ignorables: List<Char> = chars_with("Default_Ignorable_Code_Point")
+const dashes: List<Char> = chars_with("Dash_Punctuation") + ['\u{2212}']
+
 fn retype(edit rng: random.Rng, number: Str) -> Text {
   cased = if rng.below(2) == 0 { unicode.lower(number) } else { copy number }
   accented = if rng.below(2) == 0 { unicode.nfd(cased) } else { cased }
-  "{unseen[rng.below(unseen.size)]}{accented}{unseen[rng.below(unseen.size)]}"
+  padded = "{unseen[rng.below(unseen.size)]}{accented}{unseen[rng.below(unseen.size)]}"
+  var typed = ""
+  for char in padded.chars {
+    if rng.below(4) == 0 { typed.push_char(ignorables[rng.below(ignorables.size)]) }
+    is_swapped = char == '-' and rng.below(2) == 0
+    typed.push_char(if is_swapped { dashes[rng.below(dashes.size)] } else { char })
+  }
+
+  typed
 }
 
 test "each staff number gets one account, however it's typed" {
@@ -134,6 +158,55 @@ test "each staff number gets one account, however it's typed" {
         expect not database_accepts(
           "insert into person (staff_number, name, role) values ({typed}, 'Ann', 'engineer')"
         )
+      }
+    }
+  })
+}
+
+// Returns those of these numbers that the database would give an account, and gives them none.
+fn still_free(numbers: [Text]) -> List<Text> {
+  with db.Pool = db.new_pool(), db.Db = test_db.of_scene() {
+    db.transaction(tx => {
+      added = tx.execute_all<Text>("""
+        insert into person (staff_number, name, role)
+        select unnest({numbers}::text[]), 'Ann', 'engineer'
+        on conflict do nothing returning staff_number
+        """)
+      tx.rollback()
+      added
+    })
+  }
+}
+
+test "no invisible character or dash in Unicode makes a staff number another one, wherever it is" {
+  with_server(() => {
+    expect add_numbered("é-1 7").status() == 201
+    for (front, back) in [
+      ("", " é-1 7"),
+      ("e", "\u{301}-1 7"),
+      ("é", "-1 7"),
+      ("é-1 ", " 7"),
+      ("é-1 7 ", ""),
+    ] {
+      expect still_free(ignorables.map(char => "{front}{char}{back}")) == []
+    }
+
+    // The last two are the minus sign in superscript and in subscript.
+    expect still_free((dashes + ['\u{207b}', '\u{208b}']).map(dash => "é{dash}1 7")) == []
+
+    // Only the small letter has a form with its accent built in.
+    expect add_numbered("J\u{30c}-1").status() == 201
+    expect still_free(["j\u{200b}\u{30c}-1"]) == []
+  })
+}
+
+test "the characters next to those in Unicode still tell staff numbers apart" {
+  with_server(() => {
+    for number in ["E-17", "E17"] { expect add_numbered(number).status() == 201 }
+    special = Set.of((ignorables + dashes).map(char => Int(char)))
+    for code in special {
+      for next in [code - 1, code + 1] {
+        if not special.has(next) { expect still_free(["E{char_at(next)}17"]).size == 1 }
       }
     }
   })
