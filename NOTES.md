@@ -31,6 +31,7 @@
     moment.
 14. A vessel's periods appear in order of id, so signing off up to the last that I've read never attests
     to one that was saved after I read it.
+15. Nobody gets a second account by writing my staff number with other dashes or invisible characters.
 
 ## Other rules
 - A day begins at midnight UTC. Dates are in the years 1950 to 2099.
@@ -47,9 +48,10 @@
   vessel (404), and `not_chief` (403). An `up_to_id` that doesn't fit in 64 bits is a bad one.
 - The office neither submits nor attests, but it issues every token, so it's trusted not to use them.
 - Staff numbers are unique, so that nobody has a second account to attest from. Two are the same if
-  they differ only in case, extra spaces, common invisible characters or how an accent is typed.
-  Beyond A to Z, case follows the database's locale. `E17`, `E-17` and `E-017` are three numbers.
-- An account that repeated a staff number before that was checked still works, and has
+  they differ only in case, extra spaces, how an accent is typed, which dash they have (Unicode's dash
+  punctuation, or the minus sign), or characters that Unicode calls default-ignorable. Beyond A to Z,
+  case follows the database's locale. `E17`, `E-17` and `E-017` are three numbers. Each is shown as typed.
+- An account that repeated a staff number before that spelling was checked still works, and has
   `is_second_account` set in the table `person`.
 - Ids are given out in order, so a new period's id shows about how many there are in all.
 - A correction to a vessel or a certificate applies to all past service at once.

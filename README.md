@@ -105,6 +105,8 @@ on, the service chooses by:
 - Of two records of a date, time at sea that earns anything comes first, even where that lowers a
   total. So attesting more service can undo readiness: with 30 of 30 days, all in dock, having the
   last also attested at sea on a half-rate vessel leaves 29.5.
+- Letters of different alphabets are different in a staff number, even if they look alike. So `E-3` with
+  a Cyrillic `Е` gets an account beside `E-3` with a Latin one, and either could attest for the other.
 
 ## Routes
 | Route | Who | What it does |
@@ -196,7 +198,7 @@ don't cover migrations or other programs. And they rely on code that isn't prove
 - A period begins as pending, is never edited, and is kept once it's decided.
 - A vessel's stoppages don't overlap, and nor do a person's confirmed postings.
 - A new account can't repeat a staff number, unless another program marks it `is_second_account`.
-  NOTES.md says which spellings are the same, but some invisible characters get past this (REVIEWS.md).
+  NOTES.md says which spellings are the same.
 - The admin has no token but ADMIN_TOKEN.
 
 ### Only tested
@@ -213,6 +215,7 @@ don't cover migrations or other programs. And they rely on code that isn't prove
   period, or changes a decided one, is proved above.
 - That a vessel's periods appear in order of id, so that none is signed off unseen.
 - That each period is shown with its own engineer's name and staff number.
+- That the database's check of staff numbers knows every invisible character and dash in Unicode 17.
 - That a token stops working once it's replaced or revoked.
 - Who may see what, and who may change anything but a period. One test runs with and without an
   engineer's period and posting, and compares all that outsiders are sent.

@@ -152,5 +152,31 @@ pub Migrations is db.Schema {
         alter table person add constraint only_admin_token check (id <> 1 or token_hash is null)
         """,
     ),
+    // The key also leaves out all that Unicode 17 calls default-ignorable, and has a hyphen for
+    // each dash. The invisible ones go first, since one can stand between a letter and its accent.
+    // It's normalized again once it's in lower case, where more letters can take an accent in.
+    db.step(
+      "staff_key_ignores_invisibles_and_dashes",
+      """
+        drop index person_by_staff_key;
+        create or replace function staff_key(number text) returns text language sql immutable
+          return regexp_replace(
+            normalize(lower(btrim(regexp_replace(
+              normalize(regexp_replace(number,
+                '[\\u00ad\\u034f\\u061c\\u115f\\u1160\\u17b4\\u17b5\\u180b-\\u180f\\u200b-\\u200f'
+                  '\\u202a-\\u202e\\u2060-\\u206f\\u3164\\ufe00-\\ufe0f\\ufeff\\uffa0\\ufff0-\\ufff8'
+                  '\\U0001bca0-\\U0001bca3\\U0001d173-\\U0001d17a\\U000e0000-\\U000e0fff]',
+                '', 'g'), nfkc),
+              '[[:space:]]+', ' ', 'g'))), nfkc),
+            '[\\u058a\\u05be\\u1400\\u1806\\u2010-\\u2015\\u2212\\u2e17\\u2e1a\\u2e3a\\u2e3b\\u2e40\\u2e5d'
+              '\\u301c\\u3030\\u30a0\\ufe31\\ufe32\\ufe58\\ufe63\\uff0d\\U00010d6e\\U00010ead]',
+            '-', 'g');
+        update person set is_second_account = true where id in (
+          select unnest((array_agg(id order by id))[2:]) from person
+          where not is_second_account group by staff_key(staff_number));
+        create unique index person_by_staff_key on person (staff_key(staff_number))
+          where not is_second_account
+        """,
+    ),
   ]
 }
