@@ -800,6 +800,64 @@ test "progress follows rank, power and dock, and counts an overlap once" {
   })
 }
 
+// A requirement as the office types it, with only the fields that it has to have.
+const thirty_days: List<Text> = [
+  `"days":30`,
+  `"min_rank":"third"`,
+  `"full_power_kw":3000`,
+  `"dock_percent":100`,
+  `"dock_cap_days":30`,
+]
+
+fn typed_certificate(requirements: [List<Text>]) -> Text {
+  objects = requirements.map(members => "\{{members.join(",")}}")
+  "\{\"name\":\"Second Engineer\",\"requirements\":[{objects.join(",")}]}"
+}
+
+fn thirty_days_with(members: [Text]) -> List<Text> { thirty_days + members }
+
+fn refused_field(reply: Reply) -> Text { "{reply.status()} {reply.text_at("field")}" }
+
+test "a share for part power has to say from what power, even if that's 0" {
+  with_server(() => {
+    crew = Crew([in_all])
+    (path, half) = ("/certificates/{crew.certificate}", `"part_power_percent":50`)
+    expect refused_field(office()
+        .post("/certificates", typed_certificate([thirty_days_with([half])])))
+      == "400 requirements[0].part_power_kw"
+    expect refused_field(office()
+        .put(path, typed_certificate([thirty_days, thirty_days_with([half])])))
+      == "400 requirements[1].part_power_kw"
+    expect office().get(path).json_at("requirements") == json.encode([in_all])
+
+    allowed: List<List<Text>> = [[], [`"part_power_percent":0`], [`"part_power_kw":750`]]
+    for members in allowed {
+      expect office().post("/certificates", typed_certificate([thirty_days_with(members)])).status()
+        == 201
+    }
+
+    any_engine = typed_certificate([thirty_days_with([`"part_power_kw":0`, half])])
+    certificate = office().post("/certificates", any_engine).int_at("id")
+    expect set_power(crew.vessel, "2000-01-01", 0).status() == 204
+    _ = crew.serve(date(-60), date(-1))
+    expect Crew { ..copy crew, certificate }.progress().json_at("requirements.0.sea_days")
+      == "30.00"
+  })
+}
+
+test "a saved certificate with a share for any engine counts as it did" {
+  rows: Sql = """
+    insert into certificate (name) values ('Second Engineer');
+    insert into requirement values (1, 1, 30, 'third', 3000, 0, 50, 100, 30, null)
+    """
+  with_old_rows(rows, () => {
+    crew = Crew { ..Crew([in_all]), certificate: 1 }
+    expect set_power(crew.vessel, "2000-01-01", 0).status() == 204
+    _ = crew.serve(date(-60), date(-1))
+    expect crew.lacking() == "0.00"
+  })
+}
+
 test "a chief who was named today may attest to service from long ago" {
   with_server(() => {
     crew = Crew([in_all])
