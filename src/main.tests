@@ -845,6 +845,31 @@ test "a share for part power has to say from what power, even if that's 0" {
   })
 }
 
+test "whichever fields are left out, no engine earns credit below a power that the office typed" {
+  with_server(() => {
+    crew = Crew([in_all])
+    expect set_power(crew.vessel, "2000-01-01", 749).status() == 204
+    _ = stop(crew.vessel, date(-10), date(-1))
+    _ = crew.serve(date(-20), date(-1))
+
+    optional: List<Text> = [`"part_power_kw":750`, `"part_power_percent":1`, `"window_days":90`]
+    fields = thirty_days + optional
+    for left_out in 0..1 << fields.size {
+      var sent = List<Text>()
+      for at, field in fields {
+        if left_out & (1 << at) == 0 { sent.push(field) }
+      }
+
+      reply = office().put("/certificates/{crew.certificate}", typed_certificate([sent]))
+      if reply.status() == 200 { expect crew.lacking() == "30.00" }
+
+      has_power = sent.has(optional[0]) or not sent.has(optional[1])
+      is_whole = thirty_days.all(field => sent.has(field)) and has_power
+      expect reply.status() == if is_whole { 200 } else { 400 }
+    }
+  })
+}
+
 test "a saved certificate with a share for any engine counts as it did" {
   rows: Sql = """
     insert into certificate (name) values ('Second Engineer');
