@@ -51,7 +51,7 @@ The ranks are `cadet`, `fourth`, `third`, `second` and `chief`. Every span inclu
 | `days` | The credit that's needed |
 | `min_rank` | A day in a lower rank earns nothing |
 | `full_power_kw` | A day at sea on a vessel of at least this power counts fully |
-| `part_power_kw`, `part_power_percent` | From this power up to full, a day earns this share. Both are 0 if left out |
+| `part_power_kw`, `part_power_percent` | From this power up to full, a day earns this share. Both are 0 if left out, but a share above 0 is refused without `part_power_kw`. Send that as 0 to give the share on any engine |
 | `dock_percent` | A day in dock earns this share, or the share for its power if that's lower |
 | `dock_cap_days` | The most credit that dock time can give, within the window |
 | `window_days` | Only this many days count, ending with the day in question. If it's left out, all do |

@@ -8,7 +8,7 @@ import server/row
 import server/row_ids { Id }
 import server/verbs { Verbs }
 import ./access { CertificateRow, Certificates, RequirementRow }
-import ./credit { Requirement }
+import ./credit { DayCount, Kilowatts, Percent, Rank, Requirement }
 import ./fields { Name, Paging }
 
 pub fn add_routes(edit router: http.Router<Text>) {
@@ -31,21 +31,58 @@ pub fn find(edit tx: Tx, certificate_id: Int) -> Certificate {
   Certificate { id: found.id, name: found.name, requirements }
 }
 
-type Entered = Requirement
-  where it.days >= 1, "has to ask for at least one day",
-    it.days <= (it.window_days else it.days), "asks for more days than its window has",
-    it.part_power_kw <= it.full_power_kw, "has a part_power_kw above its full_power_kw"
+// A requirement as it's sent, which tells a part_power_kw of 0 from one that's left out.
+data Entered {
+  days: DayCount,
+  min_rank: Rank,
+  full_power_kw: Kilowatts,
+  part_power_kw: Kilowatts? = none,
+  part_power_percent: Percent = 0,
+  dock_percent: Percent,
+  dock_cap_days: DayCount,
+  window_days: DayCount?? = none,  // Only this may be null.
+}
+  where days >= 1, "has to ask for at least one day",
+    days <= ((window_days else none) else days), "asks for more days than its window has",
+    (part_power_kw else 0) <= full_power_kw, "has a part_power_kw above its full_power_kw"
+
+Entered is Json { null_is_none = false }
 
 type Requirements = List<Entered> where 1 <= it.size <= 10
 data NewCertificate is Json { name: Name, requirements: Requirements }
 
+// A share is only given on any engine if the office says so, by sending a part_power_kw of 0.
+fn NewCertificate.checked_requirements(self) -> List<Requirement> {
+  List.filled_by(@requirements.size, at => {
+    sent = @requirements[at]
+    part_power_kw = if sent.part_power_percent == 0 {
+      sent.part_power_kw else 0
+    } else {
+      field = "requirements[{at}].part_power_kw"
+      error.check_field(field, sent.part_power_kw, "is needed with a part_power_percent above 0")
+    }
+
+    Requirement {
+      days: sent.days,
+      min_rank: sent.min_rank,
+      full_power_kw: sent.full_power_kw,
+      part_power_kw,
+      part_power_percent: sent.part_power_percent,
+      dock_percent: sent.dock_percent,
+      dock_cap_days: sent.dock_cap_days,
+      window_days: sent.window_days else none,
+    }
+  })
+}
+
 fn add_certificate(office: Staff<Text>, edit tx: Tx, new: NewCertificate) -> Created<Certificate> {
+  requirements = new.checked_requirements()
   id = row.required(
     tx.execute_one<Int>(
       "insert into {access.certificates_for_office(office)} (name) values ({new.name}) returning id"
     )
   )
-  save_requirements(office, edit tx, id, new)
+  save_requirements(office, edit tx, id, requirements)
   Created(find(edit tx, id))
 }
 
@@ -56,17 +93,23 @@ fn replace_certificate(
   certificate_id: Int,
   new: NewCertificate,
 ) -> Certificate {
+  requirements = new.checked_requirements()
   certificates = access.certificates_for_office(office)
   tx.must_change("update {certificates} set name = {new.name} where id = {certificate_id}")
   tx.execute(
     "delete from {access.requirements_for_office(office)} where certificate_id = {certificate_id}"
   )
-  save_requirements(office, edit tx, certificate_id, new)
+  save_requirements(office, edit tx, certificate_id, requirements)
   find(edit tx, certificate_id)
 }
 
-fn save_requirements(office: Staff<Text>, edit tx: Tx, certificate_id: Int, new: NewCertificate) {
-  for at, requirement in new.requirements {
+fn save_requirements(
+  office: Staff<Text>,
+  edit tx: Tx,
+  certificate_id: Int,
+  requirements: [Requirement],
+) {
+  for at, requirement in requirements {
     saved = RequirementRow { certificate_id, number: at + 1, requirement }
     tx.insert(access.requirements_for_office(office), saved)
   }

@@ -830,7 +830,15 @@ test "a share for part power has to say from what power, even if that's 0" {
       == "400 requirements[1].part_power_kw"
     expect office().get(path).json_at("requirements") == json.encode([in_all])
 
-    allowed: List<List<Text>> = [[], [`"part_power_percent":0`], [`"part_power_kw":750`]]
+    null_power = typed_certificate([thirty_days_with([`"part_power_kw":null`])])
+    expect refused_field(office().put(path, null_power)) == "400 requirements[0].part_power_kw"
+
+    allowed: List<List<Text>> = [
+      [],
+      [`"part_power_percent":0`],
+      [`"part_power_kw":750`],
+      [`"window_days":null`],
+    ]
     for members in allowed {
       expect office().post("/certificates", typed_certificate([thirty_days_with(members)])).status()
         == 201
