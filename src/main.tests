@@ -1939,6 +1939,7 @@ fn set_up_crew(name: Str) -> Customer {
   vessel = add_vessel("Tern")
   (ann, chief) = (add_engineer(name), add_chief("{name} chief", [vessel]))
   crew = Crew { ann, chief, vessel, certificate: add_certificate([in_all, recently]) }
+  _ = office().put("/certificates/{crew.certificate}", certificate_json([in_all, recently]))
   stoppage = stop(vessel, "2027-01-10", "2027-01-19").int_at("id")
   _ = office().put("/stoppages/{stoppage}", stoppage_json("2027-01-10", "2027-01-20"))
   _ = crew.serve("2027-01-01", "2027-01-31")
