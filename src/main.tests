@@ -1435,6 +1435,64 @@ test "of confirmations that are sent at once, each takes effect whole or not at 
   })
 }
 
+// ## Changing a posting
+
+// With none, is_confirmed is left out.
+fn Crew.days_json(self, first: Int, last: Int, is_confirmed: Bool? = none) -> Text {
+  if is_confirmed is some(said) { return @plan_json(date(first), date(last), said) }
+  aboard(@vessel, date(first), date(last)).put("engineer_id", @ann.id).finish()
+}
+
+fn Crew.move(self, id: Int, first: Int, last: Int, is_confirmed: Bool? = none) -> Reply {
+  office().put("/postings/{id}", @days_json(first, last, is_confirmed))
+}
+
+test "a posting that's extended stays confirmed, until the office says that it isn't" {
+  with_server(() => {
+    crew = Crew([Requirement { ..in_all, days: 30, dock_cap_days: 30 }])
+    id = crew.confirm(-10, 25)
+    expect crew.move(id, -10, 40).json_at("is_confirmed") == "true"
+    expect crew.outcome("forecast.as_confirmed") == "{id} {date(19)} null"
+    expect crew.forecast("assumed_days") == "11" and crew.forecast("missed_posting_ids") == "[]"
+
+    expect crew.move(id, -10, 40, false).json_at("is_confirmed") == "false"
+    expect crew.forecast("missed_posting_ids") == "[{id}]"
+    with_null = crew.days_json(-10, 40, true).replace("true", "null")
+    for reply in [
+      office().put("/postings/{id}", with_null),
+      office().post("/postings", with_null),
+    ] {
+      expect refused_field(reply) == "400 is_confirmed"
+    }
+  })
+}
+
+test "without is_confirmed, a confirmed posting can't move onto another, but an option can" {
+  with_server(() => {
+    crew = new_crew()
+    (first, second, option) = (crew.confirm(10, 20), crew.confirm(30, 40), crew.offer(50, 60))
+    listed = office().get("/postings").body
+    expect refusal(crew.move(first, 10, 30)) == "409 overlap"
+    expect office().get("/postings").body == listed
+    expect crew.move(option, 35, 60).status() == 200
+    expect office().post("/postings", crew.days_json(10, 20)).status() == 201
+    expect confirmed_ids() == [first, second]
+  })
+}
+
+test "an option that's confirmed and moved at once ends up both" {
+  with_server(() => {
+    crew = new_crew()
+    id = crew.offer(10, 20)
+    statuses = simulate(only: [], () => tasks.map_index(2, i => {
+      (if i == 0 { confirm_all([id]) } else { crew.move(id, 10, 25) }).status()
+    }))
+
+    expect statuses == [200, 200] and confirmed_ids() == [id]
+    expect office().get("/postings").text_at("items.0.last_day") == date(25)
+  })
+}
+
 // ## Rotations
 
 fn Crew.ask(self, query: Str = "") -> Reply { @ann.client.get("{@path()}/rotation{query}") }
