@@ -1493,6 +1493,127 @@ test "an option that's confirmed and moved at once ends up both" {
   })
 }
 
+// What the office can ask about one engineer's postings. `said` is its is_confirmed, if it has one.
+type Order =
+  | add(first: Int, last: Int, said: Bool?)
+  | move(id: Int, first: Int, last: Int, said: Bool?)
+  | confirm(ids: List<Int>)
+  | remove(id: Int)
+
+data Booked { first_day: Text, last_day: Text, is_confirmed: Bool }
+
+fn Booked.clashes(self, other: Booked) -> Bool {
+  @is_confirmed
+    and other.is_confirmed
+    and @first_day <= other.last_day
+    and other.first_day <= @last_day
+}
+
+// Carries out an order by hand, and returns its answer. A posting that's added gets `new_id`.
+fn by_the_book(edit book: Map<Int, Booked>, order: Order, new_id: Int) -> Text {
+  var after = copy book
+  match order {
+    :add(first, last, said) => {
+      after[new_id] = Booked {
+        first_day: date(first),
+        last_day: date(last),
+        is_confirmed: said == true,
+      }
+    }
+    :move(id, first, last, said) => {
+      edit booked = after.get(id) else return "404"
+      booked.first_day = date(first)
+      booked.last_day = date(last)
+      if said is some(is_confirmed) { booked.is_confirmed = is_confirmed }
+    }
+    :confirm(ids) => for id in ids {
+      edit booked = after.get(id) else return "404"
+      booked.is_confirmed = true
+    }
+    :remove(id) => if after.swap_remove(id) is none { return "404" }
+  }
+
+  if after.any((id, one) => after.any((other_id, other) => id != other_id and one.clashes(other))) {
+    return "409 overlap"
+  }
+
+  book = after
+  "done"
+}
+
+fn answer(reply: Reply) -> Text {
+  match reply.status() {
+    200 | 201 | 204 => "done"
+    409 => refusal(reply)
+    else => "{reply.status()}"
+  }
+}
+
+// The id that an order to add was given. No row has the id 0.
+fn added_id(reply: Reply) -> Int {
+  if reply.status() == 201 { reply.int_at("id") } else { 0 }
+}
+
+fn Crew.send(self, order: Order) -> Reply {
+  match order {
+    :add(first, last, said) => office().post("/postings", @days_json(first, last, said))
+    :move(id, first, last, said) => @move(id, first, last, said)
+    :confirm(ids) => confirm_all(ids)
+    :remove(id) => office().delete("/postings/{id}")
+  }
+}
+
+fn Crew.book(self) -> Map<Int, Booked> {
+  listed = @ann.client.get("/postings")
+  Map.of_pairs(List.filled_by(listed.int_at("items.size"), at => {
+    (
+      listed.int_at("items.{at}.id"),
+      Booked {
+        first_day: listed.text_at("items.{at}.first_day"),
+        last_day: listed.text_at("items.{at}.last_day"),
+        is_confirmed: listed.json_at("items.{at}.is_confirmed") == "true",
+      },
+    )
+  }))
+}
+
+// Its days are close enough to others' that they often overlap.
+fn draw_order(edit rng: random.Rng, ids: [Int]) -> Order {
+  first = 1 + rng.below(30)
+  last = first + rng.below(15)
+  said: Bool? = if rng.below(2) == 0 { none } else { rng.below(4) > 0 }
+  if ids.is_empty() { return :add(first, last, said) }
+
+  (id, other) = (ids[rng.below(ids.size)], ids[rng.below(ids.size)])
+  match rng.below(8) {
+    0 | 1 => :add(first, last, said)
+    2..=4 => :move(id, first, last, said)
+    5 | 6 => :confirm(Set.of([id, other]).keys())
+    else => :remove(id)
+  }
+}
+
+test "a posting only stops being confirmed if the office says so or removes it, whatever it sends" {
+  seed = each(0..6)
+  with_server(() => {
+    crew = new_crew()
+    var rng = random.new(seed), book = Map<Int, Booked>()
+    for _ in 0..30 {
+      order = draw_order(edit rng, book.keys())
+      reply = crew.send(order)
+      shown = crew.book()
+      for id, was in book {
+        is_released =
+          order == :remove(id) or (order is :move(moved, _, _, some(false)) and moved == id)
+        if was.is_confirmed and not is_released { expect shown.get(id)?.is_confirmed == true }
+      }
+
+      expect answer(reply) == by_the_book(edit book, order, added_id(reply))
+      expect shown == book
+    }
+  })
+}
+
 // ## Rotations
 
 fn Crew.ask(self, query: Str = "") -> Reply { @ann.client.get("{@path()}/rotation{query}") }
