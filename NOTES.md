@@ -32,6 +32,7 @@
 14. A vessel's periods appear in order of id, so signing off up to the last that I've read never attests
     to one that was saved after I read it.
 15. Nobody gets a second account by writing my staff number with other dashes or invisible characters.
+16. My posting stops being confirmed only if the office says so, or removes it.
 
 ## Other rules
 - A day begins at midnight UTC. Dates are in the years 1950 to 2099.

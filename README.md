@@ -125,7 +125,7 @@ on, the service chooses by:
 | `POST /periods/:id/attest`, `/reject` | A chief of the vessel | Decides someone else's pending period |
 | `POST /vessels/:id/attest` | A chief of the vessel | Signs off its pending periods with ids up to `up_to_id`, apart from the chief's own: 100 at most, lowest first. The reply has those `periods`, and how many of the vessel's are `still_pending` |
 | `POST /periods/:id/void` | Office | Stops an attested period from counting |
-| `POST /postings`, and `PUT`, `DELETE /postings/:id` | Office | A period's fields, `engineer_id` and `is_confirmed` |
+| `POST /postings`, and `PUT`, `DELETE /postings/:id` | Office | A period's fields, `engineer_id` and `is_confirmed`. If that's left out, a new posting is an option, and one that's replaced stays confirmed or not, as it was |
 | `POST /postings/confirm` | Office | Confirms all of 1 to 20 `posting_ids`, or none. They must be one engineer's, and can't have sailed or overlap. Leave isn't checked |
 | `GET /postings` | Its engineer, office | Filter by `engineer_id` |
 | `GET /certificates/:id/progress/:engineer_id` | That engineer, office | What counts, what's lacking, and the forecast |
@@ -207,6 +207,7 @@ don't cover migrations or other programs. And they rely on code that isn't prove
   rotation's leave could reach.
 - That a confirmation takes effect for just its postings, and for all or none, even when several are
   sent at once, and why one is refused. The database's constraint is what finds an overlap.
+- That a posting stops being confirmed only if the office says so, or removes it.
 - That each route passes on the right engineer, certificate and date, and the replies' JSON.
 - A stretch's `reason`, which of two equal records gets a date, and the order of the stretches.
 - That a valid submission or decision is accepted, and saved as it was sent.

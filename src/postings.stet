@@ -35,44 +35,50 @@ pub data Posting is Json, Row {
   is_confirmed: Bool,
 }
 
-data Plan is Json {
+data Plan {
   engineer_id: Int,
   vessel_id: Int,
   rank: Rank,
   first_day: CalendarDate,
   last_day: CalendarDate,
-  is_confirmed: Bool = false,
+  // If it's left out, a posting stays as it is, and a new one is an option.
+  is_confirmed: Bool? = none,
 }
   where first_day <= last_day, "ends before it begins",
     time.days_between(first_day, last_day) < max_days, "is longer than 1,830 days"
 
+Plan is Json { null_is_none = false }
+
 fn add_posting(office: Staff<Text>, edit tx: Tx, plan: Plan) -> Created<Posting> {
-  check_plan(office, edit tx, plan, none)
+  is_confirmed = plan.is_confirmed else false
+  check_plan(office, edit tx, plan, is_confirmed, none)
   Created(row.required(tx.execute_one<Posting>("""
     insert into {access.postings_for_office(office)}
       (engineer_id, vessel_id, rank, first_day, last_day, is_confirmed)
     values ({plan.engineer_id}, {plan.vessel_id}, {plan.rank}, {plan.first_day}, {plan.last_day},
-      {plan.is_confirmed})
+      {is_confirmed})
     returning *
     """)))
 }
 
 fn replace_posting(office: Staff<Text>, edit tx: Tx, posting_id: Int, plan: Plan) -> Posting {
   postings = access.postings_for_office(office)
-  if error.found(tx.find<Posting>(postings, posting_id)).engineer_id != plan.engineer_id {
+  saved = error.found(tx.find<Posting>(postings, posting_id))
+  if saved.engineer_id != plan.engineer_id {
     fail error.bad_request("A posting can't move to another engineer.", code: "other_engineer")
   }
 
-  check_plan(office, edit tx, plan, posting_id)
+  is_confirmed = plan.is_confirmed else saved.is_confirmed
+  check_plan(office, edit tx, plan, is_confirmed, posting_id)
   row.required(tx.execute_one<Posting>("""
     update {postings}
     set vessel_id = {plan.vessel_id}, rank = {plan.rank}, first_day = {plan.first_day},
-      last_day = {plan.last_day}, is_confirmed = {plan.is_confirmed}
+      last_day = {plan.last_day}, is_confirmed = {is_confirmed}
     where id = {posting_id} returning *
     """))
 }
 
-fn check_plan(office: Staff<Text>, edit tx: Tx, plan: Plan, replaced_id: Int?) {
+fn check_plan(office: Staff<Text>, edit tx: Tx, plan: Plan, is_confirmed: Bool, replaced_id: Int?) {
   _ = people.find_engineer(edit tx, access.people_for_office(office).read_only(), plan.engineer_id)
   _ = vessels.find(edit tx, plan.vessel_id)
   others = access.postings_for_office(office)
@@ -83,7 +89,7 @@ fn check_plan(office: Staff<Text>, edit tx: Tx, plan: Plan, replaced_id: Int?) {
     select id from {others}
     where is_confirmed and first_day <= {plan.last_day} and last_day >= {plan.first_day} limit 1
     """)
-  if plan.is_confirmed and clash is not none { fail overlapping() }
+  if is_confirmed and clash is not none { fail overlapping() }
 
   today = fields.today()
   unfinished = row.required(tx.one<Int>("select count(*) from {others} where last_day >= {today}"))
