@@ -1614,6 +1614,42 @@ test "a posting only stops being confirmed if the office says so or removes it, 
   })
 }
 
+// ## Orders that are sent at once
+
+fn expect_one_saved(replies: [Reply]) {
+  expect replies.map(reply => answer(reply)).sorted()
+    == List.filled(replies.size - 1, copy "409 overlap") + ["done"]
+}
+
+test "of overlapping postings that are sent at once, one is saved and the rest are told why not" {
+  kinds = each("add", "replace", "mixed")
+  with_server(() => {
+    crew = new_crew()
+    orders = List.filled_by(12, n => {
+      (first, last) = (10 + n, 100 + n)
+      if kinds == "add" or (kinds == "mixed" and n % 3 == 0) { return Order.add(first, last, true) }
+      id = crew.offer(first, last)
+      if kinds == "replace" or n % 3 == 1 { :move(id, first, last, true) } else { :confirm([id]) }
+    })
+
+    expect_one_saved(tasks.map_index(12, n => crew.send(orders[n])))
+    expect confirmed_ids().size == 1
+  })
+}
+
+test "of overlapping stoppages that are sent at once, one is saved and the rest are told why not" {
+  is_moved = each(false, true)
+  with_server(() => {
+    tern = add_vessel("Tern")
+    ids = List.filled_by(12, n => stop(tern, date(-n), date(-n)).int_at("id"))
+    expect_one_saved(tasks.map_index(12, n => {
+      (first, last) = (date(10 + n), date(100 + n))
+      if not is_moved { return stop(tern, first, last) }
+      office().put("/stoppages/{ids[n]}", stoppage_json(first, last))
+    }))
+  })
+}
+
 // ## Rotations
 
 fn Crew.ask(self, query: Str = "") -> Reply { @ann.client.get("{@path()}/rotation{query}") }
