@@ -1563,18 +1563,24 @@ fn Crew.send(self, order: Order) -> Reply {
   }
 }
 
+// Reads a list in a reply. `is_confirmed` is given the path of each item.
+fn book_in(reply: Reply, list: Str, is_confirmed: fn(Str) -> Bool) -> Map<Int, Booked> {
+  var book = Map<Int, Booked>()
+  for at in 0..reply.int_at("{list}.size") {
+    item = "{list}.{at}"
+    book[reply.int_at("{item}.id")] = Booked {
+      first_day: reply.text_at("{item}.first_day"),
+      last_day: reply.text_at("{item}.last_day"),
+      is_confirmed: is_confirmed(item),
+    }
+  }
+
+  book
+}
+
 fn Crew.book(self) -> Map<Int, Booked> {
   listed = @ann.client.get("/postings")
-  Map.of_pairs(List.filled_by(listed.int_at("items.size"), at => {
-    (
-      listed.int_at("items.{at}.id"),
-      Booked {
-        first_day: listed.text_at("items.{at}.first_day"),
-        last_day: listed.text_at("items.{at}.last_day"),
-        is_confirmed: listed.json_at("items.{at}.is_confirmed") == "true",
-      },
-    )
-  }))
+  book_in(listed, "items", item => listed.json_at("{item}.is_confirmed") == "true")
 }
 
 // Its days are close enough to others' that they often overlap.
@@ -1647,6 +1653,73 @@ test "of overlapping stoppages that are sent at once, one is saved and the rest 
       if not is_moved { return stop(tern, first, last) }
       office().put("/stoppages/{ids[n]}", stoppage_json(first, last))
     }))
+  })
+}
+
+data Answered { order: Order, answer: Text, new_id: Int }
+
+// Says whether these orders, taken in some order, get these answers and leave `end`.
+fn could_be_in_turn(book: Map<Int, Booked>, calls: [Answered], end: Map<Int, Booked>) -> Bool {
+  if calls.is_empty() { return book == end }
+  for at, call in calls {
+    var after = copy book
+    if by_the_book(edit after, call.order, call.new_id) == call.answer
+        and could_be_in_turn(after, calls[..at] + calls[at + 1..], end) {
+      return true
+    }
+  }
+
+  false
+}
+
+// A vessel's stoppages keep the same rule as postings that are all confirmed.
+fn as_stoppage(order: Order) -> Order {
+  match order {
+    :add(first, last, _) => :add(first, last, true)
+    :move(id, first, last, _) => :move(id, first, last, true)
+    :confirm(ids) => :move(ids[0], 20, 25, true)
+    :remove(id) => :remove(id)
+  }
+}
+
+fn Crew.send_stoppage(self, order: Order) -> Reply {
+  match order {
+    :add(first, last, _) => stop(@vessel, date(first), date(last))
+    :move(id, first, last, _) =>
+      office().put("/stoppages/{id}", stoppage_json(date(first), date(last)))
+    :confirm(_) => panic("a stoppage isn't confirmed")
+    :remove(id) => office().delete("/stoppages/{id}")
+  }
+}
+
+fn Crew.stoppage_book(self) -> Map<Int, Booked> {
+  book_in(office().get("/vessels/{@vessel}"), "stoppages", _ => true)
+}
+
+test "any postings or stoppages that are sent at once get answers that they could have got in turn" {
+  (is_stoppage, seed) = (each(false, true), each(0..4))
+  with_server(() => {
+    crew = new_crew()
+    var rng = random.new(seed), book = Map<Int, Booked>()
+    for _ in 0..8 {
+      orders = List.filled_by(5, _ => {
+        order = draw_order(edit rng, book.keys())
+        if is_stoppage { as_stoppage(order) } else { order }
+      })
+
+      // They begin close enough together to meet at any of their statements.
+      delays = orders.map(_ => 200us * rng.below(4))
+      calls = tasks.map_index(orders.size, at => {
+        wait(delays[at])
+        order = orders[at]
+        reply = if is_stoppage { crew.send_stoppage(order) } else { crew.send(order) }
+        Answered { order, answer: answer(reply), new_id: added_id(reply) }
+      })
+
+      end = if is_stoppage { crew.stoppage_book() } else { crew.book() }
+      expect could_be_in_turn(book, calls, end)
+      book = end
+    }
   })
 }
 
