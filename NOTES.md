@@ -33,6 +33,7 @@
     to one that was saved after I read it.
 15. Nobody gets a second account by writing my staff number with other dashes or invisible characters.
 16. My posting stops being confirmed only if the office says so, or removes it.
+17. Postings and stoppages that are sent at once get answers that they could have got in turn.
 
 ## Other rules
 - A day begins at midnight UTC. Dates are in the years 1950 to 2099.

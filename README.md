@@ -208,6 +208,8 @@ don't cover migrations or other programs. And they rely on code that isn't prove
 - That a confirmation takes effect for just its postings, and for all or none, even when several are
   sent at once, and why one is refused. The database's constraint is what finds an overlap.
 - That a posting stops being confirmed only if the office says so, or removes it.
+- That postings and stoppages that are sent at once get answers that they could have got in turn, and
+  promptly. src/access.stet only gives their tables out for writing once it's the caller's turn.
 - That each route passes on the right engineer, certificate and date, and the replies' JSON.
 - A stretch's `reason`, which of two equal records gets a date, and the order of the stretches.
 - That a valid submission or decision is accepted, and saved as it was sent.
@@ -225,4 +227,4 @@ Drawn careers also go through the routes, and their progress, stretches and rota
 a count by hand (src/by_hand.tests). That test also checks that asking for a rotation changes nothing,
 which the compiler sees to for every route that only reads. test/largest.py runs the built server with
 its quotas full, with the options that give a rotation's search the most work, and with full sign-offs
-racing each other.
+racing each other. test/races.py sends it twelve postings or stoppages at once, for many rounds.

@@ -81,6 +81,22 @@ pub fn as_chief_of(edit tx: Tx, chief: Engineer, vessel_id: Int) -> Actor {
   Actor { id: chief.id, role: :engineer, chief_of: [vessel_id] }
 }
 
+// ## Turns
+
+type Turns {}
+Turns is tables.Shared { name = "turn" }
+
+// Waits for whoever else is writing those rows, since several writers at once can deadlock in a
+// constraint against overlaps. A lock alone would leave the one who waited with an old snapshot.
+// This writes a row, so one who began before another's commit conflicts, and is run again. It isn't
+// the vessel's or the engineer's own row, which would conflict with everyone who reads that.
+fn take_turn(edit tx: Tx, table_name: Str, owner_id: Int) {
+  tx.execute("""
+    insert into {Turns.rows()} (table_name, owner_id) values ({table_name}, {owner_id})
+    on conflict (table_name, owner_id) do update set owner_id = excluded.owner_id
+    """)
+}
+
 // ## People
 
 pub type People {}
@@ -162,8 +178,14 @@ Stoppages is tables.Unowned {
 
 pub fn stoppages() -> sql.Rows<StoppageRow> { Stoppages.readable() }
 
-pub fn stoppages_for_office(office: Staff<Text>) -> sql.Writable<Stoppages, sql.Everyone> {
-  Stoppages.whole().for_staff(office)
+// The one way to write a vessel's stoppages. Call it before checking them for overlaps.
+pub fn stoppages_in_turn(
+  office: Staff<Text>,
+  edit tx: Tx,
+  vessel_id: Int,
+) -> sql.Writable<Stoppages, sql.Everyone> {
+  take_turn(edit tx, "stoppage", vessel_id)
+  Stoppages.whole().for_staff(office).restrict_to("vessel_id = {vessel_id}")
 }
 
 pub type Chiefs {}
@@ -258,12 +280,22 @@ Postings is tables.OfMember {
   member_column = "engineer_id"
 }
 
-pub fn postings_for_office(office: Staff<Text>) -> sql.Writable<Postings, sql.Everyone> {
-  Postings.whole().for_staff(office)
+pub fn postings_for_office(office: Staff<Text>) -> sql.Rows<Postings> {
+  Postings.whole().for_staff(office).read_only()
+}
+
+// The one way to write an engineer's postings. Call it before checking them for overlaps.
+pub fn postings_in_turn(
+  office: Staff<Text>,
+  edit tx: Tx,
+  engineer_id: Int,
+) -> sql.Writable<Postings, sql.Everyone> {
+  take_turn(edit tx, "posting", engineer_id)
+  Postings.whole().for_staff(office).restrict_to("engineer_id = {engineer_id}")
 }
 
 // The office sees everyone's, and an engineer their own.
 pub fn visible_postings(user: MaybeStaff<Text>) -> sql.Rows<Postings> {
-  if user.staff is some(office) { return postings_for_office(office).read_only() }
+  if user.staff is some(office) { return postings_for_office(office) }
   Postings.readable(user.caller.owner())
 }

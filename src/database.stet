@@ -178,5 +178,9 @@ pub Migrations is db.Schema {
           where not is_second_account
         """,
     ),
+    db.step(
+      "create_turn",
+      "create table turn (table_name text, owner_id bigint, primary key (table_name, owner_id))",
+    ),
   ]
 }

@@ -50,10 +50,11 @@ data Plan {
 Plan is Json { null_is_none = false }
 
 fn add_posting(office: Staff<Text>, edit tx: Tx, plan: Plan) -> Created<Posting> {
+  postings = access.postings_in_turn(office, edit tx, plan.engineer_id)
   is_confirmed = plan.is_confirmed else false
   check_plan(office, edit tx, plan, is_confirmed, none)
   Created(row.required(tx.execute_one<Posting>("""
-    insert into {access.postings_for_office(office)}
+    insert into {postings}
       (engineer_id, vessel_id, rank, first_day, last_day, is_confirmed)
     values ({plan.engineer_id}, {plan.vessel_id}, {plan.rank}, {plan.first_day}, {plan.last_day},
       {is_confirmed})
@@ -62,12 +63,12 @@ fn add_posting(office: Staff<Text>, edit tx: Tx, plan: Plan) -> Created<Posting>
 }
 
 fn replace_posting(office: Staff<Text>, edit tx: Tx, posting_id: Int, plan: Plan) -> Posting {
-  postings = access.postings_for_office(office)
-  saved = error.found(tx.find<Posting>(postings, posting_id))
+  saved = error.found(tx.find<Posting>(access.postings_for_office(office), posting_id))
   if saved.engineer_id != plan.engineer_id {
     fail error.bad_request("A posting can't move to another engineer.", code: "other_engineer")
   }
 
+  postings = access.postings_in_turn(office, edit tx, saved.engineer_id)
   is_confirmed = plan.is_confirmed else saved.is_confirmed
   check_plan(office, edit tx, plan, is_confirmed, posting_id)
   row.required(tx.execute_one<Posting>("""
@@ -111,8 +112,9 @@ data Confirmed is Json { postings: List<Posting> }
 
 // It's one transaction, so it takes effect for all of them or for none.
 fn confirm_postings(office: Staff<Text>, edit tx: Tx, confirmation: Confirmation) -> Confirmed {
-  (postings, ids) = (access.postings_for_office(office), confirmation.posting_ids)
-  found = tx.all<Posting>("select * from {postings} where id = any({ids})")
+  ids = confirmation.posting_ids
+  found =
+    tx.all<Posting>("select * from {access.postings_for_office(office)} where id = any({ids})")
   sent = ids.map(id => error.found(found.first_where(posting => posting.id == id)))
   engineer_id = sent[0].engineer_id
   if sent.any(posting => posting.engineer_id != engineer_id) {
@@ -124,13 +126,8 @@ fn confirm_postings(office: Staff<Text>, edit tx: Tx, confirmation: Confirmation
     fail error.conflict("One of those options began before today.", code: "sailed")
   }
 
-  // Confirmations for one engineer take turns, or they could deadlock in the constraint.
-  _ = tx.all<Int>("""
-    select id from {postings} where engineer_id = {engineer_id} and last_day >= {today}
-    order by id for update
-    """)
-
-  // Overlaps are left to the constraint, since it also sees what others are confirming just now.
+  // Overlaps are left to the constraint, which also finds those among the postings that were sent.
+  postings = access.postings_in_turn(office, edit tx, engineer_id)
   _ = tx.try_execute(
     "update {postings} set is_confirmed = true where id = any({ids}) and not is_confirmed"
   ) catch e {
@@ -141,7 +138,9 @@ fn confirm_postings(office: Staff<Text>, edit tx: Tx, confirmation: Confirmation
 }
 
 fn remove_posting(office: Staff<Text>, edit tx: Tx, posting_id: Int) {
-  tx.must_change("delete from {access.postings_for_office(office)} where id = {posting_id}")
+  saved = error.found(tx.find<Posting>(access.postings_for_office(office), posting_id))
+  postings = access.postings_in_turn(office, edit tx, saved.engineer_id)
+  tx.must_change("delete from {postings} where id = {posting_id}")
 }
 
 data Filter is http.Query { engineer_id: Int? = none }

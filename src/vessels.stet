@@ -126,8 +126,8 @@ fn add_stoppage(
   new: NewStoppage,
 ) -> Created<StoppageRow> {
   _ = find(edit tx, vessel_id)
+  stoppages = access.stoppages_in_turn(office, edit tx, vessel_id)
   refuse_overlap(edit tx, vessel_id, new, none)
-  stoppages = access.stoppages_for_office(office)
   count =
     row.required(tx.one<Int>("select count(*) from {stoppages} where vessel_id = {vessel_id}"))
   if count >= max_stoppages { fail fields.over_quota("A vessel can have 1,000 stoppages.") }
@@ -145,14 +145,17 @@ fn correct_stoppage(
   new: NewStoppage,
 ) -> StoppageRow {
   stoppage = error.found(tx.find<StoppageRow>(access.stoppages(), stoppage_id))
+  stoppages = access.stoppages_in_turn(office, edit tx, stoppage.vessel_id)
   refuse_overlap(edit tx, stoppage.vessel_id, new, stoppage_id)
   row.required(tx.execute_one<StoppageRow>("""
-    update {access.stoppages_for_office(office)}
+    update {stoppages}
     set status = {new.status}, first_day = {new.first_day}, last_day = {new.last_day}
     where id = {stoppage_id} returning *
     """))
 }
 
 fn remove_stoppage(office: Staff<Text>, edit tx: Tx, stoppage_id: Int) {
-  tx.must_change("delete from {access.stoppages_for_office(office)} where id = {stoppage_id}")
+  stoppage = error.found(tx.find<StoppageRow>(access.stoppages(), stoppage_id))
+  stoppages = access.stoppages_in_turn(office, edit tx, stoppage.vessel_id)
+  tx.must_change("delete from {stoppages} where id = {stoppage_id}")
 }
