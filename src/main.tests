@@ -740,6 +740,58 @@ test "requirements that make no sense are refused" {
   })
 }
 
+// ## Names
+
+// Sends this text as each name that the service saves, and as a staff number. Each reply comes with
+// the field that had it.
+fn send_as_each_name(text: Str, certificate: Int) -> List<(Text, Reply)> {
+  person = json.object().put("staff_number", "no. {Random.below(1 << 60)}").put("name", text)
+  named = json.object().put("name", text).put("requirements", [in_all]).finish()
+  [
+    ("name", office().post("/people", person.put("role", "engineer").finish())),
+    ("staff_number", add_numbered(text)),
+    ("name", office().post("/vessels", json.object().put("name", text).finish())),
+    ("name", office().post("/certificates", named)),
+    ("name", office().put("/certificates/{certificate}", named)),
+  ]
+}
+
+test "a blank name or staff number is refused, and any other is shown as it was typed" {
+  with_server(() => {
+    certificate = add_certificate([in_all])
+    for blank in ["   ", "\u{a0}", "\u{200b}"] {
+      for (field, reply) in send_as_each_name(blank, certificate) {
+        expect refused_field(reply) == "400 {field}"
+      }
+    }
+
+    for name in [" Ann ", "李"] {
+      for (field, reply) in send_as_each_name(name, certificate) {
+        expect reply.text_at(field) == name
+      }
+    }
+  })
+}
+
+test "blank names that were already saved are still shown" {
+  rows: Sql = """
+    insert into person (staff_number, name, role) values (' ', '   ', 'engineer');
+    insert into vessel (name) values ('   ');
+    insert into certificate (name) values ('   ');
+    insert into requirement values (1, 1, 30, 'third', 3000, 0, 0, 100, 30, null)
+    """
+  with_old_rows(rows, () => {
+    ann = signed_in(2, "ann")
+    expect ann.client.get("/me").text_at("staff_number") == " "
+    expect ann.submit(1, date(-9), date(-1)).text_at("engineer_name") == "   "
+    expect ann.client.get("/certificates/1/progress/2").text_at("engineer.name") == "   "
+    for list in ["/vessels", "/certificates"] {
+      expect ann.client.get(list).text_at("items.0.name") == "   "
+      expect ann.client.get("{list}/1").text_at("name") == "   "
+    }
+  })
+}
+
 // ## Progress
 
 // An engineer on a vessel of full power, with a chief to attest for her.
