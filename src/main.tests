@@ -14,6 +14,7 @@ import server/test_db
 import server/two_worlds
 import ./by_hand { Rotation, date }
 import ./credit { Requirement }
+import ./fields { Name }
 
 with scenarios
 
@@ -771,6 +772,22 @@ test "a blank name or staff number is refused, and any other is shown as it was 
       }
     }
   })
+}
+
+// Every route reads a name or a staff number as this type.
+test "a text is a Name just if it has something to see, whatever blanks are around that" {
+  blanks = chars_with("White_Space") + ignorables
+  var rng = random.new(0)
+  for blank in blanks {
+    var text = "{blank}"
+    for _ in 0..rng.below(4) { text.push_char(blanks[rng.below(blanks.size)]) }
+    expect Name.of(text) is none and Name.of(" {blank}\u{200b}") is none
+
+    seen = ['a', '-', '0', '李', '\u{1f6a2}'][rng.below(5)]
+    for name in ["{seen}{text}", "{text}{seen}", "{text}{seen}{text}"] {
+      expect Name.of(name) == name
+    }
+  }
 }
 
 test "blank names that were already saved are still shown" {
