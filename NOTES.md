@@ -55,6 +55,8 @@
   case follows the database's locale. `E17`, `E-17` and `E-017` are three numbers. Each is shown as typed.
 - An account that repeated a staff number before that spelling was checked still works, and has
   `is_second_account` set in the table `person`.
+- A name or a staff number of nothing but white space and default-ignorable characters gets 400. Any that
+  were saved before that was checked are still shown.
 - Ids are given out in order, so a new period's id shows about how many there are in all.
 - A correction to a vessel or a certificate applies to all past service at once.
 - Of two records of a date, time at sea that earns anything comes first, even where that lowers a

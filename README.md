@@ -219,6 +219,7 @@ don't cover migrations or other programs. And they rely on code that isn't prove
 - That a vessel's periods appear in order of id, so that none is signed off unseen.
 - That each period is shown with its own engineer's name and staff number.
 - That the database's check of staff numbers knows every invisible character and dash in Unicode 17.
+- That a blank name is refused, and so is a share for part power that doesn't name its power.
 - That a token stops working once it's replaced or revoked.
 - Who may see what, and who may change anything but a period. One test runs with and without an
   engineer's period and posting, and compares all that outsiders are sent.

@@ -1,9 +1,14 @@
 // Types that the requests and replies of several modules share.
 import error
 import time { Date }
+import unicode
 import server/owned
 
-pub type Name = Text where 1 <= it.char_count() <= 100
+pub type Name = Text where 1 <= it.char_count() <= 100, has_something_to_see(it), "can't be blank"
+
+fn has_something_to_see(text: Str) -> Bool {
+  text.chars.any(char => not char.is_space() and not unicode.is_default_ignorable(char))
+}
 
 // A list's `after` and `limit`, from the query string.
 pub type Paging = owned.Wanted<100>
