@@ -1,9 +1,7 @@
 # Notes
 
 ## Open questions
-- Is it right that a sign-off passes over the chief's own periods? The ticket has it attest to all of
-  the vessel's pending periods up to `up_to_id`, but rule 2 comes first. So they stay pending for another
-  chief, and the rest are attested. They count in `still_pending`, which that chief alone can't bring to 0.
+None.
 
 ## Rules that must always hold
 1. No calendar day counts twice toward one requirement. Nor does it in a forecast, whatever periods
@@ -29,8 +27,8 @@
     already decided.
 13. A sign-off's reply lists just the periods that it attested, even when another chief signs at the same
     moment.
-14. A vessel's periods appear in order of id, so signing off up to the last that I've read never attests
-    to one that was saved after I read it.
+14. A vessel's periods appear in order of id, so signing off up to the last that I've read in that
+    vessel's list never attests to one that was saved after I read it.
 15. Nobody gets a second account by writing my staff number with other dashes or invisible characters.
 16. My posting stops being confirmed only if the office says so, or removes it.
 17. Postings and stoppages that are sent at once get answers that they could have got in turn.

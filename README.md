@@ -134,7 +134,13 @@ on, the service chooses by:
 | `GET /certificates/:id/progress` | Office | Everyone's progress. An engineer gets only their own |
 
 To sign off a vessel, a chief reads `GET /periods?vessel_id=1&state=pending`, and sends the last id that
-they read as `up_to_id`. Whatever is submitted there later has a higher id.
+they read as `up_to_id`. Whatever is submitted there later has a higher id. **`up_to_id` is only safe if
+it's read from that one vessel's list.** In a list of several vessels, a period can turn up behind the last
+id that was read, and would be signed off unseen.
+
+To sign off more than 100, send it again, under a new `Idempotency-Key` if it had one, and stop when the
+reply's `periods` is empty. Don't wait for `still_pending` to reach 0. It counts the chief's own periods,
+which wait for another chief, and any above `up_to_id`.
 
 Every reply that shows a period has its `engineer_name` and `engineer_staff_number`.
 
@@ -216,7 +222,8 @@ don't cover migrations or other programs. And they rely on code that isn't prove
 - That a sign-off takes just that vessel's periods up to `up_to_id`, 100 at most, and that its reply lists
   just those, even when others sign, decide or withdraw at once. That it never attests to the chief's own
   period, or changes a decided one, is proved above.
-- That a vessel's periods appear in order of id, so that none is signed off unseen.
+- That a vessel's periods appear in order of id, so that none is signed off unseen by a chief who reads
+  that vessel's list.
 - That each period is shown with its own engineer's name and staff number.
 - That the database's check of staff numbers knows every invisible character and dash in Unicode 17.
 - That a blank name is refused, and so is a share for part power that doesn't name its power.
