@@ -1,13 +1,11 @@
 // These tests run the real server beside an empty database, on a simulated network and clock. Each
 // begins on 2027-03-01.
 import json
-import keys { FakeKeys }
 import random
 import sql
 import tasks
 import unicode
 import server/access_test { Customer }
-import server/db { Schema }
 import server/request_search
 import server/scenarios { Reply, TestClient, anonymous, as_user, day, kill, start, wait }
 import server/test_db
@@ -15,41 +13,18 @@ import server/two_worlds
 import ./by_hand { Rotation, date }
 import ./credit { Requirement }
 import ./fields { Name }
+import ./scenes {
+  Crew, Engineer, a_year, aboard, add_certificate, add_chief, add_engineer, add_numbered,
+  add_vessel, before_keys_ignored_dashes, before_staff_keys, certificate_json, char_at, chars_with,
+  confirm_all, confirmed_ids, crew_lacking_sixty, database_accepts, fake_keys, ids_json, ignorables,
+  in_all, new_crew, office, person_json, ready, recently, refusal, refused_field, set_power, short,
+  signed_in, stop, stoppage_json, with_old_rows, with_server, with_token,
+}
 
 with scenarios
-
-const admin_token: Str = "the admin's token for tests"
-
-// The test database accepts any client, so its password is empty.
-with Keys, KeyChecks =
-  FakeKeys.with_keys([("DATABASE_URL", "".bytes), ("ADMIN_TOKEN", admin_token.bytes)])
-
-fn with_server(scene: fn()) { test_db.run(main, database.Migrations.steps, scene) }
-
-fn with_token(name: Str, token: Str) -> TestClient {
-  as_user(name).with_header("authorization", "Bearer {token}")
-}
-
-fn office() -> TestClient { with_token("admin", admin_token) }
+with Keys, KeyChecks = fake_keys()
 
 // ## People
-
-fn person_json(name: Str) -> Text {
-  json.object().put("staff_number", "no. {name}").put("name", name).put("role", "engineer").finish()
-}
-
-data Engineer { id: Int, client: TestClient }
-
-fn add_engineer(name: Str) -> Engineer {
-  signed_in(office().post("/people", person_json(name)).int_at("id"), name)
-}
-
-fn signed_in(id: Int, name: Str) -> Engineer {
-  Engineer {
-    id,
-    client: with_token(name, office().post("/people/{id}/token", "").text_at("token")),
-  }
-}
 
 test "the office adds each person once" {
   with_server(() => {
@@ -57,12 +32,6 @@ test "the office adds each person once" {
     expect office().post("/people", person_json("ann")).text_at("name") == "ann"
     expect office().post("/people", person_json("ann")).text_at("code") == "staff_number_taken"
   })
-}
-
-fn add_numbered(staff_number: Str) -> Reply {
-  person =
-    json.object().put("staff_number", staff_number).put("name", "Ann").put("role", "engineer")
-  office().post("/people", person.finish())
 }
 
 test "a staff number that's typed again in another way gives no second account to attest from" {
@@ -115,20 +84,6 @@ const unseen: List<Text> = [
   "\u{feff}",
 ]
 
-// These come from Unicode's tables, and not from the lists in the database's `staff_key`.
-fn chars_with(property: Str) -> List<Char> {
-  ranges = unicode.property_ranges(property) else panic("Unicode has that property")
-  var chars = List<Char>()
-  for at in 0..ranges.size by 2 {
-    for code in ranges[at]..=ranges[at + 1] { chars.push(char_at(code)) }
-  }
-
-  chars
-}
-
-fn char_at(code: Int) -> Char { Char.of(u32(code)) else panic("it isn't a surrogate") }
-
-const ignorables: List<Char> = chars_with("Default_Ignorable_Code_Point")
 const dashes: List<Char> = chars_with("Dash_Punctuation") + ['\u{2212}']
 
 fn retype(edit rng: random.Rng, number: Str) -> Text {
@@ -220,17 +175,12 @@ test "when several clerks add the same person at once, only one succeeds" {
   })
 }
 
-// Starts the server on a database from the first release, which has these rows.
-fn with_old_rows(rows: Sql, scene: fn()) {
-  test_db.run(main, database.Migrations.steps[..12], inserts: [rows], scene)
-}
-
 test "second accounts from before staff numbers had keys are kept and marked" {
   people: Sql = """
     insert into person (staff_number, name, role)
     values ('E-17', 'Ann', 'engineer'), ('E-3', 'Cy', 'engineer'), ('e-17 ', 'Ann', 'engineer')
     """
-  with_old_rows(people, () => {
+  with_old_rows(before_staff_keys, people, () => {
     expect office().get("/people").int_at("items.size") == 4
     expect test_db.rows("select staff_number from person where is_second_account") == [["e-17 "]]
     for again in ["e-17", "e-17 ", "e-3"] { expect add_numbered(again).status() == 409 }
@@ -244,7 +194,7 @@ test "accounts that already repeat a number with other dashes or invisible marks
       ('E-17', '   ', 'engineer');
     update person set token_hash = sha256(('the token of person ' || id)::bytea) where id > 1
     """
-  test_db.run(main, database.Migrations.steps[..14], inserts: [people], () => {
+  with_old_rows(before_keys_ignored_dashes, people, () => {
     listed = office().get("/people")
     for at, number in ["E-3", "E\u{2011}3", "\u{202a}E-3\u{202c}", "E-17"] {
       expect listed.text_at("items.{at + 1}.staff_number") == number
@@ -289,7 +239,7 @@ test "the admin has no token but ADMIN_TOKEN, even if one was stored before" {
     insert into person (staff_number, name, role) values ('E-17', 'Ann', 'engineer');
     update person set token_hash = sha256(name::bytea)
     """
-  with_old_rows(tokens, () => {
+  with_old_rows(before_staff_keys, tokens, () => {
     expect test_db.rows("select name from person where token_hash is not null") == [["Ann"]]
     expect not database_accepts("update person set token_hash = sha256('new') where id = 1")
     expect database_accepts("update person set token_hash = sha256('new') where id = 2")
@@ -337,24 +287,6 @@ test "everyone's tokens work just as the office was told, whatever it replaces o
 
 // ## Vessels
 
-fn set_power(vessel: Int, from_day: Str, kw: Int) -> Reply {
-  office().put("/vessels/{vessel}/power/{from_day}", json.object().put("kw", kw).finish())
-}
-
-fn add_vessel(name: Str, kw: Int = 3000) -> Int {
-  id = office().post("/vessels", json.object().put("name", name).finish()).int_at("id")
-  expect set_power(id, "2000-01-01", kw).status() == 204
-  id
-}
-
-fn stoppage_json(first_day: Str, last_day: Str, status: Str = "in_dock") -> Text {
-  json.object().put("status", status).put("first_day", first_day).put("last_day", last_day).finish()
-}
-
-fn stop(vessel: Int, first_day: Str, last_day: Str, status: Str = "in_dock") -> Reply {
-  office().post("/vessels/{vessel}/stoppages", stoppage_json(first_day, last_day, status))
-}
-
 test "the office records and corrects a vessel's power" {
   with_server(() => {
     (ann, tern) = (add_engineer("ann"), add_vessel("Tern"))
@@ -394,18 +326,6 @@ test "a vessel has one status on each day" {
 
 // ## Periods aboard
 
-fn aboard(vessel: Int, first_day: Str, last_day: Str, rank: Str = "third") -> json.Writer {
-  json.object()
-    .put("vessel_id", vessel)
-    .put("rank", rank)
-    .put("first_day", first_day)
-    .put("last_day", last_day)
-}
-
-fn Engineer.submit(self, vessel: Int, first_day: Str, last_day: Str, rank: Str = "third") -> Reply {
-  @client.post("/periods", aboard(vessel, first_day, last_day, rank).finish())
-}
-
 test "an engineer submits a period, which only they can withdraw" {
   with_server(() => {
     (ann, bo, tern) = (add_engineer("ann"), add_engineer("bo"), add_vessel("Tern"))
@@ -444,28 +364,6 @@ test "a retry doesn't submit twice, even if a reply is lost" {
 }
 
 // ## Attestation
-
-fn add_chief(name: Str, vessels: [Int]) -> Engineer {
-  chief = add_engineer(name)
-  for id in vessels {
-    expect office().put("/vessels/{id}/chiefs/{chief.id}", "").status() == 204
-  }
-
-  chief
-}
-
-fn Engineer.attest(self, period: Int) -> Reply { @client.post("/periods/{period}/attest", "") }
-fn Engineer.reject(self, period: Int) -> Reply { @client.post("/periods/{period}/reject", "") }
-
-// Takes a pending period to that state, with the office's help if it's to be voided.
-fn Engineer.settle(self, period: Int, fate: by_hand.Fate) {
-  if fate is :attested | :voided { expect @attest(period).status() == 200 }
-  if fate == :voided {
-    expect office().post("/periods/{period}/void", "").status() == 200
-  }
-
-  if fate == :rejected { expect @reject(period).status() == 200 }
-}
 
 test "nobody attests to their own service, not even the vessel's chief" {
   with_server(() => {
@@ -580,7 +478,7 @@ test "a period that was already on record names its engineer too" {
     insert into period (engineer_id, vessel_id, rank, first_day, last_day)
     values (2, 1, 'third', '2027-01-01', '2027-01-31')
     """
-  with_old_rows(rows, () => {
+  with_old_rows(before_staff_keys, rows, () => {
     expect page_through(add_chief("cy", [1]).client, Map.of_pairs([(2, copy "ann")])) == [1]
   })
 }
@@ -635,14 +533,6 @@ test "periods that are submitted and attested at once are each saved once" {
 
 type Edit {}
 
-fn database_accepts(statement: sql.Statement) -> Bool {
-  with db.Pool = db.new_pool(), db.Db = test_db.of_scene() {
-    db.transaction(tx => tx.execute(statement)) catch _ { return false }
-  }
-
-  true
-}
-
 test "the database itself refuses a false attestation, or a change to a true one" {
   with_server(() => {
     tern = add_vessel("Tern")
@@ -692,26 +582,6 @@ test "the database itself refuses an edit that comes with a decision, or a secon
 }
 
 // ## Certificates
-
-const in_all = Requirement {
-  days: 100,
-  min_rank: :third,
-  full_power_kw: 3000,
-  part_power_kw: 750,
-  part_power_percent: 50,
-  dock_percent: 100,
-  dock_cap_days: 10,
-}
-
-const recently = Requirement { ..in_all, days: 30, window_days: 90 }
-
-fn certificate_json(requirements: [Requirement]) -> Text {
-  json.object().put("name", "Second Engineer").put("requirements", requirements).finish()
-}
-
-fn add_certificate(requirements: [Requirement]) -> Int {
-  office().post("/certificates", certificate_json(requirements)).int_at("id")
-}
 
 test "the office enters, replaces and removes a certificate's requirements" {
   with_server(() => {
@@ -797,7 +667,7 @@ test "blank names that were already saved are still shown" {
     insert into certificate (name) values ('   ');
     insert into requirement values (1, 1, 30, 'third', 3000, 0, 0, 100, 30, null)
     """
-  with_old_rows(rows, () => {
+  with_old_rows(before_staff_keys, rows, () => {
     ann = signed_in(2, "ann")
     expect ann.client.get("/me").text_at("staff_number") == " "
     expect ann.submit(1, date(-9), date(-1)).text_at("engineer_name") == "   "
@@ -810,29 +680,6 @@ test "blank names that were already saved are still shown" {
 }
 
 // ## Progress
-
-// An engineer on a vessel of full power, with a chief to attest for her.
-data Crew { ann: Engineer, chief: Engineer, vessel: Int, certificate: Int }
-
-fn Crew.new(requirements: [Requirement]) -> Crew {
-  vessel = add_vessel("Tern")
-  Crew {
-    ann: add_engineer("ann"),
-    chief: add_chief("cy", [vessel]),
-    vessel,
-    certificate: add_certificate(requirements),
-  }
-}
-
-fn Crew.serve(self, first_day: Str, last_day: Str, rank: Str = "third") -> Int {
-  id = @ann.submit(@vessel, first_day, last_day, rank).int_at("id")
-  expect @chief.attest(id).status() == 200
-  id
-}
-
-fn Crew.path(self) -> Text { "/certificates/{@certificate}/progress/{@ann.id}" }
-fn Crew.progress(self) -> Reply { @ann.client.get(@path()) }
-fn Crew.lacking(self) -> Text { @progress().json_at("requirements.0.lacking_days") }
 
 test "service only counts while it's attested" {
   with_server(() => {
@@ -884,8 +731,6 @@ fn typed_certificate(requirements: [List<Text>]) -> Text {
 }
 
 fn thirty_days_with(members: [Text]) -> List<Text> { thirty_days + members }
-
-fn refused_field(reply: Reply) -> Text { "{reply.status()} {reply.text_at("field")}" }
 
 test "a share for part power has to say from what power, even if that's 0" {
   with_server(() => {
@@ -952,7 +797,7 @@ test "a saved certificate with a share for any engine counts as it did" {
     insert into certificate (name) values ('Second Engineer');
     insert into requirement values (1, 1, 30, 'third', 3000, 0, 50, 100, 30, null)
     """
-  with_old_rows(rows, () => {
+  with_old_rows(before_staff_keys, rows, () => {
     crew = Crew { ..Crew([in_all]), certificate: 1 }
     expect set_power(crew.vessel, "2000-01-01", 0).status() == 204
     _ = crew.serve(date(-60), date(-1))
@@ -987,16 +832,6 @@ test "only the engineer and the office see her progress" {
     _ = crew.serve("2027-01-31", "2027-03-01")
     expect office().get(crew.path()).json_at("is_ready") == "true"
     expect crew.chief.client.get(crew.path()).status() == 404
-  })
-}
-
-fn Crew.stretches(self) -> List<Text> {
-  shown = @ann.client.get("{@path()}/stretches/1")
-  List.filled_by(shown.int_at("stretches.size"), i => {
-    words = ["first_day", "last_day", "counts", "reason"].map(
-      name => shown.text_at("stretches.{i}.{name}")
-    )
-    "{words.join(" ")} {shown.json_at("stretches.{i}.counted_days")}"
   })
 }
 
@@ -1040,29 +875,6 @@ test "service is cut wherever its reason for counting changes" {
 }
 
 // ## Postings
-
-fn Crew.plan_json(
-  self,
-  first_day: Str,
-  last_day: Str,
-  is_confirmed: Bool = false,
-  vessel: Int? = none,
-) -> Text {
-  aboard(vessel else @vessel, first_day, last_day)
-    .put("engineer_id", @ann.id)
-    .put("is_confirmed", is_confirmed)
-    .finish()
-}
-
-fn Crew.plan(
-  self,
-  first_day: Str,
-  last_day: Str,
-  is_confirmed: Bool = false,
-  vessel: Int? = none,
-) -> Reply {
-  office().post("/postings", @plan_json(first_day, last_day, is_confirmed, vessel))
-}
 
 test "options may overlap, but confirmed postings may not" {
   with_server(() => {
@@ -1121,14 +933,6 @@ test "postings have a length and a quota, which those that have ended don't use"
 }
 
 // ## Forecasts
-
-// Returns an outcome's posting, its first ready day and its last.
-fn Crew.outcome(self, path: Str = "forecast.soonest") -> Text {
-  shown = @progress()
-  ["posting_id", "ready_on", "ready_until"]
-    .map(name => shown.json_at("{path}.{name}").replace(`"`, ""))
-    .join(" ")
-}
 
 test "the soonest posting isn't the first to sail, if that vessel is small or goes into dock" {
   with_server(() => {
@@ -1240,31 +1044,6 @@ test "the office pages through every engineer's progress" {
 // ## Postings that have begun
 // Days are counted from today, which is 0.
 
-// She has 300 of the 360 days that she needs, and the first of them drops out after day 1325.
-fn crew_lacking_sixty() -> Crew {
-  crew = Crew([
-    Requirement {
-      days: 360,
-      min_rank: :third,
-      full_power_kw: 3000,
-      dock_percent: 100,
-      dock_cap_days: 30,
-      window_days: 1826,
-    },
-  ])
-  expect set_power(crew.vessel, "2000-01-01", 4500).status() == 204
-  _ = crew.serve(date(-500), date(-201))
-  crew
-}
-
-fn Crew.offer(self, first: Int, last: Int) -> Int { @plan(date(first), date(last)).int_at("id") }
-
-fn Crew.confirm(self, first: Int, last: Int) -> Int {
-  @plan(date(first), date(last), true).int_at("id")
-}
-
-fn Crew.forecast(self, field: Str) -> Text { @progress().json_at("forecast.{field}") }
-
 test "an option that has sailed is listed as missed, and one that begins today is tried" {
   with_server(() => {
     crew = crew_lacking_sixty()
@@ -1292,10 +1071,6 @@ test "an option is missed from its second day through its last" {
       expect crew.forecast("missed_posting_ids") == missed
     }
   })
-}
-
-fn Crew.submit(self, first: Int, last: Int) -> Int {
-  @ann.submit(@vessel, date(first), date(last)).int_at("id")
 }
 
 test "someone who is aboard is ready on her present posting, submitted and attested or not" {
@@ -1392,28 +1167,6 @@ test "a posting doesn't add today if a period on another vessel covers it, in an
 
 // ## Confirming several postings
 
-const a_year = Requirement { ..in_all, days: 360, dock_cap_days: 30, window_days: 1826 }
-
-// She has no service yet, and her vessel has 4,500 kW.
-fn new_crew() -> Crew {
-  crew = Crew([a_year])
-  expect set_power(crew.vessel, "2000-01-01", 4500).status() == 204
-  crew
-}
-
-fn ids_json(ids: [Int]) -> Text { json.object().put("posting_ids", ids).finish() }
-fn confirm_all(ids: [Int]) -> Reply { office().post("/postings/confirm", ids_json(ids)) }
-
-fn refusal(reply: Reply) -> Text { "{reply.status()} {reply.text_at("code")}" }
-
-fn confirmed_ids() -> List<Int> {
-  listed = office().get("/postings")
-  List
-    .filled_by(listed.int_at("items.size"), at => "items.{at}")
-    .filter(path => listed.json_at("{path}.is_confirmed") == "true")
-    .map(path => listed.int_at("{path}.id"))
-}
-
 test "the office confirms all of the postings that it sends, or none" {
   with_server(() => {
     crew = new_crew()
@@ -1505,16 +1258,6 @@ test "of confirmations that are sent at once, each takes effect whole or not at 
 }
 
 // ## Changing a posting
-
-// With none, is_confirmed is left out.
-fn Crew.days_json(self, first: Int, last: Int, is_confirmed: Bool? = none) -> Text {
-  if is_confirmed is some(said) { return @plan_json(date(first), date(last), said) }
-  aboard(@vessel, date(first), date(last)).put("engineer_id", @ann.id).finish()
-}
-
-fn Crew.move(self, id: Int, first: Int, last: Int, is_confirmed: Bool? = none) -> Reply {
-  office().put("/postings/{id}", @days_json(first, last, is_confirmed))
-}
 
 test "a posting that's extended stays confirmed, until the office says that it isn't" {
   with_server(() => {
@@ -1794,21 +1537,6 @@ test "any postings or stoppages that are sent at once get answers that they coul
 
 // ## Rotations
 
-fn Crew.ask(self, query: Str = "") -> Reply { @ann.client.get("{@path()}/rotation{query}") }
-
-fn Crew.rotation(self, leave_days: Int = 0) -> Text {
-  @ask(if leave_days == 0 { copy "" } else { "?leave_days={leave_days}" }).body
-}
-
-// The reply for a rotation that makes her ready, and has one requirement.
-fn ready(ids: [Int], first: Int, last: Int) -> Rotation {
-  Rotation { posting_ids: ids, closest_on: first, lacking: [0], ready_on: first, ready_until: last }
-}
-
-fn short(ids: [Int], closest_on: Int, lacking_days: [Int]) -> Rotation {
-  Rotation { posting_ids: ids, closest_on, lacking: lacking_days.map(days => days * 100) }
-}
-
 test "a rotation combines postings where no one of them would do" {
   with_server(() => {
     crew = new_crew()
@@ -1940,14 +1668,6 @@ test "only the engineer and the office see her rotation, for leave of up to a ye
 }
 
 // ## Signing off a vessel
-
-fn Engineer.sign_off(self, vessel: Int, up_to_id: Int) -> Reply {
-  @client.post("/vessels/{vessel}/attest", json.object().put("up_to_id", up_to_id).finish())
-}
-
-fn Engineer.submit_days(self, vessel: Int, first: Int, last: Int) -> Int {
-  @submit(vessel, date(first), date(last)).int_at("id")
-}
 
 fn ids_in(reply: Reply, list: Str) -> List<Int> {
   List.filled_by(reply.int_at("{list}.size"), at => reply.int_at("{list}.{at}.id"))
