@@ -10,7 +10,7 @@ const long_ago = -30
 const far_ahead = 60
 
 pub fn date(day: Int) -> Text {
-  "{Date.of(2027, 3, 1)?.plus_days(day) else panic("it's within a few years")}"
+  "{Date.of(2027, 3, 1)?.plus_days(day) else panic("it's within a century")}"
 }
 
 // ## A career

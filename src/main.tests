@@ -14,11 +14,11 @@ import ./by_hand { Rotation, date }
 import ./credit { Requirement }
 import ./fields { Name }
 import ./scenes {
-  Crew, Engineer, a_year, aboard, add_certificate, add_chief, add_engineer, add_numbered,
-  add_vessel, before_keys_ignored_dashes, before_staff_keys, certificate_json, char_at, chars_with,
-  confirm_all, confirmed_ids, crew_lacking_sixty, database_accepts, fake_keys, ids_json, ignorables,
-  in_all, new_crew, office, person_json, ready, recently, refusal, refused_field, set_power, short,
-  signed_in, stop, stoppage_json, with_old_rows, with_server, with_token,
+  Crew, User, a_year, aboard, add_certificate, add_chief, add_engineer, add_numbered, add_vessel,
+  before_keys_ignored_dashes, before_staff_keys, certificate_json, char_at, chars_with, confirm_all,
+  confirmed_ids, crew_lacking_sixty, database_accepts, fake_keys, ids_json, ignorables, in_all,
+  office, on, person_json, ready, recently, refusal, refused_field, set_power, short, signed_in,
+  stop, stoppage_json, with_old_rows, with_server, with_token,
 }
 
 with scenarios
@@ -290,9 +290,9 @@ test "everyone's tokens work just as the office was told, whatever it replaces o
 test "the office records and corrects a vessel's power" {
   with_server(() => {
     (ann, tern) = (add_engineer("ann"), add_vessel("Tern"))
-    for kw in [900, 750] { expect set_power(tern, "1990-01-01", kw).status() == 204 }
-    expect set_power(tern, "1990-01-01", -1).status() == 400
-    expect set_power(tern + 1, "1990-01-01", 750).status() == 404
+    for kw in [900, 750] { expect set_power(tern, on("1990-01-01"), kw).status() == 204 }
+    expect set_power(tern, on("1990-01-01"), -1).status() == 400
+    expect set_power(tern + 1, on("1990-01-01"), 750).status() == 404
     expect ann.client.put("/vessels/{tern}/power/1990-01-01", `{"kw":9000}`).status() == 403
 
     shown = ann.client.get("/vessels/{tern}")
@@ -305,20 +305,22 @@ test "the office records and corrects a vessel's power" {
 test "a vessel has one status on each day" {
   with_server(() => {
     (tern, skua) = (add_vessel("Tern"), add_vessel("Skua"))
-    id = stop(tern, "2026-01-01", "2026-01-10").int_at("id")
-    expect stop(tern, "2026-01-10", "2026-01-20", "laid_up").text_at("code") == "overlap"
-    expect stop(tern, "2026-01-11", "2026-01-20", "laid_up").status() == 201
-    expect stop(skua, "2026-01-01", "2026-01-10").status() == 201
+    id = stop(tern, on("2026-01-01"), on("2026-01-10")).int_at("id")
+    expect stop(tern, on("2026-01-10"), on("2026-01-20"), "laid_up").text_at("code") == "overlap"
+    expect stop(tern, on("2026-01-11"), on("2026-01-20"), "laid_up").status() == 201
+    expect stop(skua, on("2026-01-01"), on("2026-01-10")).status() == 201
     expect office()
-        .put("/stoppages/{id}", stoppage_json("2026-01-01", "2026-01-11"))
+        .put("/stoppages/{id}", stoppage_json(on("2026-01-01"), on("2026-01-11")))
         .text_at("code")
       == "overlap"
-    expect office().put("/stoppages/{id}", stoppage_json("2026-01-02", "2026-01-10")).status()
+    expect office()
+        .put("/stoppages/{id}", stoppage_json(on("2026-01-02"), on("2026-01-10")))
+        .status()
       == 200
 
-    expect stop(tern, "2026-03-02", "2026-03-01").status() == 400
-    expect stop(tern, "2026-03-01", "2026-03-02", "at_sea").status() == 400
-    expect stop(tern, "2026-03-01", "2100-01-01").status() == 400
+    expect stop(tern, on("2026-03-02"), on("2026-03-01")).status() == 400
+    expect stop(tern, on("2026-03-01"), on("2026-03-02"), "at_sea").status() == 400
+    expect stop(tern, on("2026-03-01"), on("2100-01-01")).status() == 400
     expect office().delete("/stoppages/{id}").status() == 204
     expect office().get("/vessels/{tern}").int_at("stoppages.size") == 1
   })
@@ -329,7 +331,7 @@ test "a vessel has one status on each day" {
 test "an engineer submits a period, which only they can withdraw" {
   with_server(() => {
     (ann, bo, tern) = (add_engineer("ann"), add_engineer("bo"), add_vessel("Tern"))
-    id = ann.submit(tern, "2027-01-01", "2027-03-01").int_at("id")
+    id = ann.submit(tern, -59, 0).int_at("id")
     path = "/periods/{id}"
     expect ann.client.get(path).text_at("state") == "pending"
     expect office().get("/periods?engineer_id={ann.id}&state=pending").int_at("items.size") == 1
@@ -344,21 +346,21 @@ test "an engineer submits a period, which only they can withdraw" {
 test "a period has to be in order, in the past, on a known vessel and within the quota" {
   with_server(() => {
     (ann, tern) = (add_engineer("ann"), add_vessel("Tern"))
-    expect ann.submit(tern, "2027-01-02", "2027-01-01").status() == 400
-    expect ann.submit(tern, "2027-01-01", "2027-03-02").text_at("code") == "in_future"
-    expect ann.submit(tern, "2027-01-01", "2027-01-02", "admiral").status() == 400
-    expect ann.submit(tern + 1, "2027-01-01", "2027-01-02").status() == 404
-    expect ann.submit(tern, "1950-01-01", "2026-12-31").status() == 201
-    expect ann.submit(tern, "1950-01-01", "2026-12-31").text_at("code") == "over_quota"
+    expect ann.submit(tern, -58, -59).status() == 400
+    expect ann.submit(tern, -59, 1).text_at("code") == "in_future"
+    expect ann.submit(tern, -59, -58, "admiral").status() == 400
+    expect ann.submit(tern + 1, -59, -58).status() == 404
+    expect ann.submit(tern, on("1950-01-01"), on("2026-12-31")).status() == 201
+    expect ann.submit(tern, on("1950-01-01"), on("2026-12-31")).text_at("code") == "over_quota"
   })
 }
 
 test "a retry doesn't submit twice, even if a reply is lost" {
   with_server(() => {
     (ann, tern) = (add_engineer("ann"), add_vessel("Tern"))
-    retrying = Engineer { id: ann.id, client: ann.client.with_header("idempotency-key", "k") }
-    _ = simulate(only: [:lost_reply], () => retrying.submit(tern, "2027-01-01", "2027-01-31"))
-    expect retrying.submit(tern, "2027-01-01", "2027-01-31").status() == 201
+    retrying = User { id: ann.id, client: ann.client.with_header("idempotency-key", "k") }
+    _ = simulate(only: [:lost_reply], () => retrying.submit(tern, -59, -29))
+    expect retrying.submit(tern, -59, -29).status() == 201
     expect ann.client.get("/periods").int_at("items.size") == 1
   })
 }
@@ -369,7 +371,7 @@ test "nobody attests to their own service, not even the vessel's chief" {
   with_server(() => {
     tern = add_vessel("Tern")
     (cy, relief) = (add_chief("cy", [tern]), add_chief("relief", [tern]))
-    id = cy.submit(tern, "2027-01-01", "2027-01-31", "chief").int_at("id")
+    id = cy.submit(tern, -59, -29, "chief").int_at("id")
     expect cy.attest(id).text_at("code") == "own_service"
     expect cy.client.get("/periods/{id}").text_at("state") == "pending"
     expect relief.attest(id).int_at("decided_by") == relief.id
@@ -380,7 +382,7 @@ test "only a current chief of the vessel sees a period and decides it" {
   with_server(() => {
     (ann, tern, skua) = (add_engineer("ann"), add_vessel("Tern"), add_vessel("Skua"))
     (cy, di) = (add_chief("cy", [tern]), add_chief("di", [skua]))
-    id = ann.submit(tern, "2027-01-01", "2027-01-31").int_at("id")
+    id = ann.submit(tern, -59, -29).int_at("id")
     expect office().get("/vessels/{tern}").json_at("chief_ids") == "[{cy.id}]"
     expect office().put("/vessels/{tern}/chiefs/1", "").status() == 404
     expect di.client.put("/vessels/{tern}/chiefs/{di.id}", "").status() == 403
@@ -399,7 +401,7 @@ test "a chief is told whose service it is, and nothing more about her" {
     (tern, skua) = (add_vessel("Tern"), add_vessel("Skua"))
     (cy, di) = (add_chief("cy", [tern]), add_chief("di", [skua]))
     ann = signed_in(add_numbered("E-17").int_at("id"), "ann")
-    submitted = ann.submit(tern, "2027-01-01", "2027-01-31")
+    submitted = ann.submit(tern, -59, -29)
     id = submitted.int_at("id")
     path = "/periods/{id}"
     expect cy.client.get("/periods").json_at("items") == "[{submitted.body}]"
@@ -433,7 +435,7 @@ test "each period that anyone is shown names its own engineer, and they're shown
     var rng = random.new(seed), visible = List.filled(4, List<Int>())
     for _ in 0..10 {
       (owner, vessel) = (rng.below(4), rng.below(2))
-      var replies: List<Reply> = [crew[owner].submit(vessels[vessel], "2027-01-01", "2027-01-31")]
+      var replies: List<Reply> = [crew[owner].submit(vessels[vessel], -59, -29)]
       id = replies[0].int_at("id")
       for viewer in [owner, vessel] { visible[viewer].push_unique(id) }
 
@@ -487,10 +489,10 @@ test "a decision is final, except that the office can void an attestation" {
   with_server(() => {
     (ann, tern) = (add_engineer("ann"), add_vessel("Tern"))
     cy = add_chief("cy", [tern])
-    good = ann.submit(tern, "2027-01-01", "2027-01-31").int_at("id")
-    bad = ann.submit(tern, "2027-02-01", "2027-02-28").int_at("id")
+    good = ann.submit(tern, -59, -29).int_at("id")
+    bad = ann.submit(tern, -28, -1).int_at("id")
     expect cy.attest(good).text_at("state") == "attested"
-    expect cy.client.post("/periods/{bad}/reject", "").text_at("state") == "rejected"
+    expect cy.reject(bad).text_at("state") == "rejected"
     expect cy.attest(bad).text_at("code") == "decided"
     expect ann.client.delete("/periods/{good}").text_at("code") == "decided"
 
@@ -505,10 +507,10 @@ test "of an attestation, a rejection and a withdrawal at once, only one happens"
   with_server(() => {
     (ann, tern) = (add_engineer("ann"), add_vessel("Tern"))
     (cy, di) = (add_chief("cy", [tern]), add_chief("di", [tern]))
-    id = ann.submit(tern, "2027-01-01", "2027-01-31").int_at("id")
+    id = ann.submit(tern, -59, -29).int_at("id")
     statuses = tasks.map_index(3, i => match i {
       0 => cy.attest(id).status()
-      1 => di.client.post("/periods/{id}/reject", "").status()
+      1 => di.reject(id).status()
       else => ann.client.delete("/periods/{id}").status()
     })
 
@@ -522,7 +524,7 @@ test "periods that are submitted and attested at once are each saved once" {
     tern = add_vessel("Tern")
     (engineers, cy) = (["ann", "bo", "di"].map(name => add_engineer(name)), add_chief("cy", [tern]))
     attested = tasks.map_index(3, i => {
-      cy.attest(engineers[i].submit(tern, "2027-01-01", "2027-01-31").int_at("id")).body
+      cy.attest(engineers[i].submit(tern, -59, -29).int_at("id")).body
     })
 
     for i, engineer in engineers {
@@ -537,7 +539,7 @@ test "the database itself refuses a false attestation, or a change to a true one
   with_server(() => {
     tern = add_vessel("Tern")
     (ann, cy, di) = (add_engineer("ann"), add_chief("cy", [tern]), add_chief("di", [tern]))
-    expect cy.submit(tern, "2027-01-01", "2027-01-31").status() == 201
+    expect cy.submit(tern, -59, -29).status() == 201
     expect not database_accepts("update period set state = 'attested'")
     expect not database_accepts("update period set state = 'attested', decided_by = {cy.id}")
     expect not database_accepts("update period set state = 'attested', decided_by = {ann.id}")
@@ -556,7 +558,7 @@ test "the database itself refuses an edit that comes with a decision, or a secon
     (tern, skua) = (add_vessel("Tern"), add_vessel("Skua"))
     (ann, bo) = (add_engineer("ann"), add_engineer("bo"))
     (cy, di) = (add_chief("cy", [tern, skua]), add_chief("di", [tern]))
-    id = ann.submit(tern, "2027-01-01", "2027-01-31").int_at("id")
+    id = ann.submit(tern, -59, -29).int_at("id")
     edits: List<sql.Fragment<Edit>> = [
       "engineer_id = {bo.id}",
       "vessel_id = {skua}",
@@ -670,7 +672,7 @@ test "blank names that were already saved are still shown" {
   with_old_rows(before_staff_keys, rows, () => {
     ann = signed_in(2, "ann")
     expect ann.client.get("/me").text_at("staff_number") == " "
-    expect ann.submit(1, date(-9), date(-1)).text_at("engineer_name") == "   "
+    expect ann.submit(1, -9, -1).text_at("engineer_name") == "   "
     expect ann.client.get("/certificates/1/progress/2").text_at("engineer.name") == "   "
     for list in ["/vessels", "/certificates"] {
       expect ann.client.get(list).text_at("items.0.name") == "   "
@@ -684,9 +686,8 @@ test "blank names that were already saved are still shown" {
 test "service only counts while it's attested" {
   with_server(() => {
     crew = Crew([in_all])
-    id = crew.ann.submit(crew.vessel, "2027-01-01", "2027-01-31").int_at("id")
-    rejected = crew.ann.submit(crew.vessel, "2027-02-01", "2027-02-28").int_at("id")
-    expect crew.chief.client.post("/periods/{rejected}/reject", "").status() == 200
+    id = crew.serve(-59, -29, fate: :pending)
+    _ = crew.serve(-28, -1, fate: :rejected)
     expect crew.lacking() == "100.00"
     expect crew.chief.attest(id).status() == 200 and crew.lacking() == "69.00"
     expect office().post("/periods/{id}/void", "").status() == 200 and crew.lacking() == "100.00"
@@ -696,16 +697,16 @@ test "service only counts while it's attested" {
 test "progress follows rank, power and dock, and counts an overlap once" {
   with_server(() => {
     crew = Crew([in_all, recently])
-    _ = crew.serve("2026-01-01", "2026-01-31", "fourth")
-    _ = crew.serve("2026-02-01", "2026-03-31")
-    _ = crew.serve("2026-03-20", "2026-04-11", "second")
+    _ = crew.serve(on("2026-01-01"), on("2026-01-31"), "fourth")
+    _ = crew.serve(on("2026-02-01"), on("2026-03-31"))
+    _ = crew.serve(on("2026-03-20"), on("2026-04-11"), "second")
     expect crew.lacking() == "30.00"
 
     // These are recorded after the service, and the first and last touch it by one day.
-    _ = stop(crew.vessel, "2026-01-20", "2026-02-01", "laid_up")
-    _ = stop(crew.vessel, "2026-03-01", "2026-03-15")
-    _ = stop(crew.vessel, "2026-04-11", "2026-05-01")
-    _ = set_power(crew.vessel, "2026-04-02", 2999)
+    _ = stop(crew.vessel, on("2026-01-20"), on("2026-02-01"), "laid_up")
+    _ = stop(crew.vessel, on("2026-03-01"), on("2026-03-15"))
+    _ = stop(crew.vessel, on("2026-04-11"), on("2026-05-01"))
+    _ = set_power(crew.vessel, on("2026-04-02"), 2999)
     shown = crew.progress()
     expect shown.json_at("requirements.0.sea_days") == "48.50"  // 27 + 17 + 9 / 2
     expect shown.json_at("requirements.0.dock_days") == "10.00"
@@ -760,8 +761,8 @@ test "a share for part power has to say from what power, even if that's 0" {
 
     any_engine = typed_certificate([thirty_days_with([`"part_power_kw":0`, half])])
     certificate = office().post("/certificates", any_engine).int_at("id")
-    expect set_power(crew.vessel, "2000-01-01", 0).status() == 204
-    _ = crew.serve(date(-60), date(-1))
+    expect set_power(crew.vessel, on("2000-01-01"), 0).status() == 204
+    _ = crew.serve(-60, -1)
     expect Crew { ..copy crew, certificate }.progress().json_at("requirements.0.sea_days")
       == "30.00"
   })
@@ -769,10 +770,9 @@ test "a share for part power has to say from what power, even if that's 0" {
 
 test "whichever fields are left out, no engine earns credit below a power that the office typed" {
   with_server(() => {
-    crew = Crew([in_all])
-    expect set_power(crew.vessel, "2000-01-01", 749).status() == 204
-    _ = stop(crew.vessel, date(-10), date(-1))
-    _ = crew.serve(date(-20), date(-1))
+    crew = Crew([in_all], kw: 749)
+    _ = stop(crew.vessel, -10, -1)
+    _ = crew.serve(-20, -1)
 
     optional: List<Text> = [`"part_power_kw":750`, `"part_power_percent":1`, `"window_days":90`]
     fields = thirty_days + optional
@@ -798,9 +798,8 @@ test "a saved certificate with a share for any engine counts as it did" {
     insert into requirement values (1, 1, 30, 'third', 3000, 0, 50, 100, 30, null)
     """
   with_old_rows(before_staff_keys, rows, () => {
-    crew = Crew { ..Crew([in_all]), certificate: 1 }
-    expect set_power(crew.vessel, "2000-01-01", 0).status() == 204
-    _ = crew.serve(date(-60), date(-1))
+    crew = Crew { ..Crew([in_all], kw: 0), certificate: 1 }
+    _ = crew.serve(-60, -1)
     expect crew.lacking() == "0.00"
   })
 }
@@ -808,7 +807,7 @@ test "a saved certificate with a share for any engine counts as it did" {
 test "a chief who was named today may attest to service from long ago" {
   with_server(() => {
     crew = Crew([in_all])
-    _ = crew.serve("2001-01-01", "2001-01-31")
+    _ = crew.serve(on("2001-01-01"), on("2001-01-31"))
     expect crew.lacking() == "69.00"
   })
 }
@@ -816,11 +815,11 @@ test "a chief who was named today may attest to service from long ago" {
 test "half a day at sea displaces a whole day in dock, even where that undoes readiness" {
   with_server(() => {
     (crew, small) = (Crew([Requirement { ..recently, dock_cap_days: 30 }]), add_vessel("Skua", 750))
-    _ = stop(crew.vessel, date(-29), date(0))
-    _ = crew.serve(date(-29), date(0))
+    _ = stop(crew.vessel, -29, 0)
+    _ = crew.serve(-29, 0)
     expect crew.lacking() == "0.00"
 
-    id = crew.ann.submit(small, date(0), date(0)).int_at("id")
+    id = crew.ann.submit(small, 0, 0).int_at("id")
     expect add_chief("di", [small]).attest(id).status() == 200
     expect crew.lacking() == "0.50"
   })
@@ -829,7 +828,7 @@ test "half a day at sea displaces a whole day in dock, even where that undoes re
 test "only the engineer and the office see her progress" {
   with_server(() => {
     crew = Crew([recently])
-    _ = crew.serve("2027-01-31", "2027-03-01")
+    _ = crew.serve(-29, 0)
     expect office().get(crew.path()).json_at("is_ready") == "true"
     expect crew.chief.client.get(crew.path()).status() == 404
   })
@@ -838,18 +837,18 @@ test "only the engineer and the office see her progress" {
 test "service is cut wherever its reason for counting changes" {
   with_server(() => {
     crew = Crew([Requirement { ..in_all, window_days: 425 }])  // It begins on 2026-01-01.
-    _ = crew.serve("2025-12-30", "2026-01-31")
-    _ = crew.serve("2026-01-30", "2026-03-31")
-    _ = crew.serve("2026-05-01", "2026-05-02", "fourth")
-    _ = crew.ann.submit(crew.vessel, "2026-06-01", "2026-06-02")
-    _ = stop(crew.vessel, "2026-01-10", "2026-01-21")
-    _ = stop(crew.vessel, "2026-02-01", "2026-02-02", "laid_up")
-    _ = set_power(crew.vessel, "2026-03-01", 750)
-    _ = set_power(crew.vessel, "2026-03-30", 749)
+    _ = crew.serve(on("2025-12-30"), on("2026-01-31"))
+    _ = crew.serve(on("2026-01-30"), on("2026-03-31"))
+    _ = crew.serve(on("2026-05-01"), on("2026-05-02"), "fourth")
+    _ = crew.ann.submit(crew.vessel, on("2026-06-01"), on("2026-06-02"))
+    _ = stop(crew.vessel, on("2026-01-10"), on("2026-01-21"))
+    _ = stop(crew.vessel, on("2026-02-01"), on("2026-02-02"), "laid_up")
+    _ = set_power(crew.vessel, on("2026-03-01"), 750)
+    _ = set_power(crew.vessel, on("2026-03-30"), 749)
 
     unrated = office().post("/vessels", `{"name":"Skua"}`).int_at("id")
     _ = office().put("/vessels/{unrated}/chiefs/{crew.chief.id}", "")
-    _ = crew.chief.attest(crew.ann.submit(unrated, "2026-07-01", "2026-07-02").int_at("id"))
+    _ = crew.chief.attest(crew.ann.submit(unrated, on("2026-07-01"), on("2026-07-02")).int_at("id"))
     expect crew.stretches() == [
       "2025-12-30 2025-12-31 not_at_all outside_window 0.00",
       "2026-01-01 2026-01-09 fully at_sea 9.00",
@@ -879,14 +878,11 @@ test "service is cut wherever its reason for counting changes" {
 test "options may overlap, but confirmed postings may not" {
   with_server(() => {
     crew = Crew([in_all])
-    first = crew.plan("2027-04-01", "2027-04-30", true).int_at("id")
-    second = crew.plan("2027-04-30", "2027-05-31").int_at("id")
-    confirmed = crew.plan_json("2027-04-30", "2027-05-31", true)
+    first = crew.plan(31, 60, true).int_at("id")
+    second = crew.plan(60, 91).int_at("id")
+    confirmed = crew.plan_json(60, 91, true)
     expect office().put("/postings/{second}", confirmed).text_at("code") == "overlap"
-    expect office()
-        .put("/postings/{first}", crew.plan_json("2027-04-01", "2027-04-29", true))
-        .status()
-      == 200
+    expect office().put("/postings/{first}", crew.plan_json(31, 59, true)).status() == 200
     expect office().put("/postings/{second}", confirmed).json_at("is_confirmed") == "true"
 
     expect crew.ann.client.get("/postings").int_at("items.size") == 2
@@ -900,7 +896,7 @@ test "options may overlap, but confirmed postings may not" {
 test "when two clerks confirm the same days at once, only one succeeds" {
   with_server(() => {
     crew = Crew([in_all])
-    statuses = tasks.map_index(2, _ => crew.plan("2027-04-01", "2027-04-30", true).status())
+    statuses = tasks.map_index(2, _ => crew.plan(31, 60, true).status())
     expect statuses.sorted() == [201, 409]
   })
 }
@@ -909,13 +905,13 @@ test "when two clerks confirm the same days at once, only one succeeds" {
 test "the database itself refuses two stoppages, or two confirmed postings, on one day" {
   with_server(() => {
     crew = Crew([in_all])
-    _ = stop(crew.vessel, "2027-01-01", "2027-01-10")
-    _ = stop(crew.vessel, "2027-01-12", "2027-01-20", "laid_up")
+    _ = stop(crew.vessel, -59, -50)
+    _ = stop(crew.vessel, -48, -40, "laid_up")
     expect database_accepts("update stoppage set last_day = last_day + 1")
     expect not database_accepts("update stoppage set last_day = last_day + 1")
 
-    _ = crew.plan("2027-04-01", "2027-04-10", true)
-    _ = crew.plan("2027-04-12", "2027-04-20", true)
+    _ = crew.plan(31, 40, true)
+    _ = crew.plan(42, 50, true)
     expect database_accepts("update posting set last_day = last_day + 1")
     expect not database_accepts("update posting set last_day = last_day + 1")
   })
@@ -924,11 +920,12 @@ test "the database itself refuses two stoppages, or two confirmed postings, on o
 test "postings have a length and a quota, which those that have ended don't use" {
   with_server(() => {
     crew = Crew([in_all])
-    expect crew.plan("2027-04-02", "2027-04-01").status() == 400
-    expect crew.plan("2028-01-01", "2033-01-04").status() == 400
-    expect crew.plan("2027-02-01", "2027-02-28").status() == 201
-    for _ in 0..20 { expect crew.plan("2028-01-01", "2033-01-03").status() == 201 }
-    expect crew.plan("2027-02-01", "2027-03-01").text_at("code") == "over_quota"
+    expect crew.plan(32, 31).status() == 400
+    expect crew.plan(306, 306 + 1830).status() == 400
+    expect crew.plan(-28, -1).status() == 201
+    for _ in 0..20 { expect crew.plan(306, 306 + 1829).status() == 201 }
+
+    expect crew.plan(-28, 0).text_at("code") == "over_quota"
   })
 }
 
@@ -938,14 +935,14 @@ test "the soonest posting isn't the first to sail, if that vessel is small or go
   with_server(() => {
     crew = Crew([in_all])
     (small, docked) = (add_vessel("Skua", 750), add_vessel("Petrel"))
-    _ = crew.serve("2026-01-01", "2026-03-11")  // She lacks 30 days.
-    _ = stop(docked, "2027-04-06", "2027-05-31")
+    _ = crew.serve(on("2026-01-01"), on("2026-03-11"))  // She lacks 30 days.
+    _ = stop(docked, on("2027-04-06"), on("2027-05-31"))
     expect crew.outcome() == "null null null"
 
-    _ = crew.plan("2027-04-01", "2027-07-31", vessel: small)
-    _ = crew.plan("2027-04-01", "2027-07-31", vessel: docked)
-    _ = crew.plan("2027-04-01", "2027-04-29")
-    for _ in 0..2 { _ = crew.plan("2027-04-20", "2027-07-31") }
+    _ = crew.plan(on("2027-04-01"), on("2027-07-31"), vessel: small)
+    _ = crew.plan(on("2027-04-01"), on("2027-07-31"), vessel: docked)
+    _ = crew.plan(on("2027-04-01"), on("2027-04-29"))
+    for _ in 0..2 { _ = crew.plan(on("2027-04-20"), on("2027-07-31")) }
     expect crew.outcome("forecast.options.0") == "1 2027-05-30 null"
     expect crew.outcome("forecast.options.1") == "2 2027-06-15 null"
     expect crew.outcome("forecast.options.2") == "3 null null"
@@ -956,8 +953,8 @@ test "the soonest posting isn't the first to sail, if that vessel is small or go
 test "a forecast allows for old service dropping out before the posting begins" {
   with_server(() => {
     crew = Crew([in_all, recently])
-    _ = crew.serve("2026-10-01", "2026-12-30")  // 91 days, of which 29 are recent.
-    _ = crew.plan("2027-04-01", "2027-04-30")
+    _ = crew.serve(on("2026-10-01"), on("2026-12-30"))  // 91 days, of which 29 are recent.
+    _ = crew.plan(on("2027-04-01"), on("2027-04-30"))
     expect crew.progress().json_at("requirements.1.lacking_days") == "1.00"
     expect crew.outcome("requirements.0.soonest") == "1 2027-04-09 null"
     expect crew.outcome() == "1 2027-04-30 2027-06-29"
@@ -967,14 +964,14 @@ test "a forecast allows for old service dropping out before the posting begins" 
 test "an option adds to the confirmed postings, unless it clashes with one" {
   with_server(() => {
     crew = Crew([Requirement { ..in_all, days: 40 }])
-    _ = crew.plan("2027-04-01", "2027-04-30", true)
-    _ = crew.plan("2027-08-01", "2027-08-31", true)
-    _ = crew.plan("2027-04-30", "2027-06-30")
-    _ = crew.plan("2027-09-01", "2027-12-31")
+    _ = crew.plan(on("2027-04-01"), on("2027-04-30"), true)
+    _ = crew.plan(on("2027-08-01"), on("2027-08-31"), true)
+    _ = crew.plan(on("2027-04-30"), on("2027-06-30"))
+    _ = crew.plan(on("2027-09-01"), on("2027-12-31"))
     expect crew.progress().json_at("forecast.clashing_posting_ids") == "[3]"
     expect crew.outcome() == "2 2027-08-10 null"
 
-    _ = crew.plan("2027-06-01", "2027-06-30")
+    _ = crew.plan(on("2027-06-01"), on("2027-06-30"))
     expect crew.outcome() == "5 2027-06-10 null"
     expect crew.outcome("forecast.as_confirmed") == "2 2027-08-10 null"
   })
@@ -983,11 +980,11 @@ test "an option adds to the confirmed postings, unless it clashes with one" {
 test "a posting's past days count the same once they're attested, and today counts once" {
   with_server(() => {
     crew = Crew([recently])
-    _ = crew.plan("2027-02-20", "2027-03-30", true)
+    _ = crew.plan(on("2027-02-20"), on("2027-03-30"), true)
     expect crew.outcome() == "1 2027-03-21 2027-05-29"
-    _ = crew.serve("2027-02-20", "2027-03-01")
+    _ = crew.serve(on("2027-02-20"), on("2027-03-01"))
     expect crew.outcome() == "1 2027-03-21 2027-05-29"
-    _ = crew.serve("2027-01-01", "2027-01-31")
+    _ = crew.serve(on("2027-01-01"), on("2027-01-31"))
     expect crew.outcome() == "null 2027-03-01 2027-05-29"
   })
 }
@@ -995,9 +992,9 @@ test "a posting's past days count the same once they're attested, and today coun
 test "a posting doesn't displace a day that's already attested" {
   with_server(() => {
     crew = Crew([Requirement { ..in_all, days: 1 }])
-    _ = stop(crew.vessel, "2027-03-01", "2027-03-01")
-    _ = crew.serve("2027-03-01", "2027-03-01")
-    _ = crew.plan("2027-03-01", "2027-03-31", true, add_vessel("Skua", 750))
+    _ = stop(crew.vessel, on("2027-03-01"), on("2027-03-01"))
+    _ = crew.serve(on("2027-03-01"), on("2027-03-01"))
+    _ = crew.plan(on("2027-03-01"), on("2027-03-31"), true, add_vessel("Skua", 750))
     expect crew.outcome() == "null 2027-03-01 null"
   })
 }
@@ -1005,8 +1002,8 @@ test "a posting doesn't displace a day that's already attested" {
 test "a posting doesn't improve on a day that's attested, even if it earned nothing" {
   with_server(() => {
     crew = Crew([Requirement { ..in_all, days: 1 }])
-    _ = crew.serve(date(0), date(0), "fourth")
-    _ = crew.plan(date(0), date(9), true)
+    _ = crew.serve(0, 0, "fourth")
+    _ = crew.plan(0, 9, true)
     expect crew.outcome() == "1 {date(1)} null"
   })
 }
@@ -1014,7 +1011,7 @@ test "a posting doesn't improve on a day that's attested, even if it earned noth
 test "readiness lapses on the day after the one that was forecast" {
   with_server(() => {
     crew = Crew([recently])
-    _ = crew.serve("2026-12-04", "2027-01-02")
+    _ = crew.serve(on("2026-12-04"), on("2027-01-02"))
     expect crew.outcome() == "null 2027-03-01 2027-03-03"
     for (days, is_ready) in [(2, "true"), (1, "false")] {
       kill()
@@ -1030,7 +1027,7 @@ test "readiness lapses on the day after the one that was forecast" {
 test "the office pages through every engineer's progress" {
   with_server(() => {
     crew = Crew([in_all])
-    _ = crew.serve("2027-01-01", "2027-01-31")
+    _ = crew.serve(-59, -29)
     path = "/certificates/{crew.certificate}/progress"
     first = office().get("{path}?limit=1")
     expect first.json_at("items.0") == crew.progress().body
@@ -1047,12 +1044,12 @@ test "the office pages through every engineer's progress" {
 test "an option that has sailed is listed as missed, and one that begins today is tried" {
   with_server(() => {
     crew = crew_lacking_sixty()
-    (a, b) = (crew.offer(-1, 100), crew.offer(0, 100))
+    (a, b) = (crew.add_option(-1, 100), crew.add_option(0, 100))
     expect crew.outcome() == "{b} {date(59)} {date(1366)}"
     expect crew.forecast("options") == "[{crew.forecast("soonest")}]"
     expect crew.forecast("missed_posting_ids") == "[{a}]"
 
-    c = crew.confirm(90, 200)
+    c = crew.add_confirmed(90, 200)
     expect crew.forecast("missed_posting_ids") == "[{a}]"
     expect crew.forecast("clashing_posting_ids") == "[{b}]" and crew.forecast("options") == "[]"
     expect crew.outcome() == "{c} {date(149)} {date(1376)}"
@@ -1062,7 +1059,7 @@ test "an option that has sailed is listed as missed, and one that begins today i
 test "an option is missed from its second day through its last" {
   with_server(() => {
     crew = crew_lacking_sixty()
-    (later, earlier) = (crew.offer(1, 2), crew.offer(0, 1))
+    (later, earlier) = (crew.add_option(1, 2), crew.add_option(0, 1))
     expect crew.forecast("missed_posting_ids") == "[]"
     for missed in ["[{earlier}]", "[{later}]", "[]"] {
       kill()
@@ -1076,7 +1073,7 @@ test "an option is missed from its second day through its last" {
 test "someone who is aboard is ready on her present posting, submitted and attested or not" {
   with_server(() => {
     crew = crew_lacking_sixty()
-    (present, later) = (crew.confirm(-20, 40), crew.offer(120, 240))
+    (present, later) = (crew.add_confirmed(-20, 40), crew.add_option(120, 240))
     for path in ["forecast.soonest", "forecast.as_confirmed", "requirements.0.soonest"] {
       expect crew.outcome(path) == "{present} {date(39)} {date(1326)}"
     }
@@ -1086,7 +1083,7 @@ test "someone who is aboard is ready on her present posting, submitted and attes
     (before, stretches) = (crew.progress(), crew.stretches())
     expect before.json_at("is_ready") == "false" and stretches.size == 1
 
-    period = crew.submit(-20, 0)
+    period = crew.serve(-20, 0, fate: :pending)
     expect crew.progress().body == before.body
 
     expect crew.chief.attest(period).status() == 200
@@ -1101,13 +1098,13 @@ test "someone who is aboard is ready on her present posting, submitted and attes
 test "a posting's days that were rejected aren't assumed, until she submits them again" {
   with_server(() => {
     crew = crew_lacking_sixty()
-    (present, later) = (crew.confirm(-20, 40), crew.offer(120, 240))
-    expect crew.chief.reject(crew.submit(-20, -11)).status() == 200
+    (present, later) = (crew.add_confirmed(-20, 40), crew.add_option(120, 240))
+    _ = crew.serve(-20, -11, fate: :rejected)
     expect crew.outcome() == "{later} {date(128)} {date(1437)}"
     expect crew.outcome("forecast.as_confirmed") == "null null null"
     expect crew.forecast("assumed_days") == "11"
 
-    _ = crew.submit(-20, -11)
+    _ = crew.serve(-20, -11, fate: :pending)
     expect crew.outcome() == "{present} {date(39)} {date(1326)}"
     expect crew.forecast("assumed_days") == "21"
   })
@@ -1116,9 +1113,9 @@ test "a posting's days that were rejected aren't assumed, until she submits them
 test "the days of a posting that has ended are only assumed while they're pending" {
   with_server(() => {
     crew = crew_lacking_sixty()
-    _ = crew.confirm(-70, -11)
+    _ = crew.add_confirmed(-70, -11)
     before = crew.progress()
-    period = crew.submit(-70, -11)
+    period = crew.serve(-70, -11, fate: :pending)
     expect crew.outcome() == "null {date(0)} {date(1325)}"
     expect crew.forecast("assumed_days") == "60" and crew.progress().json_at("is_ready") == "false"
 
@@ -1131,8 +1128,8 @@ test "the days of a posting that has ended are only assumed while they're pendin
 test "a date is assumed once, and not at all if it's attested" {
   with_server(() => {
     crew = crew_lacking_sixty()
-    _ = (crew.submit(-210, -191), crew.submit(-195, -181))
-    next = crew.confirm(1, 60)
+    _ = (crew.serve(-210, -191, fate: :pending), crew.serve(-195, -181, fate: :pending))
+    next = crew.add_confirmed(1, 60)
     expect crew.outcome() == "{next} {date(40)} {date(1345)}"
     expect crew.forecast("assumed_days") == "20"
   })
@@ -1141,8 +1138,8 @@ test "a date is assumed once, and not at all if it's attested" {
 test "assumed days in dock stay within the cap, and aren't shown as earned" {
   with_server(() => {
     crew = crew_lacking_sixty()
-    present = crew.confirm(-49, 60)
-    expect stop(crew.vessel, date(-49), date(0)).status() == 201
+    present = crew.add_confirmed(-49, 60)
+    expect stop(crew.vessel, -49, 0).status() == 201
     expect crew.outcome() == "{present} {date(30)} {date(1355)}"
     expect crew.forecast("assumed_days") == "50"
     expect crew.progress().json_at("requirements.0.dock_days") == "0.00"
@@ -1153,12 +1150,12 @@ test "a posting doesn't add today if a period on another vessel covers it, in an
   (fate, is_confirmed) = (each(by_hand.Fate.all), each(true, false))
   with_server(() => {
     (crew, skua) = (crew_lacking_sixty(), add_vessel("Skua"))
-    posting = crew.plan(date(0), date(100), is_confirmed).int_at("id")
+    posting = crew.plan(0, 100, is_confirmed).int_at("id")
     expect crew.outcome() == "{posting} {date(59)} {date(1366)}"
     expect crew.forecast("assumed_days") == if is_confirmed { "1" } else { "0" }
 
     // It's in too low a rank to earn anything.
-    period = crew.ann.submit(skua, date(0), date(0), "fourth").int_at("id")
+    period = crew.ann.submit(skua, 0, 0, "fourth").int_at("id")
     add_chief("di", [skua]).settle(period, fate)
     expect crew.outcome() == "{posting} {date(60)} {date(1365)}"
     expect crew.forecast("assumed_days") == if fate == :pending { "1" } else { "0" }
@@ -1169,9 +1166,9 @@ test "a posting doesn't add today if a period on another vessel covers it, in an
 
 test "the office confirms all of the postings that it sends, or none" {
   with_server(() => {
-    crew = new_crew()
-    (a, b, c) = (crew.offer(10, 129), crew.offer(200, 319), crew.offer(390, 509))
-    (d, m) = (crew.offer(100, 150), crew.offer(-1, 5))
+    crew = Crew([a_year], kw: 4500)
+    (a, b, c) = (crew.add_option(10, 129), crew.add_option(200, 319), crew.add_option(390, 509))
+    (d, m) = (crew.add_option(100, 150), crew.add_option(-1, 5))
     expect refusal(confirm_all([a, b, d])) == "409 overlap"
     expect refusal(confirm_all([a, m])) == "409 sailed"
     expect confirmed_ids().is_empty()
@@ -1191,9 +1188,10 @@ test "the office confirms all of the postings that it sends, or none" {
 
 test "a confirmation is refused for the first reason that applies" {
   with_server(() => {
-    crew = new_crew()
-    (a, sailed, ended) = (crew.offer(10, 129), crew.offer(-1, 10), crew.offer(-9, -5))
-    his = Crew { ..copy crew, ann: add_engineer("bo") }.offer(10, 129)
+    crew = Crew([a_year], kw: 4500)
+    (a, sailed, ended) =
+      (crew.add_option(10, 129), crew.add_option(-1, 10), crew.add_option(-9, -5))
+    his = Crew { ..copy crew, ann: add_engineer("bo") }.add_option(10, 129)
     for body in [ids_json([a]), ids_json([])] {
       expect crew.ann.client.post("/postings/confirm", body).status() == 403
     }
@@ -1213,17 +1211,16 @@ test "a confirmation is refused for the first reason that applies" {
 
 test "a confirmation may have postings that are confirmed already, but can't overlap one" {
   with_server(() => {
-    crew = new_crew()
-    (ended, begun) = (crew.confirm(-9, -5), crew.offer(-1, 0))
-    expect office().put("/postings/{begun}", crew.plan_json(date(-1), date(0), true)).status()
-      == 200
-    (touching, next, last) = (crew.offer(0, 0), crew.offer(1, 9), crew.offer(10, 19))
+    crew = Crew([a_year], kw: 4500)
+    (ended, begun) = (crew.add_confirmed(-9, -5), crew.add_option(-1, 0))
+    expect office().put("/postings/{begun}", crew.plan_json(-1, 0, true)).status() == 200
+    (touching, next, last) = (crew.add_option(0, 0), crew.add_option(1, 9), crew.add_option(10, 19))
     expect refusal(confirm_all([last, touching])) == "409 overlap"
     expect confirm_all([ended, begun, next, last]).status() == 200
     expect confirmed_ids() == [ended, begun, next, last]
 
     // Her days are no obstacle to his, and an option that begins today hasn't sailed.
-    his = Crew { ..copy crew, ann: add_engineer("bo") }.offer(0, 9)
+    his = Crew { ..copy crew, ann: add_engineer("bo") }.add_option(0, 9)
     expect confirm_all([his]).status() == 200
   })
 }
@@ -1231,14 +1228,14 @@ test "a confirmation may have postings that are confirmed already, but can't ove
 test "of confirmations that are sent at once, each takes effect whole or not at all" {
   set_time_limit(5m)
   with_server(() => {
-    crew = new_crew()
-    (a, b, c) = (crew.offer(10, 19), crew.offer(30, 39), crew.offer(50, 59))
-    (d, e, f) = (crew.offer(39, 45), crew.offer(70, 79), crew.offer(90, 99))
+    crew = Crew([a_year], kw: 4500)
+    (a, b, c) = (crew.add_option(10, 19), crew.add_option(30, 39), crew.add_option(50, 59))
+    (d, e, f) = (crew.add_option(39, 45), crew.add_option(70, 79), crew.add_option(90, 99))
 
     // B overlaps D, and the posting that's added meanwhile overlaps E.
     sent: List<List<Int>> = [[a, b], [c, d], [f, a], [e, f]]
     replies = simulate(only: [], () => tasks.map_index(5, i => {
-      if i < 4 { confirm_all(sent[i]) } else { crew.plan(date(79), date(85), true) }
+      if i < 4 { confirm_all(sent[i]) } else { crew.plan(79, 85, true) }
     }))
 
     var expected = Set<Int>()
@@ -1262,14 +1259,14 @@ test "of confirmations that are sent at once, each takes effect whole or not at 
 test "a posting that's extended stays confirmed, until the office says that it isn't" {
   with_server(() => {
     crew = Crew([Requirement { ..in_all, days: 30, dock_cap_days: 30 }])
-    id = crew.confirm(-10, 25)
+    id = crew.add_confirmed(-10, 25)
     expect crew.move(id, -10, 40).json_at("is_confirmed") == "true"
     expect crew.outcome("forecast.as_confirmed") == "{id} {date(19)} null"
     expect crew.forecast("assumed_days") == "11" and crew.forecast("missed_posting_ids") == "[]"
 
     expect crew.move(id, -10, 40, false).json_at("is_confirmed") == "false"
     expect crew.forecast("missed_posting_ids") == "[{id}]"
-    with_null = crew.days_json(-10, 40, true).replace("true", "null")
+    with_null = crew.plan_json(-10, 40, true).replace("true", "null")
     for reply in [
       office().put("/postings/{id}", with_null),
       office().post("/postings", with_null),
@@ -1281,21 +1278,22 @@ test "a posting that's extended stays confirmed, until the office says that it i
 
 test "without is_confirmed, a confirmed posting can't move onto another, but an option can" {
   with_server(() => {
-    crew = new_crew()
-    (first, second, option) = (crew.confirm(10, 20), crew.confirm(30, 40), crew.offer(50, 60))
+    crew = Crew([a_year], kw: 4500)
+    (first, second, option) =
+      (crew.add_confirmed(10, 20), crew.add_confirmed(30, 40), crew.add_option(50, 60))
     listed = office().get("/postings").body
     expect refusal(crew.move(first, 10, 30)) == "409 overlap"
     expect office().get("/postings").body == listed
     expect crew.move(option, 35, 60).status() == 200
-    expect office().post("/postings", crew.days_json(10, 20)).status() == 201
+    expect crew.plan(10, 20, none).status() == 201
     expect confirmed_ids() == [first, second]
   })
 }
 
 test "an option that's confirmed and moved at once ends up both" {
   with_server(() => {
-    crew = new_crew()
-    id = crew.offer(10, 20)
+    crew = Crew([a_year], kw: 4500)
+    id = crew.add_option(10, 20)
     statuses = simulate(only: [], () => tasks.map_index(2, i => {
       (if i == 0 { confirm_all([id]) } else { crew.move(id, 10, 25) }).status()
     }))
@@ -1368,7 +1366,7 @@ fn added_id(reply: Reply) -> Int {
 
 fn Crew.send(self, order: Order) -> Reply {
   match order {
-    :add(first, last, said) => office().post("/postings", @days_json(first, last, said))
+    :add(first, last, said) => @plan(first, last, said)
     :move(id, first, last, said) => @move(id, first, last, said)
     :confirm(ids) => confirm_all(ids)
     :remove(id) => office().delete("/postings/{id}")
@@ -1414,7 +1412,7 @@ fn draw_order(edit rng: random.Rng, ids: [Int]) -> Order {
 test "a posting only stops being confirmed if the office says so or removes it, whatever it sends" {
   seed = each(0..6)
   with_server(() => {
-    crew = new_crew()
+    crew = Crew([a_year], kw: 4500)
     var rng = random.new(seed), book = Map<Int, Booked>()
     for _ in 0..30 {
       order = draw_order(edit rng, book.keys())
@@ -1442,11 +1440,11 @@ fn expect_one_saved(replies: [Reply]) {
 test "of overlapping postings that are sent at once, one is saved and the rest are told why not" {
   kinds = each("add", "replace", "mixed")
   with_server(() => {
-    crew = new_crew()
+    crew = Crew([a_year], kw: 4500)
     orders = List.filled_by(12, n => {
       (first, last) = (10 + n, 100 + n)
       if kinds == "add" or (kinds == "mixed" and n % 3 == 0) { return Order.add(first, last, true) }
-      id = crew.offer(first, last)
+      id = crew.add_option(first, last)
       if kinds == "replace" or n % 3 == 1 { :move(id, first, last, true) } else { :confirm([id]) }
     })
 
@@ -1459,9 +1457,9 @@ test "of overlapping stoppages that are sent at once, one is saved and the rest 
   is_moved = each(false, true)
   with_server(() => {
     tern = add_vessel("Tern")
-    ids = List.filled_by(12, n => stop(tern, date(-n), date(-n)).int_at("id"))
+    ids = List.filled_by(12, n => stop(tern, -n, -n).int_at("id"))
     expect_one_saved(tasks.map_index(12, n => {
-      (first, last) = (date(10 + n), date(100 + n))
+      (first, last) = (10 + n, 100 + n)
       if not is_moved { return stop(tern, first, last) }
       office().put("/stoppages/{ids[n]}", stoppage_json(first, last))
     }))
@@ -1496,9 +1494,8 @@ fn as_stoppage(order: Order) -> Order {
 
 fn Crew.send_stoppage(self, order: Order) -> Reply {
   match order {
-    :add(first, last, _) => stop(@vessel, date(first), date(last))
-    :move(id, first, last, _) =>
-      office().put("/stoppages/{id}", stoppage_json(date(first), date(last)))
+    :add(first, last, _) => stop(@vessel, first, last)
+    :move(id, first, last, _) => office().put("/stoppages/{id}", stoppage_json(first, last))
     :confirm(_) => panic("a stoppage isn't confirmed")
     :remove(id) => office().delete("/stoppages/{id}")
   }
@@ -1511,7 +1508,7 @@ fn Crew.stoppage_book(self) -> Map<Int, Booked> {
 test "any postings or stoppages that are sent at once get answers that they could have got in turn" {
   (is_stoppage, seed) = (each(false, true), each(0..4))
   with_server(() => {
-    crew = new_crew()
+    crew = Crew([a_year], kw: 4500)
     var rng = random.new(seed), book = Map<Int, Booked>()
     for _ in 0..8 {
       orders = List.filled_by(5, _ => {
@@ -1539,8 +1536,8 @@ test "any postings or stoppages that are sent at once get answers that they coul
 
 test "a rotation combines postings where no one of them would do" {
   with_server(() => {
-    crew = new_crew()
-    (a, b, c) = (crew.offer(10, 129), crew.offer(200, 319), crew.offer(390, 509))
+    crew = Crew([a_year], kw: 4500)
+    (a, b, c) = (crew.add_option(10, 129), crew.add_option(200, 319), crew.add_option(390, 509))
     expect crew.outcome() == "null null null"
     for leave in [0, 70] {
       expect crew.rotation(leave) == ready([a, b, c], 509, 1835).json(leave)
@@ -1553,11 +1550,11 @@ test "a rotation combines postings where no one of them would do" {
 
 test "two postings can be sooner than the soonest one, unless she needs leave between them" {
   with_server(() => {
-    (crew, small) = (new_crew(), add_vessel("Skua", 1000))
-    _ = crew.serve(date(-500), date(-301))
-    _ = crew.plan(date(5), date(104), vessel: small)
-    (b, _, d) = (crew.offer(30, 129), crew.offer(105, 204), crew.offer(130, 229))
-    e = crew.offer(40, 299)
+    (crew, small) = (Crew([a_year], kw: 4500), add_vessel("Skua", 1000))
+    _ = crew.serve(-500, -301)
+    _ = crew.plan(5, 104, vessel: small)
+    (b, _, d) = (crew.add_option(30, 129), crew.add_option(105, 204), crew.add_option(130, 229))
+    e = crew.add_option(40, 299)
     expect crew.outcome() == "{e} {date(199)} {date(1425)}"
     expect crew.rotation() == ready([b, d], 189, 1365).json(0)
     expect crew.rotation(1) == ready([e], 199, 1425).json(1)
@@ -1566,25 +1563,24 @@ test "two postings can be sooner than the soonest one, unless she needs leave be
 
 test "of rotations that are ready on the same day, the fewest options and first planned win" {
   with_server(() => {
-    crew = new_crew()
-    _ = crew.serve(date(-500), date(-201))
-    (a, b) = (crew.offer(10, 39), crew.offer(40, 69))
-    (c, d) = (crew.offer(10, 100), crew.offer(10, 200))
+    crew = crew_lacking_sixty()
+    (a, b) = (crew.add_option(10, 39), crew.add_option(40, 69))
+    (c, d) = (crew.add_option(10, 100), crew.add_option(10, 200))
     expect crew.rotation() == ready([c], 69, 1356).json(0)
 
     for id in [c, d] { expect office().delete("/postings/{id}").status() == 204 }
     expect crew.rotation() == ready([a, b], 69, 1325).json(0)
 
-    _ = crew.serve(date(-200), date(-141))
+    _ = crew.serve(-200, -141)
     expect crew.rotation() == ready([], 0, 1325).json(0)
   })
 }
 
 test "a rotation allows for old service dropping out, and is empty if she's closest today" {
   with_server(() => {
-    crew = new_crew()
-    _ = crew.serve(date(-1820), date(-1471))
-    (a, b, c) = (crew.offer(20, 139), crew.offer(200, 319), crew.offer(380, 499))
+    crew = Crew([a_year], kw: 4500)
+    _ = crew.serve(-1820, -1471)
+    (a, b, c) = (crew.add_option(20, 139), crew.add_option(200, 319), crew.add_option(380, 499))
     expect crew.lacking() == "10.00"
     expect crew.rotation() == ready([a, b, c], 499, 1845).json(0)
 
@@ -1595,10 +1591,9 @@ test "a rotation allows for old service dropping out, and is empty if she's clos
 
 test "a rotation's options share one dock cap, and are chosen for all the requirements together" {
   with_server(() => {
-    (crew, skua) = (new_crew(), add_vessel("Skua", 4500))
-    _ = crew.serve(date(-500), date(-201))
-    (a, b) = (crew.offer(10, 49), crew.offer(100, 159))
-    _ = (stop(crew.vessel, date(10), date(39)), stop(crew.vessel, date(100), date(129)))
+    (crew, skua) = (crew_lacking_sixty(), add_vessel("Skua", 4500))
+    (a, b) = (crew.add_option(10, 49), crew.add_option(100, 159))
+    _ = (stop(crew.vessel, 10, 39), stop(crew.vessel, 100, 129))
     expect crew.rotation() == ready([a, b], 149, 1335).json(0)
 
     as_second = Requirement {
@@ -1612,7 +1607,7 @@ test "a rotation's options share one dock cap, and are chosen for all the requir
     _ = office().put("/certificates/{crew.certificate}", certificate_json([a_year, as_second]))
     expect crew.rotation() == short([a, b], 149, [0, 20]).json(0)
 
-    plan = aboard(skua, date(140), date(199), "second").put("engineer_id", crew.ann.id)
+    plan = aboard(skua, 140, 199, "second").put("engineer_id", crew.ann.id)
     c = office().post("/postings", plan.finish()).int_at("id")
     expect crew.rotation() == Rotation { ..ready([a, c], 159, 1365), lacking: [0, 0] }.json(0)
   })
@@ -1620,11 +1615,11 @@ test "a rotation's options share one dock cap, and are chosen for all the requir
 
 test "an option is too close if its leave falls in a confirmed posting, even one that has ended" {
   with_server(() => {
-    crew = new_crew()
-    _ = (crew.serve(date(-500), date(-301)), crew.submit(-200, -151))
-    _ = (crew.confirm(-40, -11), crew.confirm(100, 129))
-    (a, b, c) = (crew.offer(19, 60), crew.offer(20, 49), crew.offer(50, 70))
-    (d, _, _) = (crew.offer(160, 260), crew.offer(-1, 18), crew.offer(120, 150))
+    crew = Crew([a_year], kw: 4500)
+    _ = (crew.serve(-500, -301), crew.serve(-200, -151, fate: :pending))
+    _ = (crew.add_confirmed(-40, -11), crew.add_confirmed(100, 129))
+    (a, b, c) = (crew.add_option(19, 60), crew.add_option(20, 49), crew.add_option(50, 70))
+    (d, _, _) = (crew.add_option(160, 260), crew.add_option(-1, 18), crew.add_option(120, 150))
     expect crew.rotation(30) == Rotation { ..ready([b, d], 209, 1376), too_close: [a, c] }.json(30)
     expect crew.rotation() == ready([b, c, d], 188, 1397).json(0)
   })
@@ -1633,19 +1628,19 @@ test "an option is too close if its leave falls in a confirmed posting, even one
 test "leave may fall in a period only if that was rejected or voided" {
   fate = each(by_hand.Fate.all)
   with_server(() => {
-    crew = new_crew()
-    crew.chief.settle(crew.submit(-366, -365), fate)
-    (now, _) = (crew.offer(0, 9), crew.offer(1, 9))
-    too_close = crew.ask("?leave_days=365").json_at("too_close_posting_ids")
+    crew = Crew([a_year], kw: 4500)
+    _ = crew.serve(-366, -365, fate: fate)
+    (now, _) = (crew.add_option(0, 9), crew.add_option(1, 9))
+    too_close = crew.ask_rotation("?leave_days=365").json_at("too_close_posting_ids")
     expect too_close == if fate is :rejected | :voided { copy "[]" } else { "[{now}]" }
   })
 }
 
 test "an option that begins today needs leave up to yesterday, and today counts once" {
   with_server(() => {
-    crew = new_crew()
-    _ = (crew.serve(date(0), date(0)), crew.confirm(-9, -4))
-    (now, next) = (crew.offer(0, 9), crew.offer(1, 9))
+    crew = Crew([a_year], kw: 4500)
+    _ = (crew.serve(0, 0), crew.add_confirmed(-9, -4))
+    (now, next) = (crew.add_option(0, 9), crew.add_option(1, 9))
     expect crew.rotation(3) == Rotation { ..short([now], 9, [350]), too_close: [next] }.json(3)
     expect crew.rotation(4) == Rotation { ..short([], 0, [359]), too_close: [now, next] }.json(4)
   })
@@ -1653,16 +1648,16 @@ test "an option that begins today needs leave up to yesterday, and today counts 
 
 test "only the engineer and the office see her rotation, for leave of up to a year" {
   with_server(() => {
-    crew = new_crew()
-    _ = (crew.serve(date(-9), date(-1)), crew.offer(10, 129))
+    crew = Crew([a_year], kw: 4500)
+    _ = (crew.serve(-9, -1), crew.add_option(10, 129))
     for outsider in [add_engineer("bo"), crew.chief] {
       expect outsider.client.get("{crew.path()}/rotation").status() == 404
     }
 
     expect office().get("/certificates/99/progress/{crew.ann.id}/rotation").status() == 404
-    expect crew.ask("?leave_days=0").body == crew.rotation()
+    expect crew.ask_rotation("?leave_days=0").body == crew.rotation()
     for bad in ["-1", "366", "x", "1.5", "", "1&leave_days=2"] {
-      expect crew.ask("?leave_days={bad}").status() == 400
+      expect crew.ask_rotation("?leave_days={bad}").status() == 400
     }
   })
 }
@@ -1686,11 +1681,11 @@ fn shown_period(id: Int) -> Reply { office().get("/periods/{id}") }
 data CrewChange {
   tern: Int,
   gull: Int,
-  ann: Engineer,
-  bo: Engineer,
-  cy: Engineer,
-  di: Engineer,
-  ed: Engineer,
+  ann: User,
+  bo: User,
+  cy: User,
+  di: User,
+  ed: User,
   p1: Int,
   p2: Int,
   p3: Int,
@@ -1702,8 +1697,8 @@ fn with_crew_change(scene: fn(CrewChange)) {
     (tern, gull) = (add_vessel("Tern", 4500), add_vessel("Gull", 4500))
     (ann, bo) = (add_engineer("ann"), add_engineer("bo"))
     (cy, di, ed) = (add_chief("cy", [tern, gull]), add_chief("di", [tern]), add_chief("ed", [gull]))
-    (p1, p2) = (ann.submit_days(tern, -100, -71), bo.submit_days(tern, -90, -61))
-    (p3, p4) = (ann.submit_days(gull, -70, -61), ann.submit_days(tern, -60, -41))
+    (p1, p2) = (ann.submit(tern, -100, -71).int_at("id"), bo.submit(tern, -90, -61).int_at("id"))
+    (p3, p4) = (ann.submit(gull, -70, -61).int_at("id"), ann.submit(tern, -60, -41).int_at("id"))
     scene(CrewChange { tern, gull, ann, bo, cy, di, ed, p1, p2, p3, p4 })
   })
 }
@@ -1742,7 +1737,7 @@ test "a sign-off stops at up_to_id, which needn't be one of the vessel's periods
 test "a sign-off leaves alone what's been decided or withdrawn" {
   with_crew_change(change => {
     CrewChange { tern, bo, cy, di, p1, p2, p4, .. } = change
-    (p5, p6) = (bo.submit_days(tern, -30, -21), bo.submit_days(tern, -20, -11))
+    (p5, p6) = (bo.submit(tern, -30, -21).int_at("id"), bo.submit(tern, -20, -11).int_at("id"))
     di.settle(p1, :rejected)
     di.settle(p2, :attested)
     di.settle(p5, :voided)
@@ -1759,7 +1754,7 @@ test "a sign-off leaves alone what's been decided or withdrawn" {
 test "a sign-off attests to 100 at most, lowest ids first" {
   with_crew_change(change => {
     CrewChange { tern, bo, cy, p1, p2, p4, .. } = change
-    more = List.filled_by(102, at => bo.submit_days(tern, -101 - at, -101 - at))
+    more = List.filled_by(102, at => bo.submit(tern, -101 - at, -101 - at).int_at("id"))
     expect signed(cy.sign_off(tern, more[101])) == ([p1, p2, p4] + more[..97], 5)
     expect signed(cy.sign_off(tern, more[101])) == (copy more[97..], 0)
   })
@@ -1768,8 +1763,8 @@ test "a sign-off attests to 100 at most, lowest ids first" {
 test "a sign-off passes over the chief's own periods, however many, and another chief's takes them" {
   with_crew_change(change => {
     CrewChange { tern, bo, cy, di, p1, p2, p4, .. } = change
-    own = List.filled_by(100, at => cy.submit_days(tern, -at, -at))
-    last = bo.submit_days(tern, -9, 0)
+    own = List.filled_by(100, at => cy.submit(tern, -at, -at).int_at("id"))
+    last = bo.submit(tern, -9, 0).int_at("id")
     expect signed(cy.sign_off(tern, last)) == ([p1, p2, p4, last], 100)
     expect signed(cy.sign_off(tern, last)) == ([], 100)
     expect signed(di.sign_off(tern, last)) == (own, 0)
@@ -1779,7 +1774,7 @@ test "a sign-off passes over the chief's own periods, however many, and another 
 test "a sign-off that's repeated under its key gets the same reply, even once he's relieved" {
   with_crew_change(change => {
     CrewChange { tern, cy, p1, p2, p4, .. } = change
-    retrying = Engineer { id: cy.id, client: cy.client.with_header("idempotency-key", "k") }
+    retrying = User { id: cy.id, client: cy.client.with_header("idempotency-key", "k") }
     first = retrying.sign_off(tern, p4)
     expect signed(first) == ([p1, p2, p4], 0)
     expect retrying.sign_off(tern, p4).body == first.body
@@ -1872,8 +1867,8 @@ test "a period that's still being saved when a chief reads the list isn't signed
       wait(100ms * i)
       match i {
         0 => hold_locks("select id from person where id = {ann.id} for update")
-        1 => _ = ann.submit_days(tern, -9, 0)
-        2 => _ = bo.submit_days(tern, -9, 0)
+        1 => _ = ann.submit(tern, -9, 0)
+        2 => _ = bo.submit(tern, -9, 0)
         else => return ids_in(cy.client.get("/periods?vessel_id={tern}&state=pending"), "items")
       }
 
@@ -1887,20 +1882,20 @@ test "a period that's still being saved when a chief reads the list isn't signed
 // ## Drawn careers
 
 fn stay_json(stay: by_hand.Stay, vessels: [Int]) -> json.Writer {
-  aboard(vessels[stay.vessel], date(stay.first), date(stay.last), stay.rank.name)
+  aboard(vessels[stay.vessel], stay.first, stay.last, stay.rank.name)
 }
 
 fn enter_vessel(vessel: by_hand.Vessel) -> Int {
   id = office().post("/vessels", `{"name":"Tern"}`).int_at("id")
-  for from, kw in vessel.power { expect set_power(id, date(from), kw).status() == 204 }
+  for from, kw in vessel.power { expect set_power(id, from, kw).status() == 204 }
   for each in vessel.stops {
-    expect stop(id, date(each.first), date(each.last), each.status.name).status() == 201
+    expect stop(id, each.first, each.last, each.status.name).status() == 201
   }
 
   id
 }
 
-fn Engineer.enter(self, career: by_hand.Career, vessels: [Int], chief: Engineer) {
+fn User.enter(self, career: by_hand.Career, vessels: [Int], chief: User) {
   for period in career.periods {
     id = @client.post("/periods", stay_json(period.stay, vessels).finish()).int_at("id")
     chief.settle(id, period.fate)
@@ -2017,19 +2012,16 @@ fn set_up_crew(name: Str) -> Customer {
   (ann, chief) = (add_engineer(name), add_chief("{name} chief", [vessel]))
   crew = Crew { ann, chief, vessel, certificate: add_certificate([in_all, recently]) }
   _ = office().put("/certificates/{crew.certificate}", certificate_json([in_all, recently]))
-  stoppage = stop(vessel, "2027-01-10", "2027-01-19").int_at("id")
-  _ = office().put("/stoppages/{stoppage}", stoppage_json("2027-01-10", "2027-01-20"))
-  _ = crew.serve("2027-01-01", "2027-01-31")
-  _ = chief.client.post(
-    "/periods/{ann.submit(vessel, "2027-02-01", "2027-02-02").int_at("id")}/reject",
-    "",
-  )
-  _ = ann.client.delete("/periods/{ann.submit(vessel, "2027-02-03", "2027-02-04").int_at("id")}")
-  _ = chief.sign_off(vessel, ann.submit(vessel, "2026-12-01", "2026-12-31").int_at("id"))
-  _ = ann.submit(vessel, "2027-02-05", "2027-02-28")
-  as_chief = aboard(vessel, "2027-05-01", "2027-08-31", "chief").put("engineer_id", ann.id)
+  stoppage = stop(vessel, -50, -41).int_at("id")
+  _ = office().put("/stoppages/{stoppage}", stoppage_json(-50, -40))
+  _ = crew.serve(-59, -29)
+  _ = crew.serve(-28, -27, fate: :rejected)
+  _ = ann.client.delete("/periods/{ann.submit(vessel, -26, -25).int_at("id")}")
+  _ = chief.sign_off(vessel, ann.submit(vessel, -90, -60).int_at("id"))
+  _ = ann.submit(vessel, -24, -1)
+  as_chief = aboard(vessel, 61, 183, "chief").put("engineer_id", ann.id)
   _ = office().post("/postings", as_chief.finish())
-  _ = confirm_all([crew.plan("2027-04-01", "2027-04-30", true).int_at("id")])
+  _ = confirm_all([crew.plan(31, 60, true).int_at("id")])
   _ = crew.progress()
   _ = crew.stretches()
   _ = crew.rotation(10)
@@ -2069,18 +2061,18 @@ test "no reply tells an outsider about her service or her postings" {
   two_worlds.run(with_server, worlds => {
     (crew, skua) = (Crew([recently]), add_vessel("Skua"))
     (bo, relief) = (add_engineer("bo"), add_chief("relief", [skua]))
-    _ = crew.serve("2027-01-01", "2027-01-20")
-    _ = bo.submit(skua, "2027-02-01", "2027-02-20")
+    _ = crew.serve(-59, -40)
+    _ = bo.submit(skua, -28, -9)
 
     // Ids show how many periods there are, so the other world has someone else's in place of hers.
     hidden = worlds.secretly_either(
       owner: crew.ann.client,
       outsiders: [bo.client, crew.chief.client],
       () => {
-        expect crew.plan("2027-04-01", "2027-04-30", true).status() == 201
-        relief.attest(crew.ann.submit(skua, "2027-02-01", "2027-02-28").int_at("id"))
+        expect crew.plan(31, 60, true).status() == 201
+        relief.attest(crew.ann.submit(skua, -28, -1).int_at("id"))
       },
-      () => relief.submit(skua, "2026-01-01", "2026-01-02", "chief"),
+      () => relief.submit(skua, -424, -423, "chief"),
     )
 
     for outsider in [bo.client, crew.chief.client] {

@@ -3,11 +3,12 @@
 import json
 import keys { FakeKeys }
 import sql
+import time { Date }
 import unicode
 import server/db { Schema }
 import server/scenarios { Reply, TestClient, as_user }
 import server/test_db
-import ./by_hand { Rotation, date }
+import ./by_hand { Fate, Rotation, date }
 import ./credit { Requirement }
 import ./database
 import ./main
@@ -40,6 +41,18 @@ pub fn database_accepts(statement: sql.Statement) -> Bool {
   true
 }
 
+// ## Days
+// Every helper counts days from today, which is 0. `date` writes one as a reply has it.
+
+// The day of a calendar date.
+pub fn on(text: Str) -> Int { day_number(text) - day_number(date(0)) }
+
+fn day_number(text: Str) -> Int { Date.parse(text)?.day_number() else panic("it's a date") }
+
+fn dated(first: Int, last: Int) -> json.Writer {
+  json.object().put("first_day", date(first)).put("last_day", date(last))
+}
+
 // ## Replies
 
 pub fn refusal(reply: Reply) -> Text { "{reply.status()} {reply.text_at("code")}" }
@@ -54,13 +67,14 @@ pub fn with_token(name: Str, token: Str) -> TestClient {
 
 pub fn office() -> TestClient { with_token("admin", admin_token) }
 
-pub data Engineer { id: Int, client: TestClient }
+// An engineer who is signed in.
+pub data User { id: Int, client: TestClient }
 
 pub fn person_json(name: Str) -> Text {
   json.object().put("staff_number", "no. {name}").put("name", name).put("role", "engineer").finish()
 }
 
-pub fn add_engineer(name: Str) -> Engineer {
+pub fn add_engineer(name: Str) -> User {
   signed_in(office().post("/people", person_json(name)).int_at("id"), name)
 }
 
@@ -70,14 +84,11 @@ pub fn add_numbered(staff_number: Str) -> Reply {
   office().post("/people", person.finish())
 }
 
-pub fn signed_in(id: Int, name: Str) -> Engineer {
-  Engineer {
-    id,
-    client: with_token(name, office().post("/people/{id}/token", "").text_at("token")),
-  }
+pub fn signed_in(id: Int, name: Str) -> User {
+  User { id, client: with_token(name, office().post("/people/{id}/token", "").text_at("token")) }
 }
 
-pub fn add_chief(name: Str, vessels: [Int]) -> Engineer {
+pub fn add_chief(name: Str, vessels: [Int]) -> User {
   chief = add_engineer(name)
   for id in vessels {
     expect office().put("/vessels/{id}/chiefs/{chief.id}", "").status() == 204
@@ -90,52 +101,39 @@ pub fn add_chief(name: Str, vessels: [Int]) -> Engineer {
 
 pub fn add_vessel(name: Str, kw: Int = 3000) -> Int {
   id = office().post("/vessels", json.object().put("name", name).finish()).int_at("id")
-  expect set_power(id, "2000-01-01", kw).status() == 204
+  expect set_power(id, on("2000-01-01"), kw).status() == 204
   id
 }
 
-pub fn set_power(vessel: Int, from_day: Str, kw: Int) -> Reply {
-  office().put("/vessels/{vessel}/power/{from_day}", json.object().put("kw", kw).finish())
+pub fn set_power(vessel: Int, from: Int, kw: Int) -> Reply {
+  office().put("/vessels/{vessel}/power/{date(from)}", json.object().put("kw", kw).finish())
 }
 
-pub fn stoppage_json(first_day: Str, last_day: Str, status: Str = "in_dock") -> Text {
-  json.object().put("status", status).put("first_day", first_day).put("last_day", last_day).finish()
+pub fn stoppage_json(first: Int, last: Int, status: Str = "in_dock") -> Text {
+  dated(first, last).put("status", status).finish()
 }
 
-pub fn stop(vessel: Int, first_day: Str, last_day: Str, status: Str = "in_dock") -> Reply {
-  office().post("/vessels/{vessel}/stoppages", stoppage_json(first_day, last_day, status))
+pub fn stop(vessel: Int, first: Int, last: Int, status: Str = "in_dock") -> Reply {
+  office().post("/vessels/{vessel}/stoppages", stoppage_json(first, last, status))
 }
 
 // ## Periods
 
-pub fn aboard(vessel: Int, first_day: Str, last_day: Str, rank: Str = "third") -> json.Writer {
-  json.object()
-    .put("vessel_id", vessel)
-    .put("rank", rank)
-    .put("first_day", first_day)
-    .put("last_day", last_day)
+// The fields that a period and a posting share.
+pub fn aboard(vessel: Int, first: Int, last: Int, rank: Str = "third") -> json.Writer {
+  dated(first, last).put("vessel_id", vessel).put("rank", rank)
 }
 
-pub fn Engineer.submit(
-  self,
-  vessel: Int,
-  first_day: Str,
-  last_day: Str,
-  rank: Str = "third",
-) -> Reply {
-  @client.post("/periods", aboard(vessel, first_day, last_day, rank).finish())
+pub fn User.submit(self, vessel: Int, first: Int, last: Int, rank: Str = "third") -> Reply {
+  @client.post("/periods", aboard(vessel, first, last, rank).finish())
 }
 
-pub fn Engineer.submit_days(self, vessel: Int, first: Int, last: Int) -> Int {
-  @submit(vessel, date(first), date(last)).int_at("id")
-}
+pub fn User.attest(self, period: Int) -> Reply { @client.post("/periods/{period}/attest", "") }
 
-pub fn Engineer.attest(self, period: Int) -> Reply { @client.post("/periods/{period}/attest", "") }
-
-pub fn Engineer.reject(self, period: Int) -> Reply { @client.post("/periods/{period}/reject", "") }
+pub fn User.reject(self, period: Int) -> Reply { @client.post("/periods/{period}/reject", "") }
 
 // Takes a pending period to that state, with the office's help if it's to be voided.
-pub fn Engineer.settle(self, period: Int, fate: by_hand.Fate) {
+pub fn User.settle(self, period: Int, fate: Fate) {
   if fate is :attested | :voided { expect @attest(period).status() == 200 }
   if fate == :voided {
     expect office().post("/periods/{period}/void", "").status() == 200
@@ -144,7 +142,7 @@ pub fn Engineer.settle(self, period: Int, fate: by_hand.Fate) {
   if fate == :rejected { expect @reject(period).status() == 200 }
 }
 
-pub fn Engineer.sign_off(self, vessel: Int, up_to_id: Int) -> Reply {
+pub fn User.sign_off(self, vessel: Int, up_to_id: Int) -> Reply {
   @client.post("/vessels/{vessel}/attest", json.object().put("up_to_id", up_to_id).finish())
 }
 
@@ -174,11 +172,11 @@ pub fn add_certificate(requirements: [Requirement]) -> Int {
 
 // ## A crew
 
-// An engineer on a vessel of full power, with a chief to attest for her.
-pub data Crew { ann: Engineer, chief: Engineer, vessel: Int, certificate: Int }
+// An engineer on a vessel, with a chief to attest for her and a certificate to work toward.
+pub data Crew { ann: User, chief: User, vessel: Int, certificate: Int }
 
-pub fn Crew.new(requirements: [Requirement]) -> Crew {
-  vessel = add_vessel("Tern")
+pub fn Crew.new(requirements: [Requirement], kw: Int = 3000) -> Crew {
+  vessel = add_vessel("Tern", kw)
   Crew {
     ann: add_engineer("ann"),
     chief: add_chief("cy", [vessel]),
@@ -187,81 +185,53 @@ pub fn Crew.new(requirements: [Requirement]) -> Crew {
   }
 }
 
-// She has no service yet, and her vessel has 4,500 kW.
-pub fn new_crew() -> Crew {
-  crew = Crew([a_year])
-  expect set_power(crew.vessel, "2000-01-01", 4500).status() == 204
-  crew
-}
-
 // She has 300 of the 360 days that she needs, and the first of them drops out after day 1325.
 pub fn crew_lacking_sixty() -> Crew {
-  crew = Crew([
-    Requirement {
-      days: 360,
-      min_rank: :third,
-      full_power_kw: 3000,
-      dock_percent: 100,
-      dock_cap_days: 30,
-      window_days: 1826,
-    },
-  ])
-  expect set_power(crew.vessel, "2000-01-01", 4500).status() == 204
-  _ = crew.serve(date(-500), date(-201))
+  crew = Crew([a_year], kw: 4500)
+  _ = crew.serve(-500, -201)
   crew
 }
 
-pub fn Crew.submit(self, first: Int, last: Int) -> Int {
-  @ann.submit(@vessel, date(first), date(last)).int_at("id")
-}
-
-pub fn Crew.serve(self, first_day: Str, last_day: Str, rank: Str = "third") -> Int {
-  id = @ann.submit(@vessel, first_day, last_day, rank).int_at("id")
-  expect @chief.attest(id).status() == 200
+// She submits a period on her vessel, and it's taken to that state. Returns its id.
+pub fn Crew.serve(self, first: Int, last: Int, rank: Str = "third", fate: Fate = :attested) -> Int {
+  id = @ann.submit(@vessel, first, last, rank).int_at("id")
+  @chief.settle(id, fate)
   id
 }
 
 // ## Her postings
 
+// If `is_confirmed` is none, it's left out.
 pub fn Crew.plan_json(
   self,
-  first_day: Str,
-  last_day: Str,
-  is_confirmed: Bool = false,
+  first: Int,
+  last: Int,
+  is_confirmed: Bool?,
   vessel: Int? = none,
 ) -> Text {
-  aboard(vessel else @vessel, first_day, last_day)
-    .put("engineer_id", @ann.id)
-    .put("is_confirmed", is_confirmed)
-    .finish()
-}
-
-// With none, is_confirmed is left out.
-pub fn Crew.days_json(self, first: Int, last: Int, is_confirmed: Bool? = none) -> Text {
-  if is_confirmed is some(said) { return @plan_json(date(first), date(last), said) }
-  aboard(@vessel, date(first), date(last)).put("engineer_id", @ann.id).finish()
+  plan = aboard(vessel else @vessel, first, last).put("engineer_id", @ann.id)
+  said = is_confirmed else return plan.finish()
+  plan.put("is_confirmed", said).finish()
 }
 
 pub fn Crew.plan(
   self,
-  first_day: Str,
-  last_day: Str,
-  is_confirmed: Bool = false,
+  first: Int,
+  last: Int,
+  is_confirmed: Bool? = false,
   vessel: Int? = none,
 ) -> Reply {
-  office().post("/postings", @plan_json(first_day, last_day, is_confirmed, vessel))
+  office().post("/postings", @plan_json(first, last, is_confirmed, vessel))
 }
 
-pub fn Crew.offer(self, first: Int, last: Int) -> Int {
-  @plan(date(first), date(last)).int_at("id")
-}
+pub fn Crew.add_option(self, first: Int, last: Int) -> Int { @plan(first, last).int_at("id") }
 
-pub fn Crew.confirm(self, first: Int, last: Int) -> Int {
-  @plan(date(first), date(last), true).int_at("id")
+pub fn Crew.add_confirmed(self, first: Int, last: Int) -> Int {
+  @plan(first, last, true).int_at("id")
 }
 
 pub fn Crew.move(self, id: Int, first: Int, last: Int, is_confirmed: Bool? = none) -> Reply {
-  office().put("/postings/{id}", @days_json(first, last, is_confirmed))
+  office().put("/postings/{id}", @plan_json(first, last, is_confirmed))
 }
 
 pub fn ids_json(ids: [Int]) -> Text { json.object().put("posting_ids", ids).finish() }
@@ -304,10 +274,12 @@ pub fn Crew.outcome(self, path: Str = "forecast.soonest") -> Text {
     .join(" ")
 }
 
-pub fn Crew.ask(self, query: Str = "") -> Reply { @ann.client.get("{@path()}/rotation{query}") }
+pub fn Crew.ask_rotation(self, query: Str = "") -> Reply {
+  @ann.client.get("{@path()}/rotation{query}")
+}
 
 pub fn Crew.rotation(self, leave_days: Int = 0) -> Text {
-  @ask(if leave_days == 0 { copy "" } else { "?leave_days={leave_days}" }).body
+  @ask_rotation(if leave_days == 0 { copy "" } else { "?leave_days={leave_days}" }).body
 }
 
 // The reply for a rotation that makes her ready, and has one requirement.
