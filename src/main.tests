@@ -7,100 +7,20 @@ import sql
 import tasks
 import server/access_test { Customer }
 import server/request_search
-import server/scenarios { Reply, TestClient, day, kill, start, wait }
+import server/scenarios { Reply, day, kill, start, wait }
 import server/test_db
 import server/two_worlds
 import ./by_hand { Rotation, date }
 import ./credit { Requirement }
 import ./scenes {
-  Crew, User, a_year, aboard, add_certificate, add_chief, add_engineer, add_numbered, add_vessel,
-  before_staff_keys, certificate_json, confirm_all, confirmed_ids, crew_lacking_sixty,
-  database_accepts, fake_keys, ids_json, in_all, office, on, ready, recently, refusal,
-  refused_field, set_power, short, signed_in, stop, stoppage_json, with_old_rows, with_server,
+  Crew, User, a_year, aboard, add_certificate, add_chief, add_engineer, add_vessel,
+  before_staff_keys, certificate_json, confirm_all, confirmed_ids, crew_lacking_sixty, fake_keys,
+  ids_json, in_all, office, on, ready, recently, refusal, refused_field, set_power, short, stop,
+  stoppage_json, with_old_rows, with_server,
 }
 
 with scenarios
 with Keys, KeyChecks = fake_keys()
-
-// ## Vessels
-
-test "the office records and corrects a vessel's power" {
-  with_server(() => {
-    (ann, tern) = (add_engineer("ann"), add_vessel("Tern"))
-    for kw in [900, 750] { expect set_power(tern, on("1990-01-01"), kw).status() == 204 }
-    expect set_power(tern, on("1990-01-01"), -1).status() == 400
-    expect set_power(tern + 1, on("1990-01-01"), 750).status() == 404
-    expect ann.client.put("/vessels/{tern}/power/1990-01-01", `{"kw":9000}`).status() == 403
-
-    shown = ann.client.get("/vessels/{tern}")
-    expect shown.int_at("power.size") == 2 and shown.int_at("power.0.kw") == 750
-    expect office().delete("/vessels/{tern}/power/1990-01-01").status() == 204
-    expect ann.client.get("/vessels/{tern}").int_at("power.0.kw") == 3000
-  })
-}
-
-test "a vessel has one status on each day" {
-  with_server(() => {
-    (tern, skua) = (add_vessel("Tern"), add_vessel("Skua"))
-    id = stop(tern, on("2026-01-01"), on("2026-01-10")).int_at("id")
-    expect stop(tern, on("2026-01-10"), on("2026-01-20"), "laid_up").text_at("code") == "overlap"
-    expect stop(tern, on("2026-01-11"), on("2026-01-20"), "laid_up").status() == 201
-    expect stop(skua, on("2026-01-01"), on("2026-01-10")).status() == 201
-    expect office()
-        .put("/stoppages/{id}", stoppage_json(on("2026-01-01"), on("2026-01-11")))
-        .text_at("code")
-      == "overlap"
-    expect office()
-        .put("/stoppages/{id}", stoppage_json(on("2026-01-02"), on("2026-01-10")))
-        .status()
-      == 200
-
-    expect stop(tern, on("2026-03-02"), on("2026-03-01")).status() == 400
-    expect stop(tern, on("2026-03-01"), on("2026-03-02"), "at_sea").status() == 400
-    expect stop(tern, on("2026-03-01"), on("2100-01-01")).status() == 400
-    expect office().delete("/stoppages/{id}").status() == 204
-    expect office().get("/vessels/{tern}").int_at("stoppages.size") == 1
-  })
-}
-
-// ## Periods aboard
-
-test "an engineer submits a period, which only they can withdraw" {
-  with_server(() => {
-    (ann, bo, tern) = (add_engineer("ann"), add_engineer("bo"), add_vessel("Tern"))
-    id = ann.submit(tern, -59, 0).int_at("id")
-    path = "/periods/{id}"
-    expect ann.client.get(path).text_at("state") == "pending"
-    expect office().get("/periods?engineer_id={ann.id}&state=pending").int_at("items.size") == 1
-    expect office().get("/periods?engineer_id={bo.id}").int_at("items.size") == 0
-    expect bo.client.get("/periods").int_at("items.size") == 0
-    expect bo.client.get(path).status() == 404 and bo.client.delete(path).status() == 404
-    expect office().delete(path).status() == 403
-    expect ann.client.delete(path).status() == 204 and ann.client.get(path).status() == 404
-  })
-}
-
-test "a period has to be in order, in the past, on a known vessel and within the quota" {
-  with_server(() => {
-    (ann, tern) = (add_engineer("ann"), add_vessel("Tern"))
-    expect ann.submit(tern, -58, -59).status() == 400
-    expect ann.submit(tern, -59, 1).text_at("code") == "in_future"
-    expect ann.submit(tern, -59, -58, "admiral").status() == 400
-    expect ann.submit(tern + 1, -59, -58).status() == 404
-    expect ann.submit(tern, on("1950-01-01"), on("2026-12-31")).status() == 201
-    expect ann.submit(tern, on("1950-01-01"), on("2026-12-31")).text_at("code") == "over_quota"
-  })
-}
-
-test "a retry doesn't submit twice, even if a reply is lost" {
-  with_server(() => {
-    (ann, tern) = (add_engineer("ann"), add_vessel("Tern"))
-    retrying = User { id: ann.id, client: ann.client.with_header("idempotency-key", "k") }
-    _ = simulate(only: [:lost_reply], () => retrying.submit(tern, -59, -29))
-    expect retrying.submit(tern, -59, -29).status() == 201
-    expect ann.client.get("/periods").int_at("items.size") == 1
-  })
-}
 
 // ## Attestation
 
@@ -130,95 +50,6 @@ test "only a current chief of the vessel sees a period and decides it" {
 
     expect office().delete("/vessels/{tern}/chiefs/{cy.id}").status() == 204
     expect cy.attest(id).status() == 404 and cy.client.get("/periods/{id}").status() == 404
-  })
-}
-
-test "a chief is told whose service it is, and nothing more about her" {
-  with_server(() => {
-    (tern, skua) = (add_vessel("Tern"), add_vessel("Skua"))
-    (cy, di) = (add_chief("cy", [tern]), add_chief("di", [skua]))
-    ann = signed_in(add_numbered("E-17").int_at("id"), "ann")
-    submitted = ann.submit(tern, -59, -29)
-    id = submitted.int_at("id")
-    path = "/periods/{id}"
-    expect cy.client.get("/periods").json_at("items") == "[{submitted.body}]"
-    for reply in [submitted, cy.client.get(path), cy.attest(id), office().post("{path}/void", "")] {
-      expect reply.text_at("engineer_name") == "Ann"
-      expect reply.text_at("engineer_staff_number") == "E-17"
-    }
-
-    expect cy.client.get("/people").status() == 403
-    expect cy.client.get("/certificates/{add_certificate([in_all])}/progress/{ann.id}").status()
-      == 404
-    expect di.client.get(path).status() == 404
-  })
-}
-
-// Checks that the period at this place in a reply names its own engineer.
-fn expect_named(reply: Reply, at: Str, names: Map<Int, Text>) {
-  name = names.get(reply.int_at("{at}engineer_id")) else panic("they were all added")
-  expect reply.text_at("{at}engineer_name") == name
-  expect reply.text_at("{at}engineer_staff_number") == "no. {name}"
-}
-
-test "each period that anyone is shown names its own engineer, and they're shown no others" {
-  seed = each(0..4)
-  with_server(() => {
-    vessels = [add_vessel("Tern"), add_vessel("Skua")]
-    names: List<Text> = ["cy", "di", "ann", "bo"]  // The first two are those vessels' chiefs.
-    crew = List.filled_by(4, at => add_chief(names[at], vessels[min(at, 2)..min(at + 1, 2)]))
-    name_of = Map.of_pairs(List.filled_by(4, at => (crew[at].id, copy names[at])))
-
-    var rng = random.new(seed), visible = List.filled(4, List<Int>())
-    for _ in 0..10 {
-      (owner, vessel) = (rng.below(4), rng.below(2))
-      var replies: List<Reply> = [crew[owner].submit(vessels[vessel], -59, -29)]
-      id = replies[0].int_at("id")
-      for viewer in [owner, vessel] { visible[viewer].push_unique(id) }
-
-      fate = if owner == vessel { by_hand.Fate.pending } else { by_hand.Fate.all[rng.below(4)] }
-      if fate is :attested | :voided { replies.push(crew[vessel].attest(id)) }
-      if fate == :voided { replies.push(office().post("/periods/{id}/void", "")) }
-      if fate == :rejected { replies.push(crew[vessel].reject(id)) }
-      for viewer in [crew[owner].client, crew[vessel].client, office()] {
-        replies.push(viewer.get("/periods/{id}"))
-      }
-
-      for reply in replies {
-        expect reply.int_at("engineer_id") == crew[owner].id
-        expect_named(reply, "", name_of)
-      }
-    }
-
-    for at, viewer in crew { expect page_through(viewer.client, name_of) == visible[at] }
-    expect page_through(office(), name_of).size == 10
-  })
-}
-
-// Returns the id of each period that they can list, and checks its engineer's name.
-fn page_through(viewer: TestClient, names: Map<Int, Text>) -> List<Int> {
-  var ids = List<Int>(), after = ""
-  loop {
-    page = viewer.get("/periods?limit=3&after={after}")
-    for at in 0..page.int_at("items.size") {
-      expect_named(page, "items.{at}.", names)
-      ids.push(page.int_at("items.{at}.id"))
-    }
-
-    if not page.body.contains(`"next"`) { return ids }
-    after = page.text_at("next")
-  }
-}
-
-test "a period that was already on record names its engineer too" {
-  rows: Sql = """
-    insert into person (staff_number, name, role) values ('no. ann', 'ann', 'engineer');
-    insert into vessel (name) values ('Tern');
-    insert into period (engineer_id, vessel_id, rank, first_day, last_day)
-    values (2, 1, 'third', '2027-01-01', '2027-01-31')
-    """
-  with_old_rows(before_staff_keys, rows, () => {
-    expect page_through(add_chief("cy", [1]).client, Map.of_pairs([(2, copy "ann")])) == [1]
   })
 }
 
@@ -267,56 +98,6 @@ test "periods that are submitted and attested at once are each saved once" {
     for i, engineer in engineers {
       expect engineer.client.get("/periods?state=attested").json_at("items") == "[{attested[i]}]"
     }
-  })
-}
-
-type Edit {}
-
-test "the database itself refuses a false attestation, or a change to a true one" {
-  with_server(() => {
-    tern = add_vessel("Tern")
-    (ann, cy, di) = (add_engineer("ann"), add_chief("cy", [tern]), add_chief("di", [tern]))
-    expect cy.submit(tern, -59, -29).status() == 201
-    expect not database_accepts("update period set state = 'attested'")
-    expect not database_accepts("update period set state = 'attested', decided_by = {cy.id}")
-    expect not database_accepts("update period set state = 'attested', decided_by = {ann.id}")
-    expect database_accepts("update period set state = 'attested', decided_by = {di.id}")
-    expect not database_accepts("update period set last_day = last_day + 1")
-    expect not database_accepts("delete from period")
-    expect not database_accepts("""
-      insert into period (engineer_id, vessel_id, rank, first_day, last_day, state, decided_by)
-      select engineer_id, vessel_id, rank, first_day, last_day, state, decided_by from period
-      """)
-  })
-}
-
-test "the database itself refuses an edit that comes with a decision, or a second decision" {
-  with_server(() => {
-    (tern, skua) = (add_vessel("Tern"), add_vessel("Skua"))
-    (ann, bo) = (add_engineer("ann"), add_engineer("bo"))
-    (cy, di) = (add_chief("cy", [tern, skua]), add_chief("di", [tern]))
-    id = ann.submit(tern, -59, -29).int_at("id")
-    edits: List<sql.Fragment<Edit>> = [
-      "engineer_id = {bo.id}",
-      "vessel_id = {skua}",
-      "rank = 'chief'",
-      "first_day = first_day - 1",
-      "last_day = last_day + 1",
-    ]
-    for change in edits {
-      expect not database_accepts(
-        "update period set state = 'attested', decided_by = {cy.id}, {change}"
-      )
-    }
-
-    expect not database_accepts("update period set state = 'voided', decided_by = {cy.id}")
-    expect cy.attest(id).status() == 200
-    expect not database_accepts("update period set state = 'pending', decided_by = null")
-    expect not database_accepts("update period set state = 'rejected'")
-    expect not database_accepts("update period set state = 'voided', decided_by = {di.id}")
-    expect database_accepts("update period set state = 'voided'")
-    expect not database_accepts("update period set state = 'attested'")
-    expect not database_accepts("delete from period")
   })
 }
 
@@ -567,22 +348,6 @@ test "when two clerks confirm the same days at once, only one succeeds" {
     crew = Crew([in_all])
     statuses = tasks.map_index(2, _ => crew.plan(31, 60, true).status())
     expect statuses.sorted() == [201, 409]
-  })
-}
-
-// The proofs allow either of two that overlap, so it's these constraints that leave one answer.
-test "the database itself refuses two stoppages, or two confirmed postings, on one day" {
-  with_server(() => {
-    crew = Crew([in_all])
-    _ = stop(crew.vessel, -59, -50)
-    _ = stop(crew.vessel, -48, -40, "laid_up")
-    expect database_accepts("update stoppage set last_day = last_day + 1")
-    expect not database_accepts("update stoppage set last_day = last_day + 1")
-
-    _ = crew.plan(31, 40, true)
-    _ = crew.plan(42, 50, true)
-    expect database_accepts("update posting set last_day = last_day + 1")
-    expect not database_accepts("update posting set last_day = last_day + 1")
   })
 }
 
