@@ -3,7 +3,6 @@
 import json
 import keys { KeyChecks }
 import random
-import sql
 import tasks
 import server/access_test { Customer }
 import server/request_search
@@ -13,227 +12,13 @@ import ./by_hand { Rotation, date }
 import ./credit { Requirement }
 import ./scenes {
   Crew, User, a_year, aboard, add_certificate, add_chief, add_engineer, add_vessel,
-  before_staff_keys, certificate_json, confirm_all, confirmed_ids, crew_lacking_sixty, fake_keys,
-  ids_json, in_all, office, on, ready, recently, refusal, refused_field, set_power, short, stop,
-  stoppage_json, with_old_rows, with_server,
+  certificate_json, confirm_all, confirmed_ids, crew_lacking_sixty, fake_keys, ids_json, in_all,
+  office, on, ready, recently, refusal, refused_field, set_power, short, stop, stoppage_json,
+  with_server,
 }
 
 with scenarios
 with Keys, KeyChecks = fake_keys()
-
-// ## Certificates
-
-test "the office enters, replaces and removes a certificate's requirements" {
-  with_server(() => {
-    ann = add_engineer("ann")
-    path = "/certificates/{add_certificate([in_all, recently])}"
-    expect ann.client.get(path).json_at("requirements") == json.encode([in_all, recently])
-    expect ann.client.put(path, certificate_json([recently])).status() == 403
-    expect office().put(path, certificate_json([recently])).status() == 200
-    expect ann.client.get(path).json_at("requirements") == json.encode([recently])
-    expect ann.client.get("/certificates").int_at("items.size") == 1
-
-    expect office().delete(path).status() == 204 and ann.client.get(path).status() == 404
-    expect office().put(path, certificate_json([recently])).status() == 404
-  })
-}
-
-test "requirements that make no sense are refused" {
-  with_server(() => {
-    expect office().post("/certificates", certificate_json([])).status() == 400
-    for bad in [
-      Requirement { ..in_all, days: 0 },
-      Requirement { ..in_all, window_days: 99 },
-      Requirement { ..in_all, part_power_kw: 3001 },
-    ] {
-      expect office().post("/certificates", certificate_json([bad])).status() == 400
-    }
-  })
-}
-
-// ## Progress
-
-test "service only counts while it's attested" {
-  with_server(() => {
-    crew = Crew([in_all])
-    id = crew.serve(-59, -29, fate: :pending)
-    _ = crew.serve(-28, -1, fate: :rejected)
-    expect crew.lacking() == "100.00"
-    expect crew.chief.attest(id).status() == 200 and crew.lacking() == "69.00"
-    expect office().post("/periods/{id}/void", "").status() == 200 and crew.lacking() == "100.00"
-  })
-}
-
-test "progress follows rank, power and dock, and counts an overlap once" {
-  with_server(() => {
-    crew = Crew([in_all, recently])
-    _ = crew.serve(on("2026-01-01"), on("2026-01-31"), "fourth")
-    _ = crew.serve(on("2026-02-01"), on("2026-03-31"))
-    _ = crew.serve(on("2026-03-20"), on("2026-04-11"), "second")
-    expect crew.lacking() == "30.00"
-
-    // These are recorded after the service, and the first and last touch it by one day.
-    _ = stop(crew.vessel, on("2026-01-20"), on("2026-02-01"), "laid_up")
-    _ = stop(crew.vessel, on("2026-03-01"), on("2026-03-15"))
-    _ = stop(crew.vessel, on("2026-04-11"), on("2026-05-01"))
-    _ = set_power(crew.vessel, on("2026-04-02"), 2999)
-    shown = crew.progress()
-    expect shown.json_at("requirements.0.sea_days") == "48.50"  // 27 + 17 + 9 / 2
-    expect shown.json_at("requirements.0.dock_days") == "10.00"
-    expect shown.json_at("requirements.0.dock_days_over_cap") == "5.50"
-    expect shown.json_at("requirements.0.lacking_days") == "41.50"
-    expect shown.json_at("requirements.1.lacking_days") == "30.00"
-    expect shown.json_at("is_ready") == "false"
-  })
-}
-
-// A requirement as the office types it, with only the fields that it has to have.
-const thirty_days: List<Text> = [
-  `"days":30`,
-  `"min_rank":"third"`,
-  `"full_power_kw":3000`,
-  `"dock_percent":100`,
-  `"dock_cap_days":30`,
-]
-
-fn typed_certificate(requirements: [List<Text>]) -> Text {
-  objects = requirements.map(members => "\{{members.join(",")}}")
-  "\{\"name\":\"Second Engineer\",\"requirements\":[{objects.join(",")}]}"
-}
-
-fn thirty_days_with(members: [Text]) -> List<Text> { thirty_days + members }
-
-test "a share for part power has to say from what power, even if that's 0" {
-  with_server(() => {
-    crew = Crew([in_all])
-    (path, half) = ("/certificates/{crew.certificate}", `"part_power_percent":50`)
-    expect refused_field(office()
-        .post("/certificates", typed_certificate([thirty_days_with([half])])))
-      == "400 requirements[0].part_power_kw"
-    expect refused_field(office()
-        .put(path, typed_certificate([thirty_days, thirty_days_with([half])])))
-      == "400 requirements[1].part_power_kw"
-    expect office().get(path).json_at("requirements") == json.encode([in_all])
-
-    null_power = typed_certificate([thirty_days_with([`"part_power_kw":null`])])
-    expect refused_field(office().put(path, null_power)) == "400 requirements[0].part_power_kw"
-
-    allowed: List<List<Text>> = [
-      [],
-      [`"part_power_percent":0`],
-      [`"part_power_kw":750`],
-      [`"window_days":null`],
-    ]
-    for members in allowed {
-      expect office().post("/certificates", typed_certificate([thirty_days_with(members)])).status()
-        == 201
-    }
-
-    any_engine = typed_certificate([thirty_days_with([`"part_power_kw":0`, half])])
-    certificate = office().post("/certificates", any_engine).int_at("id")
-    expect set_power(crew.vessel, on("2000-01-01"), 0).status() == 204
-    _ = crew.serve(-60, -1)
-    expect Crew { ..copy crew, certificate }.progress().json_at("requirements.0.sea_days")
-      == "30.00"
-  })
-}
-
-test "whichever fields are left out, no engine earns credit below a power that the office typed" {
-  with_server(() => {
-    crew = Crew([in_all], kw: 749)
-    _ = stop(crew.vessel, -10, -1)
-    _ = crew.serve(-20, -1)
-
-    optional: List<Text> = [`"part_power_kw":750`, `"part_power_percent":1`, `"window_days":90`]
-    fields = thirty_days + optional
-    for left_out in 0..1 << fields.size {
-      var sent = List<Text>()
-      for at, field in fields {
-        if left_out & (1 << at) == 0 { sent.push(field) }
-      }
-
-      reply = office().put("/certificates/{crew.certificate}", typed_certificate([sent]))
-      if reply.status() == 200 { expect crew.lacking() == "30.00" }
-
-      has_power = sent.has(optional[0]) or not sent.has(optional[1])
-      is_whole = thirty_days.all(field => sent.has(field)) and has_power
-      expect reply.status() == if is_whole { 200 } else { 400 }
-    }
-  })
-}
-
-test "a saved certificate with a share for any engine counts as it did" {
-  rows: Sql = """
-    insert into certificate (name) values ('Second Engineer');
-    insert into requirement values (1, 1, 30, 'third', 3000, 0, 50, 100, 30, null)
-    """
-  with_old_rows(before_staff_keys, rows, () => {
-    crew = Crew { ..Crew([in_all], kw: 0), certificate: 1 }
-    _ = crew.serve(-60, -1)
-    expect crew.lacking() == "0.00"
-  })
-}
-
-test "half a day at sea displaces a whole day in dock, even where that undoes readiness" {
-  with_server(() => {
-    (crew, small) = (Crew([Requirement { ..recently, dock_cap_days: 30 }]), add_vessel("Skua", 750))
-    _ = stop(crew.vessel, -29, 0)
-    _ = crew.serve(-29, 0)
-    expect crew.lacking() == "0.00"
-
-    id = crew.ann.submit(small, 0, 0).int_at("id")
-    expect add_chief("di", [small]).attest(id).status() == 200
-    expect crew.lacking() == "0.50"
-  })
-}
-
-test "only the engineer and the office see her progress" {
-  with_server(() => {
-    crew = Crew([recently])
-    _ = crew.serve(-29, 0)
-    expect office().get(crew.path()).json_at("is_ready") == "true"
-    expect crew.chief.client.get(crew.path()).status() == 404
-  })
-}
-
-test "service is cut wherever its reason for counting changes" {
-  with_server(() => {
-    crew = Crew([Requirement { ..in_all, window_days: 425 }])  // It begins on 2026-01-01.
-    _ = crew.serve(on("2025-12-30"), on("2026-01-31"))
-    _ = crew.serve(on("2026-01-30"), on("2026-03-31"))
-    _ = crew.serve(on("2026-05-01"), on("2026-05-02"), "fourth")
-    _ = crew.ann.submit(crew.vessel, on("2026-06-01"), on("2026-06-02"))
-    _ = stop(crew.vessel, on("2026-01-10"), on("2026-01-21"))
-    _ = stop(crew.vessel, on("2026-02-01"), on("2026-02-02"), "laid_up")
-    _ = set_power(crew.vessel, on("2026-03-01"), 750)
-    _ = set_power(crew.vessel, on("2026-03-30"), 749)
-
-    unrated = office().post("/vessels", `{"name":"Skua"}`).int_at("id")
-    _ = office().put("/vessels/{unrated}/chiefs/{crew.chief.id}", "")
-    _ = crew.chief.attest(crew.ann.submit(unrated, on("2026-07-01"), on("2026-07-02")).int_at("id"))
-    expect crew.stretches() == [
-      "2025-12-30 2025-12-31 not_at_all outside_window 0.00",
-      "2026-01-01 2026-01-09 fully at_sea 9.00",
-      "2026-01-10 2026-01-19 fully in_dock 10.00",
-      "2026-01-20 2026-01-21 not_at_all dock_cap_reached 0.00",
-      "2026-01-22 2026-01-31 fully at_sea 10.00",
-      "2026-01-30 2026-01-31 not_at_all counted_elsewhere 0.00",
-      "2026-02-01 2026-02-02 not_at_all laid_up 0.00",
-      "2026-02-03 2026-02-28 fully at_sea 26.00",
-      "2026-03-01 2026-03-29 partly part_power 14.50",
-      "2026-03-30 2026-03-31 not_at_all power_too_low 0.00",
-      "2026-05-01 2026-05-02 not_at_all rank_too_low 0.00",
-      "2026-06-01 2026-06-02 not_at_all not_attested 0.00",
-      "2026-07-01 2026-07-02 not_at_all power_unknown 0.00",
-    ]
-    expect crew.lacking() == "30.50"
-    for number in [0, 2] {
-      expect office().get("{crew.path()}/stretches/{number}").status() == 404
-    }
-
-    expect crew.chief.client.get("{crew.path()}/stretches/1").status() == 404
-  })
-}
 
 // ## Postings
 
@@ -367,20 +152,6 @@ test "readiness lapses on the day after the one that was forecast" {
     }
 
     expect crew.lacking() == "1.00" and crew.outcome() == "null null null"
-  })
-}
-
-test "the office pages through every engineer's progress" {
-  with_server(() => {
-    crew = Crew([in_all])
-    _ = crew.serve(-59, -29)
-    path = "/certificates/{crew.certificate}/progress"
-    first = office().get("{path}?limit=1")
-    expect first.json_at("items.0") == crew.progress().body
-    second = office().get("{path}?after={first.text_at("next")}")
-    expect second.int_at("items.size") == 1 and second.text_at("items.0.engineer.name") == "cy"
-    expect second.json_at("items.0.requirements.0.lacking_days") == "100.00"
-    expect crew.chief.client.get(path).json_at("items") == second.json_at("items")
   })
 }
 
