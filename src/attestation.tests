@@ -6,8 +6,8 @@ import server/scenarios { Reply, wait }
 import server/test_db
 import ./by_hand { date }
 import ./scenes {
-  Crew, User, a_year, add_certificate, add_chief, add_engineer, add_vessel, fake_keys, in_all,
-  office, on, refusal, with_server,
+  Crew, User, a_month, a_year, add_certificate, add_chief, add_engineer, add_vessel, fake_keys,
+  in_all, office, on, refusal, with_server,
 }
 
 with scenarios
@@ -49,6 +49,21 @@ test "a chief who was named today may attest to service from long ago" {
     crew = Crew([in_all])
     _ = crew.serve(on("2001-01-01"), on("2001-01-31"))
     expect crew.lacking() == "69.00"
+  })
+}
+
+test "an attestation stands once its chief is relieved and has no token" {
+  with_server(() => {
+    crew = Crew([a_month], kw: 4500)
+    path = "/periods/{crew.serve(-30, -1)}"
+    before = crew.ann.client.get(path)
+    expect before.int_at("decided_by") == crew.chief.id
+
+    expect office().delete("/vessels/{crew.vessel}/chiefs/{crew.chief.id}").status() == 204
+    expect office().delete("/people/{crew.chief.id}/token").status() == 204
+    expect crew.ann.client.get(path).body == before.body
+    expect crew.progress().json_at("requirements.0.sea_days") == "30.00"
+    expect crew.progress().json_at("is_ready") == "true"
   })
 }
 

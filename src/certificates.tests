@@ -46,7 +46,7 @@ const thirty_days: List<Text> = [
   `"min_rank":"third"`,
   `"full_power_kw":3000`,
   `"dock_percent":100`,
-  `"dock_cap_days":30`,
+  `"dock_cap_days":10`,
 ]
 
 fn typed_certificate(requirements: [List<Text>]) -> Text {
@@ -124,5 +124,40 @@ test "a saved certificate with a share for any engine counts as it did" {
     crew = Crew { ..Crew([in_all], kw: 0), certificate: 1 }
     _ = crew.serve(-60, -1)
     expect crew.lacking() == "0.00"
+  })
+}
+
+test "fields that were left out are shown as 0, and a reply can be sent back unchanged" {
+  with_server(() => {
+    every_field =
+      thirty_days_with([`"window_days":30`, `"part_power_kw":3000`, `"part_power_percent":50`])
+    added = office().post("/certificates", typed_certificate([thirty_days, every_field]))
+    expect added.status() == 201
+    for field in ["part_power_kw", "part_power_percent"] {
+      expect added.int_at("requirements.0.{field}") == 0
+    }
+
+    echo = json.object()
+      .put("name", added.text_at("name"))
+      .raw("requirements", added.json_at("requirements"))
+    replaced = office().put("/certificates/{added.int_at("id")}", echo.finish())
+    expect replaced.status() == 200 and replaced.body == added.body
+  })
+}
+
+fn refusal_of(requirements: [List<Text>]) -> Text {
+  refused_field(office().post("/certificates", typed_certificate(requirements)))
+}
+
+test "a refusal names its field, and a missing part_power_kw comes last, but before a 404" {
+  with_server(() => {
+    expect refusal_of([thirty_days_with([`"window_day":90`])]) == "400 requirements[0].window_day"
+    expect refusal_of([thirty_days_with([`"part_power_percent":null`])])
+      == "400 requirements[0].part_power_percent"
+
+    no_power = thirty_days_with([`"part_power_percent":50`])
+    no_days = thirty_days.map(member => member.replace(`"days":30`, `"days":0`))
+    expect refusal_of([no_power, no_days]) == "400 requirements[1]"
+    expect office().put("/certificates/99", typed_certificate([no_power])).status() == 400
   })
 }

@@ -5,8 +5,8 @@ import server/scenarios
 import ./by_hand { date }
 import ./credit { Requirement }
 import ./scenes {
-  Crew, a_year, add_engineer, confirm_all, confirmed_ids, fake_keys, ids_json, in_all, office,
-  ready, refusal, refused_field, with_server,
+  Crew, a_month, a_year, aboard, add_engineer, confirm_all, confirmed_ids, fake_keys, ids_json,
+  in_all, office, ready, refusal, refused_field, with_server,
 }
 
 with scenarios
@@ -41,6 +41,42 @@ test "postings have a length and a quota, which those that have ended don't use"
     for _ in 0..20 { expect crew.plan(306, 306 + 1829).status() == 201 }
 
     expect crew.plan(-28, 0).text_at("code") == "over_quota"
+  })
+}
+
+test "at the quota, a posting can still move, and an overlap is refused as one" {
+  with_server(() => {
+    crew = Crew([a_month], kw: 4500)
+    _ = crew.add_confirmed(10, 20)
+    options = List.filled_by(19, _ => crew.add_option(30, 40))
+    expect crew.move(options[0], 50, 60).status() == 200
+
+    ended = crew.plan(-9, -1)
+    expect ended.status() == 201
+    expect refusal(crew.move(ended.int_at("id"), -9, 0)) == "409 over_quota"
+    expect refusal(crew.plan(20, 25, true)) == "409 overlap"
+    expect refusal(crew.plan(21, 25, true)) == "409 over_quota"
+  })
+}
+
+test "a posting needs a known engineer and vessel, and can't move to another engineer" {
+  with_server(() => {
+    crew = Crew([a_month], kw: 4500)
+    (path, unknown) = ("/postings/{crew.add_option(10, 20)}", 99)
+    listed = office().get("/postings").body
+    for vessel in [crew.vessel, unknown] {
+      his = aboard(vessel, 10, 20).put("engineer_id", crew.chief.id)
+      expect refusal(office().put(path, his.finish())) == "400 other_engineer"
+    }
+
+    expect office().put(path, crew.plan_json(10, 20, none, unknown)).status() == 404
+    expect crew.move(unknown, 10, 20).status() == 404
+    for person in [access.admin_id, unknown] {
+      theirs = aboard(crew.vessel, 10, 20).put("engineer_id", person)
+      expect office().post("/postings", theirs.finish()).status() == 404
+    }
+
+    expect office().get("/postings").body == listed
   })
 }
 

@@ -3,8 +3,8 @@
 import keys { KeyChecks }
 import server/scenarios
 import ./scenes {
-  Crew, add_chief, add_vessel, fake_keys, in_all, office, on, recently, set_power, stop,
-  with_server,
+  Crew, a_month, add_chief, add_vessel, fake_keys, in_all, office, on, recently, set_power, stop,
+  stoppage_json, with_server,
 }
 
 with scenarios
@@ -56,6 +56,33 @@ test "half a day at sea displaces a whole day in dock, even where that undoes re
     id = crew.ann.submit(small, 0, 0).int_at("id")
     expect add_chief("di", [small]).attest(id).status() == 200
     expect crew.lacking() == "0.50"
+  })
+}
+
+// Her days at sea, in dock, over the cap and lacking, and then whether she's ready.
+fn figures(crew: Crew) -> Text {
+  shown = crew.progress()
+  days = ["sea_days", "dock_days", "dock_days_over_cap", "lacking_days"].map(
+    name => shown.json_at("requirements.0.{name}")
+  )
+  "{days.join(" ")} {shown.json_at("is_ready")}"
+}
+
+test "correcting or removing a stoppage changes what past service counts for" {
+  with_server(() => {
+    crew = Crew([a_month], kw: 4500)
+    _ = crew.serve(-40, -1)
+    path = "/stoppages/{stop(crew.vessel, -40, -26).int_at("id")}"
+    expect figures(crew) == "25.00 10.00 5.00 0.00 true"
+
+    expect office().put(path, stoppage_json(-40, -11)).status() == 200
+    expect figures(crew) == "10.00 10.00 20.00 10.00 false"
+    expect office().put(path, stoppage_json(-40, -11, "laid_up")).status() == 200
+    expect figures(crew) == "10.00 0.00 0.00 20.00 false"
+
+    expect office().delete(path).status() == 204
+    expect figures(crew) == "40.00 0.00 0.00 0.00 true"
+    expect office().delete(path).status() == 404
   })
 }
 

@@ -3,8 +3,8 @@ import keys { KeyChecks }
 import server/scenarios
 import ./by_hand { date }
 import ./scenes {
-  Crew, a_year, aboard, add_engineer, add_vessel, certificate_json, crew_lacking_sixty, fake_keys,
-  office, ready, short, stop, with_server,
+  Crew, a_month, a_year, aboard, add_engineer, add_vessel, certificate_json, crew_lacking_sixty,
+  fake_keys, office, ready, refusal, short, stop, with_server,
 }
 
 with scenarios
@@ -92,6 +92,21 @@ test "a rotation's options share one dock cap, and are chosen for all the requir
   })
 }
 
+test "a rotation assumes a pending period however old it is, until a chief rejects it" {
+  with_server(() => {
+    crew = Crew([a_month], kw: 4500)
+    id = crew.serve(-3700, -3601, fate: :pending)
+    expect crew.lacking() == "30.00" and crew.progress().json_at("is_ready") == "false"
+    expect crew.forecast("assumed_days") == "100"
+    expect crew.rotation() == ready([], 0, none).json(0)
+
+    expect refusal(office().post("/periods/{id}/void", "")) == "409 not_attested"
+    expect office().post("/periods/{id}/reject", "").status() == 403
+    expect crew.chief.reject(id).status() == 200
+    expect crew.rotation() == short([], 0, [30]).json(0)
+  })
+}
+
 // ## Leave
 
 test "an option is too close if its leave falls in a confirmed posting, even one that has ended" {
@@ -143,5 +158,16 @@ test "only the engineer and the office see her rotation, for leave of up to a ye
     for bad in ["-1", "366", "x", "1.5", "", "1&leave_days=2"] {
       expect crew.ask_rotation("?leave_days={bad}").status() == 400
     }
+  })
+}
+
+test "a misspelled leave_days is ignored, and one that's out of range is refused before a 404" {
+  with_server(() => {
+    crew = Crew([a_month], kw: 4500)
+    (a, b) = (crew.add_option(1, 15), crew.add_option(16, 30))
+    expect crew.ask_rotation("?leave_day=30").body == ready([a, b], 30, none).json(0)
+    expect crew.rotation(30) == short([a], 15, [15]).json(30)
+    expect crew.chief.client.get("{crew.path()}/rotation?leave_days=30").status() == 404
+    expect crew.chief.client.get("{crew.path()}/rotation?leave_days=366").status() == 400
   })
 }

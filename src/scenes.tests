@@ -159,8 +159,10 @@ pub const in_all = Requirement {
 }
 
 pub const recently = Requirement { ..in_all, days: 30, window_days: 90 }
-
 pub const a_year = Requirement { ..in_all, days: 360, dock_cap_days: 30, window_days: 1826 }
+
+// It has no window, and no share for part power.
+pub const a_month = Requirement { ..in_all, days: 30, part_power_kw: 0, part_power_percent: 0 }
 
 pub fn certificate_json(requirements: [Requirement]) -> Text {
   json.object().put("name", "Second Engineer").put("requirements", requirements).finish()
@@ -283,10 +285,11 @@ pub fn Crew.rotation(self, leave_days: Int = 0) -> Text {
 }
 
 // The reply for a rotation that makes her ready, and has one requirement.
-pub fn ready(ids: [Int], first: Int, last: Int) -> Rotation {
+pub fn ready(ids: [Int], first: Int, last: Int?) -> Rotation {
   Rotation { posting_ids: ids, closest_on: first, lacking: [0], ready_on: first, ready_until: last }
 }
 
+// The reply for one that leaves her lacking.
 pub fn short(ids: [Int], closest_on: Int, lacking_days: [Int]) -> Rotation {
   Rotation { posting_ids: ids, closest_on, lacking: lacking_days.map(days => days * 100) }
 }
