@@ -5,34 +5,12 @@ import server/db { Tx }
 import server/http { MaybeStaff }
 import ./access { Person, RatingRow, StoppageRow }
 import ./credit { DayAboard, Rank }
-import ./history { History, Rating, Span, Stoppage }
+import ./history { History, Rating, Span, Stay, Stoppage }
 import ./people
 import ./period_changes { State }
 import ./periods { Period }
 import ./postings { Posting }
 import ./stretches { DayServed }
-
-// Some time on one vessel, in one rank.
-data Stay { vessel_id: Int, rank: Rank, span: Span }
-
-fn stay_of(period: Period) -> Stay {
-  Stay {
-    vessel_id: period.vessel_id,
-    rank: period.rank,
-    span: Span(period.first_day, period.last_day),
-  }
-}
-
-// Only these are laid out day by day. No quota limits the days of rejected and voided periods.
-fn stands(period: Period) -> Bool { period.state is :pending | :attested }
-
-fn planned_stay(posting: Posting) -> Stay {
-  Stay {
-    vessel_id: posting.vessel_id,
-    rank: posting.rank,
-    span: Span(posting.first_day, posting.last_day),
-  }
-}
 
 pub type Career {
   pub readonly engineer: Person,
@@ -51,7 +29,9 @@ pub fn load(edit tx: Tx, user: MaybeStaff<Text>, engineer_id: Int, today: Date) 
     select * from {access.visible_postings(user)}
     where engineer_id = {engineer_id} and last_day >= {today} order by id
     """)
-  stays = periods.filter(stands).map(stay_of) + postings.map(planned_stay)
+
+  // Only the periods that stand are laid out day by day, since no quota limits the others' days.
+  stays = periods.filter(Period.stands).map(Period.stay) + postings.map(Posting.stay)
   Career { engineer, periods, postings, histories: load_histories(edit tx, stays) }
 }
 
@@ -185,6 +165,12 @@ fn Career.days_of(self, stay: Stay) -> List<DayAboard> {
   history.days_aboard(stay.rank, stay.span)
 }
 
+fn Career.days_in(self, state: State) -> List<DayAboard> {
+  claim result == @submitted(state)
+
+  @periods.flat_map(period => if period.state == state { @days_of(period.stay()) } else { [] })
+}
+
 pub fn Career.attested_days(self) -> List<DayAboard> {
   claim result == @attested()
 
@@ -206,28 +192,23 @@ pub fn Career.attested_days(self) -> List<DayAboard> {
     }
   }
 
-  var days = List<DayAboard>()
-  for period in @periods {
-    if period.state == :attested { days.append(@days_of(stay_of(period))) }
-  }
-
-  days
+  @days_in(:attested)
 }
 
 pub fn Career.pending_days(self) -> List<DayAboard> {
   claim result == @submitted(:pending)
 
-  @periods.flat_map(period => if period.state == :pending { @days_of(stay_of(period)) } else { [] })
+  @days_in(:pending)
 }
 
 pub fn Career.has_period_on(self, day: DayNumber) -> Bool {
-  @periods.any(period => stay_of(period).span.has(day))
+  @periods.any(period => period.span().has(day))
 }
 
 pub fn Career.planned_days(self, posting: Posting) -> List<DayAboard> {
   claim result == @days_on(posting.vessel_id, posting.rank, posting.first_day, posting.last_day)
 
-  @days_of(planned_stay(posting))
+  @days_of(posting.stay())
 }
 
 pub fn Career.days_served(self) -> List<DayServed> {
@@ -239,8 +220,8 @@ pub fn Career.days_served(self) -> List<DayServed> {
     invariant stretches.attested_in(served)
       == @periods[..at].flat_map(done => @days_if(:attested, done))
 
-    if not stands(period) { continue }
-    days = @days_of(stay_of(period)).map(aboard => DayServed {
+    if not period.stands() { continue }
+    days = @days_of(period.stay()).map(aboard => DayServed {
       period_id: period.id.value,
       is_attested: period.state == :attested,
       aboard,

@@ -15,6 +15,11 @@ pub fn Span.has(self, day: Int) -> Bool { @first <= day <= @last }
 // Whether it has any of the days in `first..=last`.
 pub fn Span.meets(self, first: Int, last: Int) -> Bool { max(@first, first) <= min(@last, last) }
 
+pub fn Span.overlaps(self, other: Span) -> Bool { @meets(other.first, other.last) }
+
+// Some time on one vessel, in one rank. It's all that counting needs of a period or a posting.
+pub data Stay { vessel_id: Int, rank: Rank, span: Span }
+
 // A rating holds from its day until the next rating.
 pub data Rating { from: DayNumber, kw: Kilowatts }
 

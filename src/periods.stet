@@ -13,7 +13,7 @@ import server/verbs { Verbs }
 import ./access { Engineer, EngineerName, Periods }
 import ./credit { Rank }
 import ./fields { CalendarDate, Paging }
-import ./history { Span }
+import ./history { Span, Stay }
 import ./period_changes { Record, Service, State }
 import ./vessels
 
@@ -40,6 +40,12 @@ pub data Period is Json, Row {
   voided_by: Int?,
   voided_at: Moment?,
 }
+
+pub fn Period.span(self) -> Span { Span(@first_day, @last_day) }
+pub fn Period.stay(self) -> Stay { Stay { vessel_id: @vessel_id, rank: @rank, span: @span() } }
+
+// A rejected or voided period stays on record, but no longer stands as service.
+pub fn Period.stands(self) -> Bool { @state is :pending | :attested }
 
 // A period as a reply has it.
 pub data ShownPeriod is Json {

@@ -63,12 +63,13 @@ spec fn with_option(career: Career, option: Posting, today: Int) -> [DayAboard] 
   as_confirmed(career, today) + posted_days(career, option, today)
 }
 
+spec fn share_a_day(a: Posting, b: Posting) -> Bool {
+  not (a.last_day < b.first_day or b.last_day < a.first_day)
+}
+
 // Whether the posting shares a day with one that's confirmed.
 spec fn clashes(career: Career, posting: Posting) -> Bool {
-  any other in career.postings {
-    other.is_confirmed
-      and not (other.last_day < posting.first_day or posting.last_day < other.first_day)
-  }
+  any other in career.postings { other.is_confirmed and share_a_day(posting, other) }
 }
 
 // Whether it's an option that hasn't sailed yet.
@@ -134,12 +135,11 @@ pub fn Plans.new(career: Career, attested: [DayAboard], today: DayNumber) -> Pla
         .filter(other => is_on_offer(other, today) and clashes(career, other))
         .map(other => other.id)
 
-    prove confirmed.any(other => overlap(posting, other)) == clashes(career, posting)
     if posting.is_confirmed {
       added.append(posting_added(career, posting, today))
-    } else if posting.first_day.day_number() < today {
+    } else if posting.span().first < today {
       missed_ids.push(posting.id)
-    } else if confirmed.any(other => overlap(posting, other)) {
+    } else if overlaps_any(posting, confirmed) {
       clashing_ids.push(posting.id)
     } else {
       options.push(posting)
@@ -190,8 +190,11 @@ fn count_dates(days: [DayAboard], last: DayNumber) -> Int {
   dates.count(day => day <= last)
 }
 
-fn overlap(a: Posting, b: Posting) -> Bool {
-  a.first_day <= b.last_day and b.first_day <= a.last_day
+fn overlaps_any(posting: Posting, others: [Posting]) -> Bool {
+  claim result == any other in others { share_a_day(posting, other) }
+
+  span = posting.span()
+  others.any(other => other.span().overlaps(span))
 }
 
 // `posting_id` is the option that's taken, or else the confirmed posting that covers `ready_on`.

@@ -11,6 +11,7 @@ import server/verbs { Verbs }
 import ./access
 import ./credit { Rank }
 import ./fields { CalendarDate, Paging }
+import ./history { Span, Stay }
 import ./people
 import ./vessels
 
@@ -34,6 +35,9 @@ pub data Posting is Json, Row {
   last_day: Date,
   is_confirmed: Bool,
 }
+
+pub fn Posting.span(self) -> Span { Span(@first_day, @last_day) }
+pub fn Posting.stay(self) -> Stay { Stay { vessel_id: @vessel_id, rank: @rank, span: @span() } }
 
 data Plan {
   engineer_id: Int,

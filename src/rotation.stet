@@ -156,10 +156,8 @@ pub fn rotation(
   Plans { options, expected, .. } = Plans(career, career.attested_days(), day)
   busy = busy_spans(career, ended)
   usable = options.filter(option => not is_too_close(option, busy, leave_days))
-  offers = usable.map(option => Offer {
-    span: Span(option.first_day, option.last_day),
-    days: posting_added(career, option, day),
-  })
+  offers =
+    usable.map(option => Offer { span: option.span(), days: posting_added(career, option, day) })
 
   problem = Search { requirements, record: expected, offers, leave_days, today: day }
   best = problem.best()
@@ -201,33 +199,28 @@ fn busy_spans(career: Career, ended: [Posting]) -> List<Span> {
     result.any(span => span.has(day)) == is_busy(career, ended, day)
   }
 
-  periods = career.periods.filter(period => period.state is :pending | :attested)
   confirmed = (career.postings + ended).filter(posting => posting.is_confirmed)
-  periods.map(period => Span(period.first_day, period.last_day))
-    + confirmed.map(posting => Span(posting.first_day, posting.last_day))
+  career.periods.filter(Period.stands).map(Period.span) + confirmed.map(Posting.span)
 }
 
+// She needs leave on the days just before an option, and on those just after it.
 fn is_too_close(option: Posting, busy: [Span], leave_days: LeaveDays) -> Bool {
   claim result == any day: Int {
     is_leave(option, leave_days, day) and busy.any(span => span.has(day))
-  } by {
-    prove every span in busy {
-      if span.meets(option.first_day.day_number() - leave_days, option.first_day.day_number() - 1) {
-        is_leave(option, leave_days, max(span.first, option.first_day.day_number() - leave_days))
-      }
-    }
+  }
 
+  Span { first, last } = option.span()
+  is_busy_in(busy, first - leave_days, first - 1) or is_busy_in(busy, last + 1, last + leave_days)
+}
+
+fn is_busy_in(busy: [Span], first: Int, last: Int) -> Bool {
+  claim result == any day: Int { first <= day <= last and busy.any(span => span.has(day)) } by {
     prove every span in busy {
-      if span.meets(option.last_day.day_number() + 1, option.last_day.day_number() + leave_days) {
-        is_leave(option, leave_days, max(span.first, option.last_day.day_number() + 1))
-      }
+      if span.meets(first, last) { span.has(max(span.first, first)) }
     }
   }
 
-  (first, last) = (option.first_day.day_number(), option.last_day.day_number())
-  busy.any(
-    span => span.meets(first - leave_days, first - 1) or span.meets(last + 1, last + leave_days)
-  )
+  busy.any(span => span.meets(first, last))
 }
 
 // ## Proofs

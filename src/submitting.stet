@@ -19,7 +19,7 @@ spec fn adds_as_posted(
     and before.postings.has(posting)
     and posting.is_confirmed
     and (every other in before.postings {
-      not other.is_confirmed or other == posting or not overlap(posting, other)
+      not other.is_confirmed or other == posting or not share_a_day(posting, other)
     })
     and period.state is :pending | :attested
     and (period.vessel_id, period.rank) == (posting.vessel_id, posting.rank)
