@@ -1,6 +1,6 @@
 // Tries an engineer's postings against some requirements. It assumes that service which is under
 // way, or waiting for a chief, will be attested.
-part rotation, rotation_promises, submitting
+part record_proofs, rotation, rotation_promises, submitting
 
 import json { Json }
 import time { Date, DayNumber }
