@@ -96,8 +96,8 @@ pub type Plans {
   confirmed: List<Posting>,
   expected: List<DayAboard>,  // The attested days, the pending ones and the confirmed postings'.
   assumed_days: Int,
-  options: List<Posting>,  // Those that are tried.
-  option_days: List<List<DayAboard>>,
+  options: List<Posting>,              // Those that are tried.
+  option_days: List<List<DayAboard>>,  // What each of those would add to `expected`.
   // Options that share a day with a confirmed posting, and so aren't tried.
   clashing_ids: List<Int>,
   missed_ids: List<Int>,  // Options that began before today, which aren't tried either.

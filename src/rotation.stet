@@ -53,12 +53,12 @@ spec fn is_rotation(taken: [Size], options: [Posting], leave_days: Int) -> Bool 
   }
 }
 
-spec fn option_days(career: Career, options: [Posting], at: Int, today: Int) -> [DayAboard] {
+spec fn posted_days_at(career: Career, options: [Posting], at: Int, today: Int) -> [DayAboard] {
   if 0 <= at < options.size { posted_days(career, options[at], today) } else { [] }
 }
 
 spec fn with_options(career: Career, options: [Posting], taken: [Size], today: Int) -> [DayAboard] {
-  as_confirmed(career, today) + taken.flat_map(at => option_days(career, options, at, today))
+  as_confirmed(career, today) + taken.flat_map(at => posted_days_at(career, options, at, today))
 }
 
 // The options that the forecast tries and that aren't too close, in the order planned.
@@ -153,11 +153,22 @@ pub fn rotation(
   claim any taken: [Size] { result.is_best(taken, career, ended, requirements) }
 
   day = today.day_number()
-  Plans { options, expected, .. } = Plans(career, career.attested_days(), day)
+  Plans { options, option_days, expected, .. } = Plans(career, career.attested_days(), day)
   busy = busy_spans(career, ended)
-  usable = options.filter(option => not is_too_close(option, busy, leave_days))
-  offers =
-    usable.map(option => Offer { span: option.span(), days: posting_added(career, option, day) })
+  var usable = List<Posting>(), offers = List<Offer>(), too_close = List<Posting>()
+  for at, option in options {
+    invariant usable == options[..at].filter(each => has_its_leave(each, career, ended, leave_days))
+    invariant too_close
+      == options[..at].filter(each => not has_its_leave(each, career, ended, leave_days))
+    invariant are_made_from(offers, usable, career, day)
+
+    if is_too_close(option, busy, leave_days) {
+      too_close.push(option)
+    } else {
+      usable.push(option)
+      offers.push(Offer { span: option.span(), days: option_days[at] })
+    }
+  }
 
   problem = Search { requirements, record: expected, offers, leave_days, today: day }
   best = problem.best()
@@ -175,13 +186,7 @@ pub fn rotation(
     ),
     ready_on: dates.ready_on,
     ready_until: dates.ready_until,
-    too_close_posting_ids: options
-      .filter(option => is_too_close(option, busy, leave_days))
-      .map(option => option.id),
-  }
-
-  prove every option in options {
-    is_too_close(option, busy, leave_days) != has_its_leave(option, career, ended, leave_days)
+    too_close_posting_ids: too_close.map(option => option.id),
   }
 
   prove usable == shown.options(career, ended)
@@ -228,13 +233,17 @@ fn is_busy_in(busy: [Span], first: Int, last: Int) -> Bool {
 // Whether it searches these options of hers, and no others.
 spec fn is_search_for(problem: Search, career: Career, options: [Posting]) -> Bool {
   problem.record == as_confirmed(career, problem.today)
-    and problem.offers.size == options.size
-    and every at in 0..options.size {
-      problem.offers[at].span.first == options[at].first_day.day_number()
-        and problem.offers[at].span.last == options[at].last_day.day_number()
-        and problem.offers[at].days == posted_days(career, options[at], problem.today)
-        and not clashes(career, options[at])
-    }
+    and are_made_from(problem.offers, options, career, problem.today)
+    and every option in options { not clashes(career, option) }
+}
+
+// Whether each has the span of the posting at its position, and the days that it would add.
+spec fn are_made_from(offers: [Offer], postings: [Posting], career: Career, today: Int) -> Bool {
+  offers.size == postings.size and every at in 0..postings.size {
+    offers[at].span.first == postings[at].first_day.day_number()
+      and offers[at].span.last == postings[at].last_day.day_number()
+      and offers[at].days == posted_days(career, postings[at], today)
+  }
 }
 
 proof fn beats_every_other(
@@ -279,7 +288,7 @@ proof fn is_same_rotation(problem: Search, career: Career, options: [Posting], t
   claim problem.record_with(taken) == with_options(career, options, taken, problem.today)
 
   prove every at in taken {
-    problem.days_of(at) == option_days(career, options, at, problem.today)
+    problem.days_of(at) == posted_days_at(career, options, at, problem.today)
   }
 
   prove every a in 0..options.size {

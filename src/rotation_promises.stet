@@ -128,6 +128,6 @@ proof fn confirmed_alike(
   }
 
   prove is_posted(after, aboard) == (is_posted(before, aboard) or is_new)
-  prove taken.flat_map(at => option_days(before, options, at, today)).has(aboard)
+  prove taken.flat_map(at => posted_days_at(before, options, at, today)).has(aboard)
     == (is_new and (aboard.day > today or is_blank(before, aboard.day)))
 }
