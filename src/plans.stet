@@ -13,7 +13,7 @@ import ./ledger
 import ./period_changes { State }
 import ./periods { Period }
 import ./postings { Posting }
-import ./search { Choice, LeaveDays, Offer, Search }
+import ./search { Choice, LeaveDays, Search }
 
 // ## What should be tried
 

@@ -155,22 +155,22 @@ pub fn rotation(
   day = today.day_number()
   Plans { options, option_days, expected, .. } = Plans(career, career.attested_days(), day)
   busy = busy_spans(career, ended)
-  var usable = List<Posting>(), offers = List<Offer>(), too_close = List<Posting>()
+  var usable = List<Posting>(), searched = List<search.Option>(), too_close = List<Posting>()
   for at, option in options {
     invariant usable == options[..at].filter(each => has_its_leave(each, career, ended, leave_days))
     invariant too_close
       == options[..at].filter(each => not has_its_leave(each, career, ended, leave_days))
-    invariant are_made_from(offers, usable, career, day)
+    invariant are_made_from(searched, usable, career, day)
 
     if is_too_close(option, busy, leave_days) {
       too_close.push(option)
     } else {
       usable.push(option)
-      offers.push(Offer { span: option.span(), days: option_days[at] })
+      searched.push(search.Option { span: option.span(), days: option_days[at] })
     }
   }
 
-  problem = Search { requirements, record: expected, offers, leave_days, today: day }
+  problem = Search { requirements, record: expected, options: searched, leave_days, today: day }
   best = problem.best()
 
   // The reply's figures are counted as a forecast's are, and not taken from the search.
@@ -233,16 +233,21 @@ fn is_busy_in(busy: [Span], first: Int, last: Int) -> Bool {
 // Whether it searches these options of hers, and no others.
 spec fn is_search_for(problem: Search, career: Career, options: [Posting]) -> Bool {
   problem.record == as_confirmed(career, problem.today)
-    and are_made_from(problem.offers, options, career, problem.today)
+    and are_made_from(problem.options, options, career, problem.today)
     and every option in options { not clashes(career, option) }
 }
 
-// Whether each has the span of the posting at its position, and the days that it would add.
-spec fn are_made_from(offers: [Offer], postings: [Posting], career: Career, today: Int) -> Bool {
-  offers.size == postings.size and every at in 0..postings.size {
-    offers[at].span.first == postings[at].first_day.day_number()
-      and offers[at].span.last == postings[at].last_day.day_number()
-      and offers[at].days == posted_days(career, postings[at], today)
+// Whether each of the search's options has its own posting's span, and the days that it would add.
+spec fn are_made_from(
+  searched: [search.Option],
+  postings: [Posting],
+  career: Career,
+  today: Int,
+) -> Bool {
+  searched.size == postings.size and every at in 0..postings.size {
+    searched[at].span.first == postings[at].first_day.day_number()
+      and searched[at].span.last == postings[at].last_day.day_number()
+      and searched[at].days == posted_days(career, postings[at], today)
   }
 }
 
@@ -294,7 +299,7 @@ proof fn is_same_rotation(problem: Search, career: Career, options: [Posting], t
   prove every a in 0..options.size {
     every b in 0..options.size {
       can_precede(options[a], options[b], problem.leave_days)
-        == (problem.offers[a].span.last + problem.leave_days < problem.offers[b].span.first)
+        == (problem.options[a].span.last + problem.leave_days < problem.options[b].span.first)
     }
   } by {
     precedes_by_gap(options[a], options[b], problem.leave_days)
@@ -314,7 +319,7 @@ proof fn lacks_the_same(
     == ledger.lacks_in_all(problem.requirements, problem.record_with(taken), day)
 
   prove every at in 0..options.size {
-    every added in problem.offers[at].days {
+    every added in problem.options[at].days {
       every aboard in problem.record { aboard.day != added.day }
     }
   } by {

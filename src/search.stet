@@ -13,37 +13,37 @@ import ./ledger { Ledger, in_window }
 
 pub type LeaveDays = Int where 0 <= it <= 365
 
-// `days` are those that it would add to the record.
-pub data Offer { span: Span, days: List<DayAboard> } where days.all(aboard => span.has(aboard.day))
+// An unconfirmed posting, as the search sees it. `days` are those that it would add to the record.
+pub data Option { span: Span, days: List<DayAboard> } where days.all(aboard => span.has(aboard.day))
 
 pub data Search {
   requirements: List<Requirement>,
   record: List<DayAboard>,  // What counts whichever options are taken.
-  offers: List<Offer>,      // In the order planned.
+  options: List<Option>,    // In the order planned.
   leave_days: LeaveDays,
   today: DayNumber,
 }
 
-// A rotation and a day. `taken` has positions in `offers`, in order of date, and `lacking` is in
+// A rotation and a day. `taken` has positions in `options`, in order of date, and `lacking` is in
 // points, added up over the requirements.
 pub data Choice { taken: List<Size>, day: DayNumber, lacking: Int }
 
 // ## What the answer should be
 
-// Whether these are offers, each of which ends, and has its leave, before the later ones begin.
+// Whether these are options, each of which ends, and has its leave, before the later ones begin.
 pub spec fn Search.is_rotation(self, taken: [Size]) -> Bool {
-  (every at in taken { at < @offers.size }) and every j in 0..taken.size {
+  (every at in taken { at < @options.size }) and every j in 0..taken.size {
     every i in 0..j {
-      @offers[taken[i]].span.last + @leave_days < @offers[taken[j]].span.first
+      @options[taken[i]].span.last + @leave_days < @options[taken[j]].span.first
     }
   }
 }
 
 pub spec fn Search.days_of(self, at: Int) -> [DayAboard] {
-  if 0 <= at < @offers.size { @offers[at].days } else { [] }
+  if 0 <= at < @options.size { @options[at].days } else { [] }
 }
 
-// The points that one requirement's window has if these offers are taken, before the dock cap.
+// The points that one requirement's window has if these options are taken, before the dock cap.
 pub spec fn Search.sea(self, requirement: Requirement, taken: [Size], day: Int) -> Int {
   in_window(requirement, @record, day).sea
     + taken.sum(at => in_window(requirement, @days_of(at), day).sea)
@@ -92,7 +92,7 @@ pub spec fn Search.is_no_worse(self, best: Choice, other: [Size], day: Int) -> B
   if best.lacking != @lacks(other, day) { return best.lacking < @lacks(other, day) }
   if best.day != day { return best.day < day }
   if best.taken.size != other.size { return best.taken.size < other.size }
-  is_planned_first(best.taken, other, @offers.size)
+  is_planned_first(best.taken, other, @options.size)
 }
 
 pub spec fn Search.is_best(self, best: Choice) -> Bool {
@@ -106,22 +106,22 @@ pub spec fn Search.is_best(self, best: Choice) -> Bool {
 // The points in one requirement's window, before the dock cap.
 data Earned { sea: Int, dock: Int }
 
-// What each offer would add toward each requirement, in the windows that end with `day`.
-data Gains { day: DayNumber, of_offer: List<List<Earned>> }
+// What each option would add toward each requirement, in the windows that end with `day`.
+data Gains { day: DayNumber, of_option: List<List<Earned>> }
 
 pub fn Search.best(self) -> Choice {
   claim @is_best(result)
 
   ledgers = @ledgers_of(@record)
-  offer_ledgers = @offers.map(offer => @ledgers_of(offer.days))
+  option_ledgers = @options.map(option => @ledgers_of(option.days))
   var best = Choice { taken: [], day: @today, lacking: @lacking(@earned_on(ledgers, @today)) }
   proof lacking_is_right(self, @earned_on(ledgers, @today), [], @today)
 
   days = @days_to_try()
-  for day in days { @try_day(ledgers, offer_ledgers, day, false, edit best) }
+  for day in days { @try_day(ledgers, option_ledgers, day, false, edit best) }
 
   spec found = best
-  @try_day(ledgers, offer_ledgers, best.day, true, edit best)
+  @try_day(ledgers, option_ledgers, best.day, true, edit best)
   prove every other: [Size], day: Int {
     if @is_rotation(other) and day >= @today { @is_no_worse(best, other, day) }
   } by {
@@ -135,7 +135,7 @@ pub fn Search.best(self) -> Choice {
 pub fn Search.days_with(self, taken: [Size]) -> List<DayAboard> {
   claim result == @record_with(taken)
 
-  @record + taken.flat_map(at => @offers[at].days)
+  @record + taken.flat_map(at => @options[at].days)
 }
 
 // After today, only a day aboard can leave her closer than the day before did.
@@ -143,9 +143,9 @@ fn Search.days_to_try(self) -> List<DayNumber> {
   claim @are_enough(result)
   claim every day in result { day >= @today }
 
-  aboard = @record + @offers.flat_map(offer => offer.days)
-  prove every offer in @offers {
-    every each in offer.days { aboard.has(each) }
+  aboard = @record + @options.flat_map(option => option.days)
+  prove every option in @options {
+    every each in option.days { aboard.has(each) }
   }
 
   Set.of([@today] + aboard.map(each => each.day).filter(day => day > @today)).keys()
@@ -190,25 +190,25 @@ fn Search.lacking(self, earned: [Earned]) -> Int {
 fn Search.try_day(
   self,
   ledgers: [Ledger],
-  offer_ledgers: [List<Ledger>],
+  option_ledgers: [List<Ledger>],
   day: DayNumber,
   tries_all: Bool,
   edit best: Choice,
 ) {
   proved require @allows(best) and day >= @today and @are_ledgers(ledgers, @record)
-  proved require offer_ledgers.size == @offers.size
-    and every at in 0..@offers.size { @are_ledgers(offer_ledgers[at], @offers[at].days) }
+  proved require option_ledgers.size == @options.size
+    and every at in 0..@options.size { @are_ledgers(option_ledgers[at], @options[at].days) }
   claim @allows(best) and @is_at_least(best, old best)
   claim @has_tried(best, [], ledger.dawn, day, tries_all)
 
-  gains = Gains { day, of_offer: offer_ledgers.map(each => @earned_on(each, day)) }
+  gains = Gains { day, of_option: option_ledgers.map(each => @earned_on(each, day)) }
   var taken = List<Size>()
   @explore(gains, edit taken, @earned_on(ledgers, day), ledger.dawn, tries_all, edit best)
 }
 
 // Tries `taken`, and the rotations that go on from it with options that begin on `from` or later.
 // Unless it `tries_all`, it leaves out those with a gap that has room for another option.
-// allow(may-not-terminate): each call takes an offer that's later than the one before.
+// allow(may-not-terminate): each call takes an option that's later than the one before.
 fn Search.explore(
   self,
   gains: Gains,
@@ -233,18 +233,18 @@ fn Search.explore(
   }
 
   until = if tries_all { gains.day } else { min(gains.day, @first_free(from) else gains.day) }
-  for at, offer in @offers {
+  for at, option in @options {
     invariant taken == start and @allows(best) and @is_at_least(best, given)
 
-    // All that goes on with one of the offers so far has been tried.
+    // All that goes on with one of the options so far has been tried.
     invariant @has_tried_next(best, taken, from, until, at, gains.day, tries_all)
 
     spec before = best
-    if from <= offer.span.first <= until {
-      more = added(earned, gains.of_offer[at])
+    if from <= option.span.first <= until {
+      more = added(earned, gains.of_option[at])
       proof takes_one_more(self, gains, taken, from, at, earned, more)
       taken.push(at)
-      @explore(gains, edit taken, more, offer.span.last + @leave_days + 1, tries_all, edit best)
+      @explore(gains, edit taken, more, option.span.last + @leave_days + 1, tries_all, edit best)
       _ = taken.pop()
     }
 
@@ -254,14 +254,14 @@ fn Search.explore(
   proof has_tried_the_rest(self, best, taken, from, until, gains.day, tries_all)
 }
 
-// The soonest that she could finish an offer that begins on `from` or later, and its leave.
+// The soonest that she could finish an option that begins on `from` or later, and its leave.
 fn Search.first_free(self, from: Int) -> Int? {
   claim if result is some(day) { @fits_by(from, day) }
 
   var soonest: Int? = none
-  for offer in @offers {
-    end = offer.span.last + @leave_days
-    if offer.span.first >= from { soonest = min(end, soonest else end) }
+  for option in @options {
+    end = option.span.last + @leave_days
+    if option.span.first >= from { soonest = min(end, soonest else end) }
   }
 
   soonest
@@ -277,8 +277,8 @@ fn Search.beats(self, a: Choice, b: Choice) -> Bool {
   if a.lacking != b.lacking { return a.lacking < b.lacking }
   if a.day != b.day { return a.day < b.day }
   if a.taken.size != b.taken.size { return a.taken.size < b.taken.size }
-  proof weight_is_order(b.taken, a.taken, @offers.size)
-  for at in 0..@offers.size {
+  proof weight_is_order(b.taken, a.taken, @options.size)
+  for at in 0..@options.size {
     invariant every earlier in 0..at { a.taken.has(earlier) == b.taken.has(earlier) }
 
     if a.taken.has(at) != b.taken.has(at) { return a.taken.has(at) }

@@ -16,8 +16,8 @@ spec fn Search.is_earned_by(self, earned: [Earned], days: [DayAboard], day: Int)
 }
 
 spec fn Search.are_gains(self, gains: Gains) -> Bool {
-  gains.of_offer.size == @offers.size and every at in 0..@offers.size {
-    @is_earned_by(gains.of_offer[at], @offers[at].days, gains.day)
+  gains.of_option.size == @options.size and every at in 0..@options.size {
+    @is_earned_by(gains.of_option[at], @options[at].days, gains.day)
   }
 }
 
@@ -40,7 +40,7 @@ spec fn Search.lacking_from(self, earned: [Earned], count: Int) -> Int {
 
 // Whether it's a rotation that's over, with its leave, before `from`.
 spec fn Search.is_free_from(self, taken: [Size], from: Int) -> Bool {
-  @is_rotation(taken) and every at in taken { @offers[at].span.last + @leave_days < from }
+  @is_rotation(taken) and every at in taken { @options[at].span.last + @leave_days < from }
 }
 
 proof fn lacking_is_right(search: Search, earned: [Earned], taken: [Size], day: Int) {
@@ -57,14 +57,14 @@ proof fn takes_one_more(
   earned: [Earned],
   more: [Earned],
 ) {
-  require search.are_gains(gains), at < search.offers.size, from <= search.offers[at].span.first
+  require search.are_gains(gains), at < search.options.size, from <= search.options[at].span.first
   require search.is_free_from(taken, from), search.is_earned_with(earned, taken, gains.day)
   require more.size == earned.size and every i in 0..more.size {
-    more[i].sea == earned[i].sea + gains.of_offer[at][i].sea
-      and more[i].dock == earned[i].dock + gains.of_offer[at][i].dock
+    more[i].sea == earned[i].sea + gains.of_option[at][i].sea
+      and more[i].dock == earned[i].dock + gains.of_option[at][i].dock
   }
 
-  claim search.is_free_from(taken + [at], search.offers[at].span.last + search.leave_days + 1)
+  claim search.is_free_from(taken + [at], search.options[at].span.last + search.leave_days + 1)
   claim search.is_earned_with(more, taken + [at], gains.day)
 }
 
@@ -96,7 +96,7 @@ spec fn Search.is_at_least(self, a: Choice, b: Choice) -> Bool {
   if a.lacking != b.lacking { return a.lacking < b.lacking }
   if a.day != b.day { return a.day < b.day }
   if a.taken.size != b.taken.size { return a.taken.size < b.taken.size }
-  weight(a.taken, @offers.size) >= weight(b.taken, @offers.size)
+  weight(a.taken, @options.size) >= weight(b.taken, @options.size)
 }
 
 // Whether `best` is as close as that rotation is on that day, and as soon. With `breaks_ties`, it
@@ -105,13 +105,13 @@ spec fn Search.covers(self, best: Choice, other: [Size], day: Int, breaks_ties: 
   if best.lacking != @lacks(other, day) { return best.lacking < @lacks(other, day) }
   if best.day != day or not breaks_ties { return best.day <= day }
   if best.taken.size != other.size { return best.taken.size < other.size }
-  weight(best.taken, @offers.size) >= weight(other, @offers.size)
+  weight(best.taken, @options.size) >= weight(other, @options.size)
 }
 
 // ## No rotation is missed
 
 spec fn Search.begins_from(self, rest: [Size], from: Int) -> Bool {
-  @is_rotation(rest) and every at in rest { from <= @offers[at].span.first }
+  @is_rotation(rest) and every at in rest { from <= @options[at].span.first }
 }
 
 // Whether `best` covers every way of going on from `taken`.
@@ -128,7 +128,7 @@ spec fn Search.has_tried(
   }
 }
 
-// The same, for the ways whose next offer is before position `end`, and begins by `until`.
+// The same, for the ways whose next option is before position `end`, and begins by `until`.
 spec fn Search.has_tried_next(
   self,
   best: Choice,
@@ -140,16 +140,16 @@ spec fn Search.has_tried_next(
   all: Bool,
 ) -> Bool {
   every at: Size {
-    if at < min(end, @offers.size) and from <= @offers[at].span.first <= until {
-      @has_tried(best, taken + [at], @offers[at].span.last + @leave_days + 1, day, all)
+    if at < min(end, @options.size) and from <= @options[at].span.first <= until {
+      @has_tried(best, taken + [at], @options[at].span.last + @leave_days + 1, day, all)
     }
   }
 }
 
-// Whether some offer fits in `from..=until`, with the leave after it.
+// Whether some option fits in `from..=until`, with the leave after it.
 spec fn Search.fits_by(self, from: Int, until: Int) -> Bool {
-  any offer in @offers {
-    from <= offer.span.first and offer.span.last + @leave_days <= until
+  any option in @options {
+    from <= option.span.first and option.span.last + @leave_days <= until
   }
 }
 
@@ -179,7 +179,7 @@ proof fn has_tried_the_rest(
   all: Bool,
 ) {
   require search.covers(best, taken, day, true)
-  require search.has_tried_next(best, taken, from, until, search.offers.size, day, all)
+  require search.has_tried_next(best, taken, from, until, search.options.size, day, all)
   require until == day or (not all and search.fits_by(from, until))
   claim search.has_tried(best, taken, from, day, all)
 
@@ -201,31 +201,31 @@ proof fn has_tried_one(
   rest: [Size],
 ) {
   require search.covers(best, taken, day, true), search.begins_from(rest, from)
-  require search.has_tried_next(best, taken, from, until, search.offers.size, day, all)
+  require search.has_tried_next(best, taken, from, until, search.options.size, day, all)
   require until == day or (not all and search.fits_by(from, until))
   claim search.covers(best, taken + rest, day, all)
 
   if rest.is_empty() {
     // It's the rotation itself.
     prove taken + rest == taken
-  } else if search.offers[rest[0]].span.first <= until {
-    // Its next offer was tried.
-    spec free = search.offers[rest[0]].span.last + search.leave_days + 1
+  } else if search.options[rest[0]].span.first <= until {
+    // Its next option was tried.
+    spec free = search.options[rest[0]].span.last + search.leave_days + 1
     prove search.begins_from(rest[1..], free)
   } else if until == day {
     // None of the rest has begun by that day.
     prove search.begins_from(rest, day + 1)
-    later_offers_add_nothing(search, taken, rest, day)
-  } else if search.offers.find_where(
-    offer => from <= offer.span.first and offer.span.last + search.leave_days <= until
+    later_options_add_nothing(search, taken, rest, day)
+  } else if search.options.find_where(
+    option => from <= option.span.first and option.span.last + search.leave_days <= until
   ) is some(filler) {
-    // There's room for another offer first, and that was tried with the same rest.
+    // There's room for another option first, and that was tried with the same rest.
     prove search.covers(best, taken + [filler] + rest, day, all)
     more_never_hurts(search, taken, filler, rest, day)
   }
 }
 
-proof fn later_offers_add_nothing(search: Search, taken: [Size], rest: [Size], day: Int) {
+proof fn later_options_add_nothing(search: Search, taken: [Size], rest: [Size], day: Int) {
   require search.begins_from(rest, day + 1)
   claim search.lacks(taken + rest, day) == search.lacks(taken, day)
 
@@ -260,8 +260,8 @@ proof fn more_never_hurts(search: Search, taken: [Size], at: Size, rest: [Size],
 spec fn Search.are_enough(self, days: [DayNumber]) -> Bool {
   days.has(@today)
     and (every aboard in @record { aboard.day <= @today or days.has(aboard.day) })
-    and every offer in @offers {
-      every aboard in offer.days { aboard.day <= @today or days.has(aboard.day) }
+    and every option in @options {
+      every aboard in option.days { aboard.day <= @today or days.has(aboard.day) }
     }
 }
 
@@ -285,8 +285,8 @@ proof fn no_day_is_missed(
 
 proof fn no_closer_ashore(search: Search, taken: [Size], day: Int) {
   require day > ledger.dawn, every aboard in search.record { aboard.day != day }
-  require every offer in search.offers {
-    every aboard in offer.days { aboard.day != day }
+  require every option in search.options {
+    every aboard in option.days { aboard.day != day }
   }
 
   claim search.lacks(taken, day - 1) <= search.lacks(taken, day)
@@ -312,16 +312,16 @@ proof fn settles_ties(search: Search, found: Choice, best: Choice, other: [Size]
   require search.is_at_least(best, found), search.has_tried(best, [], ledger.dawn, found.day, true)
   claim search.is_no_worse(best, other, day)
 
-  weight_is_order(best.taken, other, search.offers.size)
+  weight_is_order(best.taken, other, search.options.size)
 }
 
-// ## Adding up the offers is counting the whole record
+// ## Adding up the options is counting the whole record
 
-// If no offer adds a date that the record has, then what's said to be lacking really is.
+// If no option adds a date that the record has, then what's said to be lacking really is.
 pub proof fn lacks_is_counted(search: Search, taken: [Size], day: Int) {
   require search.is_rotation(taken)
-  require every offer in search.offers {
-    every added in offer.days {
+  require every option in search.options {
+    every added in option.days {
       every aboard in search.record { aboard.day != added.day }
     }
   }
@@ -333,14 +333,14 @@ pub proof fn lacks_is_counted(search: Search, taken: [Size], day: Int) {
     search.short_of(requirement, taken, day)
       == ledger.lacks(requirement, search.record_with(taken), day)
   } by {
-    offers_add_up(search, requirement, taken, day)
+    options_add_up(search, requirement, taken, day)
   }
 }
 
-proof fn offers_add_up(search: Search, requirement: Requirement, taken: [Size], day: Int) {
+proof fn options_add_up(search: Search, requirement: Requirement, taken: [Size], day: Int) {
   require search.is_rotation(taken)
-  require every offer in search.offers {
-    every added in offer.days {
+  require every option in search.options {
+    every added in option.days {
       every aboard in search.record { aboard.day != added.day }
     }
   }
@@ -353,11 +353,14 @@ proof fn offers_add_up(search: Search, requirement: Requirement, taken: [Size], 
 
   if taken.last() is some(last) {
     spec earlier = taken[..taken.size - 1]
-    offers_add_up(search, requirement, earlier, day)
+    options_add_up(search, requirement, earlier, day)
     prove search.record_with(taken) == search.record_with(earlier) + search.days_of(last)
-    prove every at in earlier { search.offers[at].span.last < search.offers[last].span.first }
+    prove every at in earlier {
+      search.options[at].span.last < search.options[last].span.first
+    }
+
     prove every aboard in earlier.flat_map(at => search.days_of(at)) {
-      aboard.day < search.offers[last].span.first
+      aboard.day < search.options[last].span.first
     }
 
     ledger.earned_adds_up(
