@@ -103,6 +103,10 @@ pub spec fn Search.is_best(self, best: Choice) -> Bool {
 
 // ## The search
 
+// It first finds the least that she could lack, and the earliest day for that. Then it breaks the
+// ties among the rotations that do as well on that day.
+type Goal = find_day | break_ties
+
 // The points in one requirement's window, before the dock cap.
 data Earned { sea: Int, dock: Int }
 
@@ -118,10 +122,10 @@ pub fn Search.best(self) -> Choice {
   proof lacking_is_right(self, @earned_on(ledgers, @today), [], @today)
 
   days = @days_to_try()
-  for day in days { @try_day(ledgers, option_ledgers, day, false, edit best) }
+  for day in days { @try_day(ledgers, option_ledgers, day, :find_day, edit best) }
 
   spec found = best
-  @try_day(ledgers, option_ledgers, best.day, true, edit best)
+  @try_day(ledgers, option_ledgers, best.day, :break_ties, edit best)
   prove every other: [Size], day: Int {
     if @is_rotation(other) and day >= @today { @is_no_worse(best, other, day) }
   } by {
@@ -192,22 +196,22 @@ fn Search.try_day(
   ledgers: [Ledger],
   option_ledgers: [List<Ledger>],
   day: DayNumber,
-  tries_all: Bool,
+  goal: Goal,
   edit best: Choice,
 ) {
   proved require @allows(best) and day >= @today and @are_ledgers(ledgers, @record)
   proved require option_ledgers.size == @options.size
     and every at in 0..@options.size { @are_ledgers(option_ledgers[at], @options[at].days) }
   claim @allows(best) and @is_at_least(best, old best)
-  claim @has_tried(best, [], ledger.dawn, day, tries_all)
+  claim @has_tried(best, [], ledger.dawn, day, goal)
 
   gains = Gains { day, of_option: option_ledgers.map(each => @earned_on(each, day)) }
   var taken = List<Size>()
-  @explore(gains, edit taken, @earned_on(ledgers, day), ledger.dawn, tries_all, edit best)
+  @explore(gains, edit taken, @earned_on(ledgers, day), ledger.dawn, goal, edit best)
 }
 
 // Tries `taken`, and the rotations that go on from it with options that begin on `from` or later.
-// Unless it `tries_all`, it leaves out those with a gap that has room for another option.
+// To find the day, it leaves out those with a gap that has room for another option.
 // allow(may-not-terminate): each call takes an option that's later than the one before.
 fn Search.explore(
   self,
@@ -215,13 +219,13 @@ fn Search.explore(
   edit taken: List<Size>,
   earned: [Earned],
   from: Int,
-  tries_all: Bool,
+  goal: Goal,
   edit best: Choice,
 ) {
   proved require @allows(best) and gains.day >= @today and @are_gains(gains)
   proved require @is_free_from(taken, from) and @is_earned_with(earned, taken, gains.day)
   claim taken == old taken and @allows(best) and @is_at_least(best, old best)
-  claim @has_tried(best, taken, from, gains.day, tries_all)
+  claim @has_tried(best, taken, from, gains.day, goal)
 
   spec start = taken
   spec given = best
@@ -232,26 +236,30 @@ fn Search.explore(
     if @beats(here, best) { best = here }
   }
 
-  until = if tries_all { gains.day } else { min(gains.day, @first_free(from) else gains.day) }
+  until = match goal {
+    :find_day => min(gains.day, @first_free(from) else gains.day)
+    :break_ties => gains.day
+  }
+
   for at, option in @options {
     invariant taken == start and @allows(best) and @is_at_least(best, given)
 
     // All that goes on with one of the options so far has been tried.
-    invariant @has_tried_next(best, taken, from, until, at, gains.day, tries_all)
+    invariant @has_tried_next(best, taken, from, until, at, gains.day, goal)
 
     spec before = best
     if from <= option.span.first <= until {
       more = added(earned, gains.of_option[at])
       proof takes_one_more(self, gains, taken, from, at, earned, more)
       taken.push(at)
-      @explore(gains, edit taken, more, option.span.last + @leave_days + 1, tries_all, edit best)
+      @explore(gains, edit taken, more, option.span.last + @leave_days + 1, goal, edit best)
       _ = taken.pop()
     }
 
-    proof next_stay_tried(self, before, best, start, from, until, at, gains.day, tries_all)
+    proof improving_keeps_tried(self, before, best, start, from, until, at, gains.day, goal)
   }
 
-  proof has_tried_the_rest(self, best, taken, from, until, gains.day, tries_all)
+  proof has_tried_the_rest(self, best, taken, from, until, gains.day, goal)
 }
 
 // The soonest that she could finish an option that begins on `from` or later, and its leave.

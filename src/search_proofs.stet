@@ -92,6 +92,10 @@ proof fn weight_is_order(a: [Size], b: [Size], end: Int) {
   if end > 0 { weight_is_order(a, b, end - 1) }
 }
 
+// The same order as `is_no_worse`, in the form that the search's steps need. That one states the
+// promise, so it counts what the other rotation lacks, and breaks the last tie as README.md says.
+// This compares two choices by numbers alone, so it's plain that one improvement after another is
+// still an improvement. `settles_ties` gets from this to the promise.
 spec fn Search.is_at_least(self, a: Choice, b: Choice) -> Bool {
   if a.lacking != b.lacking { return a.lacking < b.lacking }
   if a.day != b.day { return a.day < b.day }
@@ -99,11 +103,11 @@ spec fn Search.is_at_least(self, a: Choice, b: Choice) -> Bool {
   weight(a.taken, @options.size) >= weight(b.taken, @options.size)
 }
 
-// Whether `best` is as close as that rotation is on that day, and as soon. With `breaks_ties`, it
+// Whether `best` is as close as that rotation is on that day, and as soon. To break ties, it
 // has to win a tie too.
-spec fn Search.covers(self, best: Choice, other: [Size], day: Int, breaks_ties: Bool) -> Bool {
+spec fn Search.covers(self, best: Choice, other: [Size], day: Int, goal: Goal) -> Bool {
   if best.lacking != @lacks(other, day) { return best.lacking < @lacks(other, day) }
-  if best.day != day or not breaks_ties { return best.day <= day }
+  if best.day != day or goal == :find_day { return best.day <= day }
   if best.taken.size != other.size { return best.taken.size < other.size }
   weight(best.taken, @options.size) >= weight(other, @options.size)
 }
@@ -121,10 +125,10 @@ spec fn Search.has_tried(
   taken: [Size],
   from: Int,
   day: Int,
-  all: Bool,
+  goal: Goal,
 ) -> Bool {
   every rest: [Size] {
-    if @begins_from(rest, from) { @covers(best, taken + rest, day, all) }
+    if @begins_from(rest, from) { @covers(best, taken + rest, day, goal) }
   }
 }
 
@@ -137,11 +141,11 @@ spec fn Search.has_tried_next(
   until: Int,
   end: Int,
   day: Int,
-  all: Bool,
+  goal: Goal,
 ) -> Bool {
   every at: Size {
     if at < min(end, @options.size) and from <= @options[at].span.first <= until {
-      @has_tried(best, taken + [at], @options[at].span.last + @leave_days + 1, day, all)
+      @has_tried(best, taken + [at], @options[at].span.last + @leave_days + 1, day, goal)
     }
   }
 }
@@ -153,7 +157,8 @@ spec fn Search.fits_by(self, from: Int, until: Int) -> Bool {
   }
 }
 
-proof fn next_stay_tried(
+// What has been tried needn't be tried again when a better choice is found.
+proof fn improving_keeps_tried(
   search: Search,
   before: Choice,
   best: Choice,
@@ -162,11 +167,11 @@ proof fn next_stay_tried(
   until: Int,
   end: Int,
   day: Int,
-  all: Bool,
+  goal: Goal,
 ) {
-  require search.has_tried_next(before, taken, from, until, end, day, all)
+  require search.has_tried_next(before, taken, from, until, end, day, goal)
   require search.is_at_least(best, before)
-  claim search.has_tried_next(best, taken, from, until, end, day, all)
+  claim search.has_tried_next(best, taken, from, until, end, day, goal)
 }
 
 proof fn has_tried_the_rest(
@@ -176,17 +181,17 @@ proof fn has_tried_the_rest(
   from: Int,
   until: Int,
   day: Int,
-  all: Bool,
+  goal: Goal,
 ) {
-  require search.covers(best, taken, day, true)
-  require search.has_tried_next(best, taken, from, until, search.options.size, day, all)
-  require until == day or (not all and search.fits_by(from, until))
-  claim search.has_tried(best, taken, from, day, all)
+  require search.covers(best, taken, day, :break_ties)
+  require search.has_tried_next(best, taken, from, until, search.options.size, day, goal)
+  require until == day or (goal == :find_day and search.fits_by(from, until))
+  claim search.has_tried(best, taken, from, day, goal)
 
   prove every rest: [Size] {
-    if search.begins_from(rest, from) { search.covers(best, taken + rest, day, all) }
+    if search.begins_from(rest, from) { search.covers(best, taken + rest, day, goal) }
   } by {
-    has_tried_one(search, best, taken, from, until, day, all, rest)
+    has_tried_one(search, best, taken, from, until, day, goal, rest)
   }
 }
 
@@ -197,13 +202,13 @@ proof fn has_tried_one(
   from: Int,
   until: Int,
   day: Int,
-  all: Bool,
+  goal: Goal,
   rest: [Size],
 ) {
-  require search.covers(best, taken, day, true), search.begins_from(rest, from)
-  require search.has_tried_next(best, taken, from, until, search.options.size, day, all)
-  require until == day or (not all and search.fits_by(from, until))
-  claim search.covers(best, taken + rest, day, all)
+  require search.covers(best, taken, day, :break_ties), search.begins_from(rest, from)
+  require search.has_tried_next(best, taken, from, until, search.options.size, day, goal)
+  require until == day or (goal == :find_day and search.fits_by(from, until))
+  claim search.covers(best, taken + rest, day, goal)
 
   if rest.is_empty() {
     // It's the rotation itself.
@@ -220,7 +225,7 @@ proof fn has_tried_one(
     option => from <= option.span.first and option.span.last + search.leave_days <= until
   ) is some(filler) {
     // There's room for another option first, and that was tried with the same rest.
-    prove search.covers(best, taken + [filler] + rest, day, all)
+    prove search.covers(best, taken + [filler] + rest, day, goal)
     more_never_hurts(search, taken, filler, rest, day)
   }
 }
@@ -273,9 +278,9 @@ proof fn no_day_is_missed(
   day: Int,
 ) {
   require search.are_enough(days), search.is_rotation(other), day >= search.today
-  require every tried in days { search.has_tried(best, [], ledger.dawn, tried, false) }
+  require every tried in days { search.has_tried(best, [], ledger.dawn, tried, :find_day) }
   decreases day - search.today
-  claim search.covers(best, other, day, false)
+  claim search.covers(best, other, day, :find_day)
 
   if not days.any(tried => tried == day) {
     no_day_is_missed(search, best, days, other, day - 1)
@@ -308,8 +313,9 @@ proof fn no_closer_ashore(search: Search, taken: [Size], day: Int) {
 
 // A rotation can only tie with `found` on its day, when all of them are tried.
 proof fn settles_ties(search: Search, found: Choice, best: Choice, other: [Size], day: Int) {
-  require search.is_rotation(other), search.covers(found, other, day, false)
-  require search.is_at_least(best, found), search.has_tried(best, [], ledger.dawn, found.day, true)
+  require search.is_rotation(other), search.covers(found, other, day, :find_day)
+  require search.is_at_least(best, found),
+    search.has_tried(best, [], ledger.dawn, found.day, :break_ties)
   claim search.is_no_worse(best, other, day)
 
   weight_is_order(best.taken, other, search.options.size)
