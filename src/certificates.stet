@@ -31,7 +31,13 @@ pub fn find(edit tx: Tx, certificate_id: Int) -> Certificate {
   Certificate { id: found.id, name: found.name, requirements }
 }
 
-// A requirement as it's sent, which tells a part_power_kw of 0 from one that's left out.
+// ## What the office sends
+
+// With none, all days count.
+type Window = DayCount?
+
+// A requirement as it's sent. An optional field is none only if it's left out. A null is refused,
+// except as a `Window`, which has a none of its own.
 data Entered {
   days: DayCount,
   min_rank: Rank,
@@ -40,40 +46,51 @@ data Entered {
   part_power_percent: Percent = 0,
   dock_percent: Percent,
   dock_cap_days: DayCount,
-  window_days: DayCount?? = none,  // Only this may be null.
+  window_days: Window? = none,
 }
   where days >= 1, "has to ask for at least one day",
-    days <= ((window_days else none) else days), "asks for more days than its window has",
+    fits_in(days, window_of(window_days)), "asks for more days than its window has",
     (part_power_kw else 0) <= full_power_kw, "has a part_power_kw above its full_power_kw"
 
 Entered is Json { null_is_none = false }
 
+// Leaving the window out is the same as sending null.
+fn window_of(sent: Window?) -> Window { sent else none }
+
+fn fits_in(days: DayCount, window: Window) -> Bool {
+  if window is some(size) { days <= size } else { true }
+}
+
+// A share is only given on any engine if the office says so, by sending a part_power_kw of 0. This
+// isn't in the `where`, whose refusal would name the whole requirement, and not the field to add.
+fn Entered.check_part_power(self, at: Int) {
+  if @part_power_percent == 0 { return }
+  field = "requirements[{at}].part_power_kw"
+  _ = error.check_field(field, @part_power_kw, "is needed with a part_power_percent above 0")
+}
+
+fn Entered.requirement(self) -> Requirement {
+  Requirement {
+    days: @days,
+    min_rank: @min_rank,
+    full_power_kw: @full_power_kw,
+    part_power_kw: @part_power_kw else 0,
+    part_power_percent: @part_power_percent,
+    dock_percent: @dock_percent,
+    dock_cap_days: @dock_cap_days,
+    window_days: window_of(@window_days),
+  }
+}
+
 type Requirements = List<Entered> where 1 <= it.size <= 10
 data NewCertificate is Json { name: Name, requirements: Requirements }
 
-// A share is only given on any engine if the office says so, by sending a part_power_kw of 0.
 fn NewCertificate.checked_requirements(self) -> List<Requirement> {
-  List.filled_by(@requirements.size, at => {
-    sent = @requirements[at]
-    part_power_kw = if sent.part_power_percent == 0 {
-      sent.part_power_kw else 0
-    } else {
-      field = "requirements[{at}].part_power_kw"
-      error.check_field(field, sent.part_power_kw, "is needed with a part_power_percent above 0")
-    }
-
-    Requirement {
-      days: sent.days,
-      min_rank: sent.min_rank,
-      full_power_kw: sent.full_power_kw,
-      part_power_kw,
-      part_power_percent: sent.part_power_percent,
-      dock_percent: sent.dock_percent,
-      dock_cap_days: sent.dock_cap_days,
-      window_days: sent.window_days else none,
-    }
-  })
+  for at, entered in @requirements { entered.check_part_power(at) }
+  @requirements.map(Entered.requirement)
 }
+
+// ## Routes
 
 fn add_certificate(office: Staff<Text>, edit tx: Tx, new: NewCertificate) -> Created<Certificate> {
   requirements = new.checked_requirements()
