@@ -1,5 +1,6 @@
 // Who is calling, and which rows they may reach. A statement takes each table from one of these
-// functions, so a handler can't forget whose rows they are.
+// functions, so a handler can't forget whose rows they are. Those that give out postings or
+// stoppages for writing also make the writers take turns.
 
 import error
 import json { Json }

@@ -2,9 +2,7 @@
 // own window, since old service drops out while new service is earned.
 import time { DayNumber }
 import ./credit { DayAboard, Requirement, points_per_day }
-import ./ledger { Ledger, counted }
-
-pub const last_date = 2_932_896
+import ./ledger { Ledger, counted, last_date }
 
 // Ready on `first` and each day through `last`. If that's none, readiness never lapses.
 pub data Spell { first: DayNumber, last: DayNumber? }

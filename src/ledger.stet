@@ -3,8 +3,10 @@
 import time { DayNumber }
 import ./credit { Credit, DayAboard, Requirement, due_credit, points_per_day, precedence }
 
-// No date is earlier than this.
-pub const dawn = -719_528
+// The ends of `DayNumber`'s range, which are 0000-01-01 and 9999-12-31. A count with no window
+// begins with the first, and readiness that holds through the last never lapses.
+pub const first_date = -719_528
+pub const last_date = 2_932_896
 
 // ## What the answer should be
 
@@ -43,7 +45,7 @@ pub spec fn earned(requirement: Requirement, record: [DayAboard], from: Int, to:
 
 // A window ends with `day`, and includes it.
 pub spec fn window_start(requirement: Requirement, day: Int) -> Int {
-  if requirement.window_days is some(size) { day + 1 - size } else { dawn }
+  if requirement.window_days is some(size) { day + 1 - size } else { first_date }
 }
 
 pub spec fn in_window(requirement: Requirement, record: [DayAboard], day: Int) -> Points {
@@ -144,7 +146,7 @@ fn best_credits(
 fn Ledger.sums_before(self, day: Int) -> Sums { @before[(day - @first).clamp(0, @before.size - 1)] }
 
 fn Ledger.window_start(self, day: DayNumber) -> Int {
-  if @requirement.window_days is some(size) { day + 1 - size } else { dawn }
+  if @requirement.window_days is some(size) { day + 1 - size } else { first_date }
 }
 
 pub fn Ledger.is_in_window(self, day: DayNumber, today: DayNumber) -> Bool {
@@ -184,11 +186,11 @@ pub fn tally(requirement: Requirement, record: [DayAboard], day: DayNumber) -> T
   claim result.dock <= requirement.dock_cap_days * points_per_day
 
   // No calendar day counts twice: there's at most a day's credit for each date that was served.
-  claim result.sea + result.dock <= points_per_day * dates_served(record, dawn, day + 1)
+  claim result.sea + result.dock <= points_per_day * dates_served(record, first_date, day + 1)
 
   ledger = Ledger(requirement, record)
   proof tally_is_right(ledger, requirement, record, day)
-  proof one_day_for_each_date(requirement, record, dawn, day + 1)
+  proof one_day_for_each_date(requirement, record, first_date, day + 1)
   ledger.tally(day)
 }
 
@@ -338,7 +340,7 @@ pub proof fn never_grows_ashore(
 
 // That's so of sea time and of dock time, on any one day that has no record.
 pub proof fn one_day_ashore(requirement: Requirement, record: [DayAboard], day: Int) {
-  require day > dawn, every aboard in record { aboard.day != day }
+  require day > first_date, every aboard in record { aboard.day != day }
   claim in_window(requirement, record, day).sea <= in_window(requirement, record, day - 1).sea
   claim in_window(requirement, record, day).dock <= in_window(requirement, record, day - 1).dock
 
@@ -359,7 +361,7 @@ pub proof fn settles_ashore(
   claim counted(requirement, record, day) == counted(requirement, record, settled)
 
   if requirement.window_days is none {
-    earned_splits(requirement, record, dawn, settled + 1, day + 1)
+    earned_splits(requirement, record, first_date, settled + 1, day + 1)
     nothing_ashore(requirement, record, settled + 1, day + 1)
   }
 }

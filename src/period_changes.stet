@@ -105,7 +105,8 @@ pub fn update(
 
 // Submissions for one vessel take turns from here to their commit, so its periods appear in order
 // of id. Otherwise one could turn up behind the last that a chief has read, and be signed off
-// unseen.
+// unseen. A lock alone is enough here, unlike in `access.take_turn`: all that has to be up to date
+// after the wait is the id, and that comes from a sequence, which no snapshot holds back.
 pub fn new_id(edit tx: Tx, vessel_id: Int) -> Int {
   _ = tx.one<Int>("""
     select 1 from pg_advisory_xact_lock(hashtextextended(current_schema() || '.period', {vessel_id}))

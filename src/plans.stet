@@ -56,7 +56,7 @@ spec fn as_confirmed(career: Career, today: Int) -> [DayAboard] {
 
 // How many of the dates so far are in that record without being attested.
 spec fn assumed_dates(career: Career, today: Int) -> Int {
-  ledger.dates_served(unattested(career, today), ledger.dawn, today + 1)
+  ledger.dates_served(unattested(career, today), ledger.first_date, today + 1)
 }
 
 spec fn with_option(career: Career, option: Posting, today: Int) -> [DayAboard] {
@@ -183,7 +183,7 @@ fn posting_added(career: Career, posting: Posting, today: DayNumber) -> List<Day
 
 // How many different dates they have, up to and including `last`.
 fn count_dates(days: [DayAboard], last: DayNumber) -> Int {
-  claim result == ledger.dates_served(days, ledger.dawn, last + 1)
+  claim result == ledger.dates_served(days, ledger.first_date, last + 1)
 
   dates = Set.of(days.map(aboard => aboard.day))
   proof counts_each_date(days, dates.keys(), last)
@@ -278,7 +278,7 @@ pub spec fn Outcome.is_soonest(
   today: Int,
 ) -> Bool {
   options = open_options(career, today)
-  ready_day = @spell()?.first else forecast.last_date + 1
+  ready_day = @spell()?.first else ledger.last_date + 1
   is_none_earlier = every day in today..ready_day {
     not is_ready(requirements, as_confirmed(career, today), day) and every option in options {
       not is_ready(requirements, with_option(career, option, today), day)
@@ -371,10 +371,10 @@ fn Plans.confirmed_on(self, date: Date) -> Int? {
 proof fn counts_each_date(days: [DayAboard], dates: [DayNumber], last: Int) {
   require dates.all_distinct(day => day)
   require every day: DayNumber { dates.has(day) == days.any(aboard => aboard.day == day) }
-  decreases last + 1 - ledger.dawn
-  claim dates.count(day => day <= last) == ledger.dates_served(days, ledger.dawn, last + 1)
+  decreases last + 1 - ledger.first_date
+  claim dates.count(day => day <= last) == ledger.dates_served(days, ledger.first_date, last + 1)
 
-  if last >= ledger.dawn { counts_each_date(days, dates, last - 1) }
+  if last >= ledger.first_date { counts_each_date(days, dates, last - 1) }
 }
 
 proof fn attested_dates(career: Career, day: Int) {

@@ -203,11 +203,11 @@ fn Search.try_day(
   proved require option_ledgers.size == @options.size
     and every at in 0..@options.size { @are_ledgers(option_ledgers[at], @options[at].days) }
   claim @allows(best) and @is_at_least(best, old best)
-  claim @has_tried(best, [], ledger.dawn, day, goal)
+  claim @has_tried(best, [], ledger.first_date, day, goal)
 
   gains = Gains { day, of_option: option_ledgers.map(each => @earned_on(each, day)) }
   var taken = List<Size>()
-  @explore(gains, edit taken, @earned_on(ledgers, day), ledger.dawn, goal, edit best)
+  @explore(gains, edit taken, @earned_on(ledgers, day), ledger.first_date, goal, edit best)
 }
 
 // Tries `taken`, and the rotations that go on from it with options that begin on `from` or later.

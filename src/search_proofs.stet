@@ -278,7 +278,10 @@ proof fn no_day_is_missed(
   day: Int,
 ) {
   require search.are_enough(days), search.is_rotation(other), day >= search.today
-  require every tried in days { search.has_tried(best, [], ledger.dawn, tried, :find_day) }
+  require every tried in days {
+    search.has_tried(best, [], ledger.first_date, tried, :find_day)
+  }
+
   decreases day - search.today
   claim search.covers(best, other, day, :find_day)
 
@@ -289,7 +292,7 @@ proof fn no_day_is_missed(
 }
 
 proof fn no_closer_ashore(search: Search, taken: [Size], day: Int) {
-  require day > ledger.dawn, every aboard in search.record { aboard.day != day }
+  require day > ledger.first_date, every aboard in search.record { aboard.day != day }
   require every option in search.options {
     every aboard in option.days { aboard.day != day }
   }
@@ -315,7 +318,7 @@ proof fn no_closer_ashore(search: Search, taken: [Size], day: Int) {
 proof fn settles_ties(search: Search, found: Choice, best: Choice, other: [Size], day: Int) {
   require search.is_rotation(other), search.covers(found, other, day, :find_day)
   require search.is_at_least(best, found),
-    search.has_tried(best, [], ledger.dawn, found.day, :break_ties)
+    search.has_tried(best, [], ledger.first_date, found.day, :break_ties)
   claim search.is_no_worse(best, other, day)
 
   weight_is_order(best.taken, other, search.options.size)
