@@ -2,58 +2,22 @@
 """Fills every quota for one engineer, and checks the built server's answers and its limits."""
 import concurrent.futures
 import datetime
-import json
-import os
-import subprocess
 import time
 import timeit
-import urllib.error
-import urllib.request
 
-TOKEN = "the admin's token for this script"
+from harness import ADMIN_TOKEN, add_engineer, add_posting, call, ok, running_server, sql
 
 
-def call(method, path, body=None, token=TOKEN):
-    data = None if body is None else json.dumps(body).encode()
-    headers = {"authorization": f"Bearer {token}", "content-type": "application/json"}
-    request = urllib.request.Request(os.environ["URL"] + path, data, headers, method=method)
-    try:
-        with urllib.request.urlopen(request, timeout=60) as reply:
-            return reply.status, json.loads(reply.read() or "null")
-    except urllib.error.HTTPError as refusal:
-        return refusal.code, json.loads(refusal.read())
-
-
-def ok(method, path, body=None, token=TOKEN):
+def timed_get(path, token=ADMIN_TOKEN):
     started = time.monotonic()
-    status, reply = call(method, path, body, token)
-    assert status < 300, (method, path, status, reply)
-    if method == "GET":
-        print(f"{time.monotonic() - started:.2f} s  {path}")
+    reply = ok("GET", path, token=token)
+    print(f"{time.monotonic() - started:.2f} s  {path}")
     return reply
 
 
-def over_quota(method, path, body, token=TOKEN):
+def over_quota(method, path, body, token=ADMIN_TOKEN):
     status, reply = call(method, path, body, token)
     assert (status, reply.get("code")) == (409, "over_quota"), (path, status, reply)
-
-
-def sql(statement):
-    subprocess.run(["psql", os.environ["DATABASE_URL"], "-qc", statement], check=True)
-
-
-def wait_until_up():
-    for _ in range(300):
-        try:
-            return urllib.request.urlopen(os.environ["URL"] + "/healthz").close()
-        except OSError:
-            time.sleep(0.1)
-    raise AssertionError("the server didn't start")
-
-
-def add_engineer(name):
-    person = ok("POST", "/people", {"staff_number": name, "name": name, "role": "engineer"})
-    return person["id"], ok("POST", f"/people/{person['id']}/token")["token"]
 
 
 def fill(chief, long_serving, much_traveled):
@@ -96,8 +60,8 @@ def check_full_page(path, chief, original):
           select person.id, vessel_id, rank, first_day, last_day, false from person, posting
           where name = 'copy' and engineer_id = {original}""")
     attest_all(chief)
-    first = ok("GET", path)
-    second = ok("GET", f"{path}?after={first['next']}")
+    first = timed_get(path)
+    second = timed_get(f"{path}?after={first['next']}")
     ids = [item["engineer"]["id"] for item in first["items"] + second["items"]]
     assert second["items"] and ids == list(range(chief, chief + len(ids))), ids
 
@@ -116,28 +80,20 @@ def check_aboard(path, chief):
           from generate_series(1, 2)""")
     joined = datetime.date.today() - datetime.timedelta(1820)
     firsts = [joined] + [datetime.date(2094, 1, 1)] * 18 + [joined]
-    postings = [ok("POST", "/postings", {
-        "engineer_id": engineer, "vessel_id": 1, "rank": "third", "is_confirmed": at == 0,
-        "first_day": str(first), "last_day": str(first + datetime.timedelta(1829))})["id"]
-        for at, first in enumerate(firsts)]
+    postings = [add_posting(engineer, first, first + datetime.timedelta(1829), is_confirmed=at == 0)
+                for at, first in enumerate(firsts)]
 
-    progress = ok("GET", f"{path}/{engineer}", token=token)
+    progress = timed_get(f"{path}/{engineer}", token=token)
     forecast, days_aboard = progress["forecast"], datetime.date.fromisoformat(progress["today"]) - joined
     assert progress["requirements"][8]["lacking_days"] == 19000, progress
     assert forecast["assumed_days"] == 18300 + days_aboard.days + 1, forecast
     assert forecast["missed_posting_ids"] == postings[-1:] and len(forecast["options"]) == 18, forecast
     last = str(joined + datetime.timedelta(1829))
     assert forecast["soonest"] == {"posting_id": postings[0], "ready_on": last, "ready_until": last}
-    stretches = ok("GET", f"{path}/{engineer}/stretches/9", token=token)["stretches"]
+    stretches = timed_get(f"{path}/{engineer}/stretches/9", token=token)["stretches"]
     assert len({stretch["period_id"] for stretch in stretches}) == 2
     found = rotation(path, engineer, 365)
     assert (found["posting_ids"], found["ready_on"]) == ([], last), found
-
-
-def plan(engineer, first, last, vessel=1):
-    return ok("POST", "/postings", {
-        "engineer_id": engineer, "vessel_id": vessel, "rank": "third",
-        "first_day": str(first), "last_day": str(last)})["id"]
 
 
 def confirm(ids):
@@ -148,8 +104,8 @@ def confirm(ids):
 def check_confirming(name):
     """Clerks confirm 19 options for the same days at once, and some send a later one with theirs."""
     engineer, _ = add_engineer(name)
-    rivals = [plan(engineer, "2090-01-01", "2090-03-31") for _ in range(19)]
-    later = plan(engineer, "2091-01-01", "2091-03-31")
+    rivals = [add_posting(engineer, "2090-01-01", "2090-03-31") for _ in range(19)]
+    later = add_posting(engineer, "2091-01-01", "2091-03-31")
     assert confirm(rivals + [later]) == (409, "overlap")
     sent = [[rival, later] if at % 2 else [rival] for at, rival in enumerate(rivals)]
     with concurrent.futures.ThreadPoolExecutor(19) as clerks:
@@ -162,13 +118,13 @@ def check_confirming(name):
 
 
 def rotation(path, engineer, leave_days=0):
-    return ok("GET", f"{path}/{engineer}/rotation?leave_days={leave_days}")
+    return timed_get(f"{path}/{engineer}/rotation?leave_days={leave_days}")
 
 
 def replan(engineer, spans):
     """Replaces her postings. Each span has its first day, counted from 2035, and its length."""
     sql(f"delete from posting where engineer_id = {engineer}")
-    return [plan(engineer, later(first), later(first + size - 1)) for first, size in spans]
+    return [add_posting(engineer, later(first), later(first + size - 1)) for first, size in spans]
 
 
 def later(days):
@@ -231,7 +187,7 @@ def check_signing_off():
         insert into period (engineer_id, vessel_id, rank, first_day, last_day)
           select {engineer}, 1 + n % 4, 'third', date '2020-01-01' + n, date '2020-01-01' + n
           from generate_series(0, 1999) n""")
-    first = ok("GET", "/periods?limit=1", token=token)["items"][0]["id"]
+    first = timed_get("/periods?limit=1", token=token)["items"][0]["id"]
     ids = range(first, first + 2000)
 
     def withdraw(id):
@@ -254,7 +210,7 @@ def check():
     day = {"first_day": "2020-01-01", "last_day": "2020-01-01"}
     over_quota("PUT", "/vessels/1/power/2020-01-01", {"kw": 1})
     over_quota("POST", "/vessels/1/stoppages", {"status": "in_dock", **day})
-    assert len(ok("GET", "/vessels/1")["stoppages"]) == 1000
+    assert len(timed_get("/vessels/1")["stoppages"]) == 1000
 
     # Only a posting at the end of the calendar meets the last of these, so every day is searched.
     rule = {"min_rank": "third", "full_power_kw": 3000, "dock_percent": 100, "dock_cap_days": 100}
@@ -267,18 +223,16 @@ def check():
         over_quota("POST", "/periods", {"vessel_id": 1, "rank": "third", **day}, token)
         for earlier in range(20):
             last = datetime.date(2099, 12, 31) - datetime.timedelta(earlier)
-            posting = ok("POST", "/postings", {
-                "engineer_id": engineer, "vessel_id": 1, "rank": "third",
-                "first_day": str(last - datetime.timedelta(1829)), "last_day": str(last)})
+            posting = add_posting(engineer, last - datetime.timedelta(1829), last)
 
-        progress = ok("GET", f"{path}/{engineer}", token=token)
+        progress = timed_get(f"{path}/{engineer}", token=token)
         assert progress["requirements"][8]["lacking_days"] == 19000 - served, progress
         assert progress["forecast"]["soonest"] == {
-            "posting_id": posting["id"], "ready_on": str(last), "ready_until": str(last)}, progress
-        stretches = ok("GET", f"{path}/{engineer}/stretches/9", token=token)["stretches"]
+            "posting_id": posting, "ready_on": str(last), "ready_until": str(last)}, progress
+        stretches = timed_get(f"{path}/{engineer}/stretches/9", token=token)["stretches"]
         assert sum(stretch["counted_days"] for stretch in stretches) == served
         found = rotation(path, engineer, 365)
-        assert (found["posting_ids"], found["ready_on"]) == ([posting["id"]], str(last)), found
+        assert (found["posting_ids"], found["ready_on"]) == ([posting], str(last)), found
 
     check_full_page(path, chief, engineers[0][0])
     check_aboard(path, chief)
@@ -288,10 +242,5 @@ def check():
     check_signing_off()
 
 
-server = subprocess.Popen([os.environ["PROGRAM"]], env={**os.environ, "ADMIN_TOKEN": TOKEN})
-try:
-    wait_until_up()
+with running_server():
     check()
-finally:
-    server.terminate()
-    server.wait()

@@ -4,36 +4,14 @@ import concurrent.futures
 import datetime
 import http.client
 import itertools
-import json
-import os
-import subprocess
 import threading
 import time
 
-TOKEN = "the admin's token for this script"
+from harness import call, ok, running_server, sql
+
 CLERKS = 12
 ROUNDS = 40
 numbers = itertools.count()
-
-
-def call(method, path, body=None, start=None):
-    """With a barrier as `start`, it connects and then waits for the other clerks."""
-    connection = http.client.HTTPConnection("127.0.0.1", int(os.environ["PORT"]), timeout=60)
-    connection.connect()
-    if start:
-        start.wait()
-    headers = {"authorization": f"Bearer {TOKEN}", "content-type": "application/json"}
-    connection.request(method, path, None if body is None else json.dumps(body).encode(), headers)
-    reply = connection.getresponse()
-    answer = reply.status, json.loads(reply.read() or "null")
-    connection.close()
-    return answer
-
-
-def ok(method, path, body=None):
-    status, reply = call(method, path, body)
-    assert status < 300, (method, path, status, reply)
-    return reply
 
 
 def days(first, last):
@@ -94,7 +72,7 @@ def race(clerks, prepare, kinds, span, winners):
     """Runs one round, and returns how long its answers took."""
     calls, taken = prepare(kinds, span)
     start, started = threading.Barrier(CLERKS), time.monotonic()
-    replies = list(clerks.map(lambda sent: call(*sent, start), calls))
+    replies = list(clerks.map(lambda sent: call(*sent, start=start), calls))
     seconds = time.monotonic() - started
 
     saved = [span(n)["first_day"] for n, (status, _) in enumerate(replies) if status < 300]
@@ -105,17 +83,7 @@ def race(clerks, prepare, kinds, span, winners):
 
 
 def deadlocks():
-    count = "select deadlocks from pg_stat_database where datname = current_database()"
-    return int(subprocess.check_output(["psql", os.environ["DATABASE_URL"], "-Atc", count]))
-
-
-def wait_until_up():
-    for _ in range(300):
-        try:
-            return ok("GET", "/me")
-        except OSError:
-            time.sleep(0.1)
-    raise AssertionError("the server didn't start")
+    return int(sql("select deadlocks from pg_stat_database where datname = current_database()"))
 
 
 def check():
@@ -137,13 +105,8 @@ def check():
                 race(clerks, prepare, kinds, apart, CLERKS)
 
 
-server = subprocess.Popen([os.environ["PROGRAM"]], env={**os.environ, "ADMIN_TOKEN": TOKEN})
-try:
-    wait_until_up()
+with running_server():
     check()
-finally:
-    server.terminate()
-    server.wait()
 
 # A deadlock costs a second, which a busy machine could hide. Its count is saved as a session ends.
 assert deadlocks() == 0
