@@ -1,11 +1,12 @@
 #!/usr/bin/env python3
-"""Fills every quota for one engineer, and checks the built server's answers and its limits."""
-import concurrent.futures
+"""Fills every quota, and checks the built server's answers and its limits."""
 import datetime
 import time
 import timeit
 
 from harness import ADMIN_TOKEN, add_engineer, add_posting, call, ok, running_server, sql
+
+RULE = {"min_rank": "third", "full_power_kw": 3000, "dock_percent": 100, "dock_cap_days": 100}
 
 
 def timed_get(path, token=ADMIN_TOKEN):
@@ -18,6 +19,16 @@ def timed_get(path, token=ADMIN_TOKEN):
 def over_quota(method, path, body, token=ADMIN_TOKEN):
     status, reply = call(method, path, body, token)
     assert (status, reply.get("code")) == (409, "over_quota"), (path, status, reply)
+
+
+def add_certificate(requirements):
+    """Returns the path of everyone's progress toward it."""
+    added = ok("POST", "/certificates", {"name": "Largest", "requirements": requirements})
+    return f"/certificates/{added['id']}/progress"
+
+
+def rotation(path, engineer, leave_days=0):
+    return timed_get(f"{path}/{engineer}/rotation?leave_days={leave_days}")
 
 
 def fill(chief, long_serving, much_traveled):
@@ -46,6 +57,32 @@ def attest_all(chief):
         update period set state = 'attested', decided_by = {chief}, decided_at = now()
           where state = 'pending';
         analyze""")
+
+
+def check_quotas(tokens):
+    """Nothing more fits on vessel 1, or in these engineers' records."""
+    day = {"first_day": "2020-01-01", "last_day": "2020-01-01"}
+    over_quota("PUT", "/vessels/1/power/2020-01-01", {"kw": 1})
+    over_quota("POST", "/vessels/1/stoppages", {"status": "in_dock", **day})
+    assert len(timed_get("/vessels/1")["stoppages"]) == 1000
+    for token in tokens:
+        over_quota("POST", "/periods", {"vessel_id": 1, "rank": "third", **day}, token)
+
+
+def check_career(path, engineer, token, served):
+    """She has earned `served` days, and gets 20 options of the greatest length. The last is soonest."""
+    for earlier in range(20):
+        last = datetime.date(2099, 12, 31) - datetime.timedelta(earlier)
+        posting = add_posting(engineer, last - datetime.timedelta(1829), last)
+
+    progress = timed_get(f"{path}/{engineer}", token=token)
+    assert progress["requirements"][8]["lacking_days"] == 19000 - served, progress
+    assert progress["forecast"]["soonest"] == {
+        "posting_id": posting, "ready_on": str(last), "ready_until": str(last)}, progress
+    stretches = timed_get(f"{path}/{engineer}/stretches/9", token=token)["stretches"]
+    assert sum(stretch["counted_days"] for stretch in stretches) == served
+    found = rotation(path, engineer, 365)
+    assert (found["posting_ids"], found["ready_on"]) == ([posting], str(last)), found
 
 
 def check_full_page(path, chief, original):
@@ -96,47 +133,18 @@ def check_aboard(path, chief):
     assert (found["posting_ids"], found["ready_on"]) == ([], last), found
 
 
-def confirm(ids):
-    status, reply = call("POST", "/postings/confirm", {"posting_ids": ids})
-    return status, reply.get("code")
-
-
-def check_confirming(name):
-    """Clerks confirm 19 options for the same days at once, and some send a later one with theirs."""
-    engineer, _ = add_engineer(name)
-    rivals = [add_posting(engineer, "2090-01-01", "2090-03-31") for _ in range(19)]
-    later = add_posting(engineer, "2091-01-01", "2091-03-31")
-    assert confirm(rivals + [later]) == (409, "overlap")
-    sent = [[rival, later] if at % 2 else [rival] for at, rival in enumerate(rivals)]
-    with concurrent.futures.ThreadPoolExecutor(19) as clerks:
-        replies = list(clerks.map(confirm, sent))
-
-    assert sorted(replies) == [(200, None)] + [(409, "overlap")] * 18, replies
-    listed = call("GET", f"/postings?engineer_id={engineer}")[1]["items"]
-    confirmed = [posting["id"] for posting in listed if posting["is_confirmed"]]
-    assert confirmed == sent[replies.index((200, None))], confirmed
-
-
-def rotation(path, engineer, leave_days=0):
-    return timed_get(f"{path}/{engineer}/rotation?leave_days={leave_days}")
+def from_2035(days):
+    return str(datetime.date(2035, 1, 1) + datetime.timedelta(days))
 
 
 def replan(engineer, spans):
     """Replaces her postings. Each span has its first day, counted from 2035, and its length."""
     sql(f"delete from posting where engineer_id = {engineer}")
-    return [add_posting(engineer, later(first), later(first + size - 1)) for first, size in spans]
+    return [add_posting(engineer, from_2035(first), from_2035(first + size - 1)) for first, size in spans]
 
 
-def later(days):
-    return str(datetime.date(2035, 1, 1) + datetime.timedelta(days))
-
-
-def check_rotations(rule, long_serving):
+def check_rotations(long_serving):
     """These options have the most rotations in all, and the most that have no room for another."""
-    def add_certificate(requirements):
-        added = ok("POST", "/certificates", {"name": "Out of reach", "requirements": requirements})
-        return f"/certificates/{added['id']}/progress"
-
     def apart(size):
         return [(at * size, size) for at in range(20)]
 
@@ -144,17 +152,17 @@ def check_rotations(rule, long_serving):
         return [(at // 3 * (size + 2 * step) + at % 3 * step, size) for at in range(20)]
 
     # She has 17,400 days, and every day of every option brings her closer.
-    path = add_certificate([{**rule, "days": 36600}] * 9 + [{**rule, "days": 36600, "window_days": 36600}])
+    path = add_certificate([{**RULE, "days": 36600}] * 9 + [{**RULE, "days": 36600, "window_days": 36600}])
     ids = replan(long_serving, apart(900))
     found = rotation(path, long_serving)
     assert (found["posting_ids"], found["lacking_days"][0]) == (ids, 36600 - 17400 - 18000), found
     ids = replan(long_serving, in_threes(1830, 750))
     found = rotation(path, long_serving)
-    assert (found["posting_ids"], found["closest_on"]) == (ids[::3], later(6 * 3330 + 1829)), found
+    assert (found["posting_ids"], found["closest_on"]) == (ids[::3], from_2035(6 * 3330 + 1829)), found
 
     # Options of a few months take under a second. The best of three tries allows for a busy machine.
     engineer, _ = add_engineer("rotating")
-    path = add_certificate([{**rule, "days": days, "window_days": 3660} for days in [360, 720, 1080]])
+    path = add_certificate([{**RULE, "days": days, "window_days": 3660} for days in [360, 720, 1080]])
     for spans, step in [(apart(120), 1), (in_threes(160, 50), 3)]:
         ids = replan(engineer, spans)
         found = rotation(path, engineer)
@@ -162,85 +170,24 @@ def check_rotations(rule, long_serving):
         assert min(timeit.repeat(lambda: rotation(path, engineer), number=1, repeat=3)) < 1
 
 
-def sign_off_all(chief, vessel):
-    """Sends it again until nothing's left, and returns the ids that were attested."""
-    signed = []
-    while True:
-        reply = ok("POST", f"/vessels/{vessel}/attest", {"up_to_id": 2**63 - 1}, chief[1])
-        assert len(reply["periods"]) == 100 or reply["still_pending"] == 0, reply
-        for period in reply["periods"]:
-            assert (period["vessel_id"], period["decided_by"]) == (vessel, chief[0]), period
-            signed.append(period["id"])
-        if reply["still_pending"] == 0:
-            return signed
-
-
-def check_signing_off():
-    """Two chiefs sign off four vessels at once, with 500 periods on each, while she withdraws some."""
-    engineer, token = add_engineer("signed off")
-    chiefs = [add_engineer("first to sign"), add_engineer("second to sign")]
-    vessels = [1, 2, 3, 4]
-    sql(f"""
-        insert into chief select id, unnest(array{[id for id, _ in chiefs]}) from vessel where id <= 4;
-        update period set state = 'rejected', decided_by = {chiefs[0][0]}, decided_at = now()
-          where state = 'pending';
-        insert into period (engineer_id, vessel_id, rank, first_day, last_day)
-          select {engineer}, 1 + n % 4, 'third', date '2020-01-01' + n, date '2020-01-01' + n
-          from generate_series(0, 1999) n""")
-    first = timed_get("/periods?limit=1", token=token)["items"][0]["id"]
-    ids = range(first, first + 2000)
-
-    def withdraw(id):
-        status, reply = call("DELETE", f"/periods/{id}", token=token)
-        assert status == 204 or (status, reply["code"]) == (409, "decided"), (status, reply)
-        return [id] if status == 204 else []
-
-    with concurrent.futures.ThreadPoolExecutor(12) as callers:
-        calls = [callers.submit(sign_off_all, chief, vessel) for chief in chiefs for vessel in vessels]
-        calls += [callers.submit(withdraw, id) for id in ids[::9]]
-
-    assert sorted(id for each in calls for id in each.result()) == list(ids)
-
-
-def check():
+def main():
     chief, _ = add_engineer("chief")
-    engineers = [add_engineer("long serving"), add_engineer("much traveled")]
-    fill(chief, engineers[0][0], engineers[1][0])
-
-    day = {"first_day": "2020-01-01", "last_day": "2020-01-01"}
-    over_quota("PUT", "/vessels/1/power/2020-01-01", {"kw": 1})
-    over_quota("POST", "/vessels/1/stoppages", {"status": "in_dock", **day})
-    assert len(timed_get("/vessels/1")["stoppages"]) == 1000
+    long_serving, her_token = add_engineer("long serving")
+    much_traveled, his_token = add_engineer("much traveled")
+    fill(chief, long_serving, much_traveled)
 
     # Only a posting at the end of the calendar meets the last of these, so every day is searched.
-    rule = {"min_rank": "third", "full_power_kw": 3000, "dock_percent": 100, "dock_cap_days": 100}
-    requirements = [{**rule, "days": 1000, "window_days": 36600}] * 8
-    requirements += [{**rule, "days": 19000}, {**rule, "days": 1830, "window_days": 1830}]
-    certificate = ok("POST", "/certificates", {"name": "Largest", "requirements": requirements})
-    path = f"/certificates/{certificate['id']}/progress"
+    requirements = [{**RULE, "days": 1000, "window_days": 36600}] * 8
+    requirements += [{**RULE, "days": 19000}, {**RULE, "days": 1830, "window_days": 1830}]
+    path = add_certificate(requirements)
 
-    for (engineer, token), served in zip(engineers, [18300 - 900, 9 * 2000 + 9]):
-        over_quota("POST", "/periods", {"vessel_id": 1, "rank": "third", **day}, token)
-        for earlier in range(20):
-            last = datetime.date(2099, 12, 31) - datetime.timedelta(earlier)
-            posting = add_posting(engineer, last - datetime.timedelta(1829), last)
-
-        progress = timed_get(f"{path}/{engineer}", token=token)
-        assert progress["requirements"][8]["lacking_days"] == 19000 - served, progress
-        assert progress["forecast"]["soonest"] == {
-            "posting_id": posting, "ready_on": str(last), "ready_until": str(last)}, progress
-        stretches = timed_get(f"{path}/{engineer}/stretches/9", token=token)["stretches"]
-        assert sum(stretch["counted_days"] for stretch in stretches) == served
-        found = rotation(path, engineer, 365)
-        assert (found["posting_ids"], found["ready_on"]) == ([posting], str(last)), found
-
-    check_full_page(path, chief, engineers[0][0])
+    check_quotas([her_token, his_token])
+    check_career(path, long_serving, her_token, served=18300 - 900)
+    check_career(path, much_traveled, his_token, served=9 * 2000 + 9)
+    check_full_page(path, chief, long_serving)
     check_aboard(path, chief)
-    check_rotations(rule, engineers[0][0])
-    for at in range(40):
-        check_confirming(f"confirmed {at}")
-    check_signing_off()
+    check_rotations(long_serving)
 
 
 with running_server():
-    check()
+    main()

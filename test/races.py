@@ -1,5 +1,5 @@
 #!/usr/bin/env python3
-"""Sends the built server twelve postings or stoppages at the same moment, round after round."""
+"""Races postings, stoppages, confirmations and sign-offs on the built server."""
 import concurrent.futures
 import datetime
 import http.client
@@ -7,11 +7,15 @@ import itertools
 import threading
 import time
 
-from harness import call, ok, running_server, sql
+from harness import add_engineer, add_posting, call, ok, running_server, sql
 
 CLERKS = 12
 ROUNDS = 40
 numbers = itertools.count()
+
+
+def add_vessel():
+    return ok("POST", "/vessels", {"name": "Tern"})["id"]
 
 
 def days(first, last):
@@ -30,8 +34,7 @@ def apart(n):
 
 def postings(kinds, span):
     """Returns the calls to race, and a function that reads the days that are then taken."""
-    person = {"staff_number": f"E-{next(numbers)}", "name": "Ann", "role": "engineer"}
-    engineer = ok("POST", "/people", person)["id"]
+    engineer, _ = add_engineer(f"E-{next(numbers)}")
 
     def prepare(n):
         plan = {"engineer_id": engineer, "vessel_id": 1, "rank": "third", **span(n)}
@@ -52,7 +55,7 @@ def postings(kinds, span):
 
 def stoppages(kinds, span):
     """Like `postings`. Those that are to be moved begin in the past."""
-    vessel = f"/vessels/{ok('POST', '/vessels', {'name': 'Tern'})['id']}"
+    vessel = f"/vessels/{add_vessel()}"
 
     def prepare(n):
         stoppage = {"status": "in_dock", **span(n)}
@@ -82,12 +85,8 @@ def race(clerks, prepare, kinds, span, winners):
     return seconds
 
 
-def deadlocks():
-    return int(sql("select deadlocks from pg_stat_database where datname = current_database()"))
-
-
-def check():
-    ok("POST", "/vessels", {"name": "Tern"})
+def check_overlaps():
+    """Twelve clerks send postings or stoppages at the same moment, round after round."""
     with concurrent.futures.ThreadPoolExecutor(CLERKS) as clerks:
         for prepare, kinds in [
             (postings, ["add"]),
@@ -105,8 +104,74 @@ def check():
                 race(clerks, prepare, kinds, apart, CLERKS)
 
 
+def confirm(ids):
+    status, reply = call("POST", "/postings/confirm", {"posting_ids": ids})
+    return status, reply.get("code")
+
+
+def check_confirming(name):
+    """Clerks confirm 19 options for the same days at once, and some send a later one with theirs."""
+    engineer, _ = add_engineer(name)
+    rivals = [add_posting(engineer, "2090-01-01", "2090-03-31") for _ in range(19)]
+    later = add_posting(engineer, "2091-01-01", "2091-03-31")
+    assert confirm(rivals + [later]) == (409, "overlap")
+    sent = [[rival, later] if at % 2 else [rival] for at, rival in enumerate(rivals)]
+    with concurrent.futures.ThreadPoolExecutor(19) as clerks:
+        replies = list(clerks.map(confirm, sent))
+
+    assert sorted(replies) == [(200, None)] + [(409, "overlap")] * 18, replies
+    listed = call("GET", f"/postings?engineer_id={engineer}")[1]["items"]
+    confirmed = [posting["id"] for posting in listed if posting["is_confirmed"]]
+    assert confirmed == sent[replies.index((200, None))], confirmed
+
+
+def sign_off_all(chief, vessel):
+    """Sends it again until nothing's left, and returns the ids that were attested."""
+    signed = []
+    while True:
+        reply = ok("POST", f"/vessels/{vessel}/attest", {"up_to_id": 2**63 - 1}, chief[1])
+        assert len(reply["periods"]) == 100 or reply["still_pending"] == 0, reply
+        for period in reply["periods"]:
+            assert (period["vessel_id"], period["decided_by"]) == (vessel, chief[0]), period
+            signed.append(period["id"])
+        if reply["still_pending"] == 0:
+            return signed
+
+
+def check_signing_off():
+    """Two chiefs sign off four vessels at once, with 500 periods on each, while she withdraws some."""
+    engineer, token = add_engineer("signed off")
+    chiefs = [add_engineer("first to sign"), add_engineer("second to sign")]
+    vessels = [add_vessel() for _ in range(4)]
+    sql(f"""
+        insert into chief select id, unnest(array{[id for id, _ in chiefs]})
+          from vessel where id = any(array{vessels});
+        insert into period (engineer_id, vessel_id, rank, first_day, last_day)
+          select {engineer}, (array{vessels})[1 + n % 4], 'third',
+            date '2020-01-01' + n, date '2020-01-01' + n
+          from generate_series(0, 1999) n;
+        analyze""")
+    first = ok("GET", "/periods?limit=1", token=token)["items"][0]["id"]
+    ids = range(first, first + 2000)
+
+    def withdraw(id):
+        status, reply = call("DELETE", f"/periods/{id}", token=token)
+        assert status == 204 or (status, reply["code"]) == (409, "decided"), (status, reply)
+        return [id] if status == 204 else []
+
+    with concurrent.futures.ThreadPoolExecutor(12) as callers:
+        calls = [callers.submit(sign_off_all, chief, vessel) for chief in chiefs for vessel in vessels]
+        calls += [callers.submit(withdraw, id) for id in ids[::9]]
+
+    assert sorted(id for each in calls for id in each.result()) == list(ids)
+
+
 with running_server():
-    check()
+    add_vessel()  # Every posting is on this one.
+    check_overlaps()
+    for at in range(ROUNDS):
+        check_confirming(f"confirmed {at}")
+    check_signing_off()
 
 # A deadlock costs a second, which a busy machine could hide. Its count is saved as a session ends.
-assert deadlocks() == 0
+assert int(sql("select deadlocks from pg_stat_database where datname = current_database()")) == 0
