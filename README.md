@@ -1,19 +1,28 @@
 # Sea Time Toward Promotion
 
-An HTTP service on Postgres that counts ship engineers' qualifying sea time. Engineers submit
-periods aboard, chiefs attest to them, and the office records vessels, certificates and planned
-postings. The service shows what each person lacks, and which posting, or rotation of several, would
-make them ready soonest.
+A ship's engineer needs documented time at sea before seeking a higher certificate. This HTTP service
+keeps that record in Postgres. Engineers submit their periods aboard, and the vessel's chief engineer
+attests to them. The company's office records each vessel's engine power and its stoppages, when it's in
+dock or laid up. It also enters what each certificate requires, and plans postings, which are future
+turns aboard. A posting that isn't confirmed yet is an option.
+
+From these, the service shows what each engineer has earned and still lacks. It forecasts which option,
+or which rotation of several, would make them ready soonest.
 
 ## Running it
-It needs Postgres 14 or later, in UTF-8. `stet build` writes the program to tmp/main.
+It needs Postgres 14 or later, with a database in UTF-8.
 
+    stet build
+    createdb seatime
     export ADMIN_TOKEN=$(openssl rand -hex 16)
-    DATABASE_URL=postgres://localhost/seatime tmp/main
+    DATABASE_URL=postgres://localhost/seatime tmp/main &
 
-It creates its tables, and listens on 127.0.0.1:8080 unless you set HOST or PORT. ADMIN_TOKEN signs
-in the admin, who is the first member of the office. To replace it, change it and restart. On an
-empty database, with the same ADMIN_TOKEN, try this:
+The service creates its tables, and listens on 127.0.0.1:8080 unless you set HOST or PORT. ADMIN_TOKEN
+signs in the admin, who is the first member of the office. To replace it, change it and restart.
+
+## An example
+Ann needs 360 days. She has served nine months on the Tern, of which 46 days were in dock, and has an
+option for 2030. Run this in the same bash shell, while the database is still empty:
 
 ```sh
 call() { curl -s -w '\n' -X "$2" "127.0.0.1:8080$3" -H "Authorization: Bearer $1" ${4:+--json "$4"}; }
@@ -38,8 +47,49 @@ call $CY POST /periods/1/attest
 call $ADMIN_TOKEN POST /postings '{"engineer_id": 2, "vessel_id": 1, "rank": "third",
   "first_day": "2030-01-01", "last_day": "2030-06-30"}'
 
-call $ANN GET /certificates/1/progress/2              # She lacks 103 days, until 2030-04-13.
+call $ANN GET /certificates/1/progress/2
 call $ANN GET /certificates/1/progress/2/stretches/1
+```
+
+The last two calls get these replies, with your own `today`, on any day from October 2026 through 2029.
+The first is her progress. Only 30 of her days in dock count, so she lacks 103, and taking the option
+would make her ready on 2030-04-13.
+
+```json
+{"engineer": {"id": 2, "staff_number": "E-17", "name": "Ann", "role": "engineer"},
+ "today": "2027-01-07",
+ "is_ready": false,
+ "requirements": [{
+   "number": 1,
+   "requirement": {"days": 360, "min_rank": "third", "full_power_kw": 3000, "part_power_kw": 750,
+     "part_power_percent": 50, "dock_percent": 100, "dock_cap_days": 30, "window_days": 1826},
+   "sea_days": 227.00, "dock_days": 30.00, "dock_days_over_cap": 16.00, "lacking_days": 103.00,
+   "soonest": {"posting_id": 1, "ready_on": "2030-04-13", "ready_until": "2031-04-04"}}],
+ "forecast": {
+   "soonest": {"posting_id": 1, "ready_on": "2030-04-13", "ready_until": "2031-04-04"},
+   "as_confirmed": {"posting_id": null, "ready_on": null, "ready_until": null},
+   "options": [{"posting_id": 1, "ready_on": "2030-04-13", "ready_until": "2031-04-04"}],
+   "clashing_posting_ids": [], "missed_posting_ids": [], "assumed_days": 0}}
+```
+
+The second explains that count, by cutting her service into stretches. A stretch is a run of days in one
+period that have the same rank, power and status, and that each earn the same share for the same reason.
+It counts `fully`, `partly` or `not_at_all`.
+
+```json
+{"today": "2027-01-07", "stretches": [
+  {"period_id": 1, "first_day": "2026-01-01", "last_day": "2026-02-28",
+   "rank": "third", "power_kw": 4500, "status": "at_sea",
+   "counts": "fully", "reason": "at_sea", "percent": 100, "counted_days": 59.00},
+  {"period_id": 1, "first_day": "2026-03-01", "last_day": "2026-03-30",
+   "rank": "third", "power_kw": 4500, "status": "in_dock",
+   "counts": "fully", "reason": "in_dock", "percent": 100, "counted_days": 30.00},
+  {"period_id": 1, "first_day": "2026-03-31", "last_day": "2026-04-15",
+   "rank": "third", "power_kw": 4500, "status": "in_dock",
+   "counts": "not_at_all", "reason": "dock_cap_reached", "percent": 0, "counted_days": 0.00},
+  {"period_id": 1, "first_day": "2026-04-16", "last_day": "2026-09-30",
+   "rank": "third", "power_kw": 4500, "status": "at_sea",
+   "counts": "fully", "reason": "at_sea", "percent": 100, "counted_days": 168.00}]}
 ```
 
 ## How days are counted
@@ -208,31 +258,36 @@ don't cover migrations or other programs. And they rely on code that isn't prove
 - The admin has no token but ADMIN_TOKEN.
 
 ### Only tested
-- Which rows the queries load and in what order, and that all of them are handed on to the count. It's
-  a query that leaves out the postings that have ended, and another that finds those of them that a
-  rotation's leave could reach.
-- That a confirmation takes effect for just its postings, and for all or none, even when several are
-  sent at once, and why one is refused. The database's constraint is what finds an overlap.
-- That a posting stops being confirmed only if the office says so, or removes it.
-- That postings and stoppages that are sent at once get answers that they could have got in turn, and
-  promptly. src/access.stet only gives their tables out for writing once it's the caller's turn.
-- That each route passes on the right engineer, certificate and date, and the replies' JSON.
-- A stretch's `reason`, which of two equal records gets a date, and the order of the stretches.
-- That a valid submission or decision is accepted, and saved as it was sent.
-- That a sign-off takes just that vessel's periods up to `up_to_id`, 100 at most, and that its reply lists
-  just those, even when others sign, decide or withdraw at once. That it never attests to the chief's own
-  period, or changes a decided one, is proved above.
-- That a vessel's periods appear in order of id, so that none is signed off unseen by a chief who reads
-  that vessel's list.
-- That each period is shown with its own engineer's name and staff number.
-- That the database's check of staff numbers knows every invisible character and dash in Unicode 17.
-- That a blank name is refused, and so is a share for part power that doesn't name its power.
-- That a token stops working once it's replaced or revoked.
-- Who may see what, and who may change anything but a period. One test runs with and without an
-  engineer's period and posting, and compares all that outsiders are sent.
+Nothing in this list is proved, so it's only known to hold in the cases that the tests try.
+- The queries load the right rows in the right order, and all of them are handed on to the count. One
+  query leaves out the postings that have ended, and another finds those of them that a rotation's
+  leave could reach.
+- Each route passes on the right engineer, certificate and date, and writes the right JSON.
+- The stretches are in order, each has the right `reason`, and of two equal records of a date, the one
+  that was submitted first counts.
+- A valid submission or decision is accepted, and is saved as it was sent.
+- Each period is shown with its own engineer's name and staff number.
+- A sign-off takes just that vessel's periods up to `up_to_id`, 100 at most. Its reply lists just those,
+  even when others sign, decide or withdraw at once.
+- A vessel's periods appear in order of id, so a chief who reads that vessel's list signs none off unseen.
+- A confirmation takes effect for just its postings, and for all or none, even when several are sent at
+  once. One that's refused gets the right reason. The database's constraint is what finds an overlap.
+- A posting stops being confirmed only if the office says so, or removes it.
+- Postings and stoppages that are sent at once promptly get answers that they could have got in turn.
+- The database's check of staff numbers knows every invisible character and dash in Unicode 17.
+- A blank name is refused, and so is a share for part power that doesn't name its power.
+- A token stops working once it's replaced or revoked.
+- Callers see only what the table of routes allows them, and only the office changes anything but a
+  period. One test runs with and without an engineer's period and posting, and compares all that
+  outsiders are sent.
 
-Drawn careers also go through the routes, and their progress, stretches and rotations are compared with
-a count by hand (src/by_hand.tests). That test also checks that asking for a rotation changes nothing,
-which the compiler sees to for every route that only reads. test/largest.py runs the built server with
-its quotas full, with the options that give a rotation's search the most work, and with full sign-offs
-racing each other. test/races.py sends it twelve postings or stoppages at once, for many rounds.
+### Running the checks
+`stet prove --thorough` checks the proofs, and `stet test --thorough --scripts` runs the tests.
+- Each subject's tests are beside its module, as src/postings.tests is. The helpers that they share are
+  in src/scenes.tests, and src/main.tests has the tests that try every route.
+- src/drawn_careers.tests sends random careers through the routes, and compares their progress, stretches
+  and rotations with a count by hand (src/by_hand.tests). It also checks that asking for a rotation
+  changes nothing, which the compiler sees to for every route that only reads.
+- test/largest.py runs the built server with its quotas full, and with the options that give a rotation's
+  search the most work.
+- test/races.py sends the built server postings, stoppages, confirmations and sign-offs at once.
