@@ -157,6 +157,18 @@ on, the service chooses by:
   last also attested at sea on a half-rate vessel leaves 29.5.
 - Letters of different alphabets are different in a staff number, even if they look alike. So `E-3` with
   a Cyrillic `Е` gets an account beside `E-3` with a Latin one, and either could attest for the other.
+- The forecast and the rotation assume a pending period however old it is, and the office can't clear
+  one. It stays until its engineer withdraws it or a chief decides it. A rotation has no `assumed_days`
+  to show that it relies on one.
+- A stoppage needs a last day, so one that's under way is entered with its expected end. A docking that
+  overruns then counts as sea time until the office corrects it.
+- Progress's `lacking_days` is for today, and doesn't show that old days are about to leave the window.
+- `PUT /postings/:id` can confirm an option that has sailed, though `POST /postings/confirm` refuses to.
+- A misspelled name in a query is ignored, so `?leave_day=30` plans a rotation with no leave.
+- Decided periods use up an engineer's quota of 2,000 for good, even if they were rejected or voided.
+- A certificate that was saved with a share but no `part_power_kw`, before that was refused, still gives
+  the share on any engine.
+- `/healthz` doesn't look at the database, so it answers 200 even when that can't be reached.
 
 ## Routes
 | Route | Who | What it does |
