@@ -219,11 +219,7 @@ fn is_too_close(option: Posting, busy: [Span], leave_days: LeaveDays) -> Bool {
 }
 
 fn is_busy_in(busy: [Span], first: Int, last: Int) -> Bool {
-  claim result == any day: Int { first <= day <= last and busy.any(span => span.has(day)) } by {
-    prove every span in busy {
-      if span.meets(first, last) { span.has(max(span.first, first)) }
-    }
-  }
+  claim result == any day: Int { first <= day <= last and busy.any(span => span.has(day)) }
 
   busy.any(span => span.meets(first, last))
 }

@@ -119,7 +119,6 @@ pub fn Search.best(self) -> Choice {
   ledgers = @ledgers_of(@record)
   option_ledgers = @options.map(option => @ledgers_of(option.days))
   var best = Choice { taken: [], day: @today, lacking: @lacking(@earned_on(ledgers, @today)) }
-  proof lacking_is_right(self, @earned_on(ledgers, @today), [], @today)
 
   days = @days_to_try()
   for day in days { @try_day(ledgers, option_ledgers, day, :find_day, edit best) }

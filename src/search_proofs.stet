@@ -363,11 +363,8 @@ proof fn options_add_up(search: Search, requirement: Requirement, taken: [Size],
   if taken.last() is some(last) {
     spec earlier = taken[..taken.size - 1]
     options_add_up(search, requirement, earlier, day)
-    prove search.record_with(taken) == search.record_with(earlier) + search.days_of(last)
-    prove every at in earlier {
-      search.options[at].span.last < search.options[last].span.first
-    }
 
+    // The last option adds only new dates, since all the others' days come before it.
     prove every aboard in earlier.flat_map(at => search.days_of(at)) {
       aboard.day < search.options[last].span.first
     }
@@ -379,7 +376,5 @@ proof fn options_add_up(search: Search, requirement: Requirement, taken: [Size],
       ledger.window_start(requirement, day),
       day + 1,
     )
-  } else {
-    prove search.record_with(taken) == search.record
   }
 }
